@@ -1,0 +1,19 @@
+# Notes
+
+## Open questions
+- **May the next hour be scheduled while this one is still airing?** The spec doesn't say. Here one
+  hour is open at a time: scheduling the next ends the last, and picks its unaired songs again.
+  That's what a restart needs, but it means that a station can't schedule ahead.
+- **Should a play that's reported after its hour has ended still count?** Here it's refused, since
+  the song may already be in the next hour. So after a power cut, replay the deck's file first.
+- **What should an hour do if a category has too few songs for it?** Here the whole hour is
+  refused, so that no song repeats within an hour and no hour is short without anyone knowing.
+
+## Rules that must always hold
+1. Each category's order holds every one of its active songs exactly once.
+2. A song moves to the back only after its play is confirmed, or when a programmer moves it there.
+3. A confirmation for a song that wasn't scheduled is refused, and no play counts twice.
+4. After any crash, the songs that were scheduled but never aired are at the front of their
+   categories, in the order in which they had been scheduled.
+5. Retiring a song doesn't change the relative order of the rest.
+6. What a command has reported as done survives a power cut, and no command is ever half done.
