@@ -1,4 +1,6 @@
 // One category's rotation order.
+pub module
+
 import ./names { Song }
 
 // The order is the scheduled songs followed by the waiting ones. Scheduling a song doesn't take it
@@ -32,6 +34,24 @@ pub fn Order.remove(edit self, song: Song) {
   claim @scheduled.is_empty() and @waiting == (old @waiting).filter(other => other != song)
 
   @waiting.retain(other => other != song)
+}
+
+pub fn Order.move_to(edit self, song: Song, index: Size) {
+  proved require @scheduled.is_empty() and @waiting.has(song) and index < @waiting.size
+  claim @scheduled.is_empty() and is_permutation(@waiting, old @waiting)
+  claim @waiting.get(index) == song
+  claim @waiting.filter(other => other != song) == (old @waiting).filter(other => other != song)
+
+  at = @waiting.find(song) else panic("the song is in this order")
+  _ = @waiting.remove(at)
+  prove @waiting == (old @waiting).filter(other => other != song)
+  spec rest = @waiting
+  @waiting.insert(index, song)
+  prove @waiting == rest[..index] + [song] + rest[index..]
+  proof filter_join(rest[..index] + [song], rest[index..], other => other != song)
+  proof filter_join(rest[..index], [song], other => other != song)
+  proof filter_join(rest[..index], rest[index..], other => other != song)
+  proof filter_all(rest, other => other != song)
 }
 
 // Schedules the first `count` songs of the order, in place of any that were scheduled.

@@ -1,0 +1,19 @@
+// The reasons for which the station turns a request down.
+pub module
+
+import ./names { Category, Song }
+
+pub type Refusal =
+  | already_active(Song, Category)
+  | not_active(Song)
+  | no_such_position(Category, size: Int)
+  | mid_hour
+
+pub fn Refusal.message(self) -> Text {
+  match self {
+    :already_active(song, category) => "\"{song}\" is already in {category}"
+    :not_active(song) => "\"{song}\" isn't in any category"
+    :no_such_position(category, size) => "{category} has only positions 1 to {size}"
+    :mid_hour => "scheduled songs are still to air, so confirm them or run end-hour first"
+  }
+}
