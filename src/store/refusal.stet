@@ -8,6 +8,8 @@ pub type Refusal =
   | not_active(Song)
   | no_such_position(Category, size: Int)
   | mid_hour
+  | not_from_the_front
+  | not_scheduled(Song)
 
 pub fn Refusal.message(self) -> Text {
   match self {
@@ -15,5 +17,7 @@ pub fn Refusal.message(self) -> Text {
     :not_active(song) => "\"{song}\" isn't in any category"
     :no_such_position(category, size) => "{category} has only positions 1 to {size}"
     :mid_hour => "scheduled songs are still to air, so confirm them or run end-hour first"
+    :not_from_the_front => "an hour has to take its songs from the front of each category"
+    :not_scheduled(song) => "\"{song}\" wasn't scheduled in that hour"
   }
 }

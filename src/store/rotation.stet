@@ -22,6 +22,10 @@ pub spec fn Rotation.order_of(self, category: Category) -> [Song] {
   if @orders.get(category) is some(order) { order.sequence() } else { [] }
 }
 
+pub spec fn Rotation.scheduled_in(self, category: Category) -> [Song] {
+  if @orders.get(category) is some(order) { order.scheduled } else { [] }
+}
+
 pub fn Rotation.new() -> Rotation { Rotation {} }
 
 // Returns a category's order, which is empty if there's no such category.
@@ -29,6 +33,13 @@ pub fn Rotation.songs(self, category: Category) -> List<Song> {
   claim result == @order_of(category)
 
   if @orders.get(category) is some(order) { order.songs() } else { [] }
+}
+
+pub fn Rotation.is_scheduled(self, song: Song) -> Bool {
+  claim result == (@homes.get(song) is some(category) and @scheduled_in(category).has(song))
+
+  category = @homes.get(song) else return false
+  @orders.get(category) is some(order) and order.scheduled.has(song)
 }
 
 pub fn Rotation.is_mid_hour(self) -> Bool {
@@ -108,4 +119,90 @@ pub fn Rotation.move_to(edit self, song: Song, position: Int) {
   if not 1 <= position <= size { fail Refusal.no_such_position(category, size) }
 
   order.move_to(song, position - 1)
+}
+
+// Schedules `picks` in place of whatever was scheduled. The scheduler proposes them, and this
+// checks that they come from the front of each category, in order.
+pub fn Rotation.schedule(edit self, picks: [Song]) {
+  claim succeeds == (old self).are_at_the_front(picks)
+  claim if fails { identical(self, old self) }
+  claim every category: Category { @order_of(category) == (old self).order_of(category) }
+  claim if succeeds {
+    every category: Category { @scheduled_in(category) == picks_in(category, picks, @homes) }
+  }
+
+  if not @are_at_the_front(picks) { fail Refusal.not_from_the_front }
+
+  for category, edit order in @orders {
+    own_picks = picks.filter(song => @homes.get(song) == category)
+    prove own_picks == picks_in(category, picks, @homes)
+    prove begins_with(order.sequence(), own_picks)
+    order.schedule(own_picks.size)
+    prove order.scheduled == picks_in(category, picks, @homes)
+  }
+
+  prove every category, order in @orders { order.scheduled == picks_in(category, picks, @homes) }
+  prove every song in picks { @homes.get(song) is some(category) and @orders.has(category) }
+  prove every category: Category {
+    if not @orders.has(category) { picks_in(category, picks, @homes).size == 0 }
+  }
+}
+
+fn Rotation.are_at_the_front(self, picks: [Song]) -> Bool {
+  claim result
+    == ((every song in picks { @homes.has(song) }) and every category, order in @orders {
+      begins_with(order.sequence(), picks_in(category, picks, @homes))
+    })
+
+  picks.all(song => @homes.has(song)) and @orders.all((category, order) => {
+    order.songs().starts_with(picks.filter(song => @homes.get(song) == category))
+  })
+}
+
+spec fn begins_with(songs: [Song], front: [Song]) -> Bool {
+  front.size <= songs.size and songs[..front.size] == front
+}
+
+spec fn picks_in(category: Category, picks: [Song], homes: Map<Song, Category>) -> [Song] {
+  picks.filter(song => homes.get(song) == category)
+}
+
+// Moves a scheduled song to the back of its category, because it has aired.
+pub fn Rotation.confirm(edit self, song: Song) {
+  claim succeeds == (old self).is_scheduled(song)
+  claim if fails { identical(self, old self) }
+  claim if succeeds {
+    every category: Category {
+      @order_of(category)
+        == (old self).order_of(category).filter(other => other != song)
+          + if @homes.get(song) == category { [song] } else { [] }
+    }
+  }
+
+  claim if succeeds {
+    every category: Category {
+      @scheduled_in(category) == (old self).scheduled_in(category).filter(other => other != song)
+    }
+  }
+
+  category = @homes.get(song) else fail Refusal.not_scheduled(song)
+  edit order = @orders.get(category) else panic("an active song's category has an order")
+  spec before = order
+  if not order.confirm(song) { fail Refusal.not_scheduled(song) }
+
+  prove not before.waiting.has(song)
+  proof filter_join(before.scheduled, before.waiting, other => other != song)
+  proof filter_all(before.waiting, other => other != song)
+  prove order.sequence() == before.sequence().filter(other => other != song) + [song]
+  prove every name: Category {
+    name == category or every other in (old self).order_of(name) { other != song }
+  }
+}
+
+// Gives up on the songs that haven't aired. They keep their places at the front.
+pub fn Rotation.end_hour(edit self) {
+  claim every category: Category { @order_of(category) == (old self).order_of(category) }
+  claim every category: Category { @scheduled_in(category).size == 0 }
+
+  for _, edit order in @orders { order.return_unaired() }
 }

@@ -38,3 +38,40 @@ test "a song can be moved to any position in its category" {
   expect rotation.move_to("a", each(Int.min_value(), 0, 4)) fails :no_such_position("hits", 3)
   expect rotation.move_to("z", 1) fails :not_active("z")
 }
+
+test "an hour can only take songs from the front, in order" {
+  var rotation = sample()
+  picks: List<Song> = each(["b"], ["b", "a"], ["a", "a"], ["a", "c"], ["a", "y"], ["a", "z"])
+  expect rotation.schedule(picks) fails :not_from_the_front
+  expect not rotation.is_mid_hour()
+}
+
+test "only confirmed songs move to the back" {
+  var rotation = sample()
+  rotation.schedule(["a", "x", "b"])
+  rotation.confirm("b")
+  expect rotation.confirm(each("b", "c", "y", "z")) fails :not_scheduled(_)
+
+  rotation.end_hour()
+  expect rotation.confirm("a") fails :not_scheduled("a")
+  expect rotation.songs("hits") == ["a", "c", "b"]
+  expect rotation.songs("gold") == ["x", "y"]
+}
+
+test "a new hour takes the place of the last" {
+  var rotation = sample()
+  rotation.schedule(["a", "x", "b"])
+  rotation.schedule(["a"])
+  expect rotation.homes.keys().filter(song => rotation.is_scheduled(song)) == ["a"]
+}
+
+test "edits wait until the hour's last song has aired" {
+  var rotation = sample()
+  rotation.schedule(["x"])
+  expect rotation.add("d", "hits") fails :mid_hour
+  expect rotation.retire("a") fails :mid_hour
+  expect rotation.move_to("c", 1) fails :mid_hour
+
+  rotation.confirm("x")
+  rotation.move_to("c", 1)
+}
