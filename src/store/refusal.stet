@@ -10,6 +10,9 @@ pub type Refusal =
   | mid_hour
   | not_from_the_front
   | not_scheduled(Song)
+  | no_such_hour(Int)
+  | hour_is_over(Int, Song)
+  | already_confirmed(Int, Song)
 
 pub fn Refusal.message(self) -> Text {
   match self {
@@ -19,5 +22,8 @@ pub fn Refusal.message(self) -> Text {
     :mid_hour => "scheduled songs are still to air, so confirm them or run end-hour first"
     :not_from_the_front => "an hour has to take its songs from the front of each category"
     :not_scheduled(song) => "\"{song}\" wasn't scheduled in that hour"
+    :no_such_hour(hour) => "hour {hour} hasn't been scheduled"
+    :hour_is_over(hour, song) => "hour {hour} is over, with no play of \"{song}\""
+    :already_confirmed(hour, song) => "\"{song}\" is already confirmed for hour {hour}"
   }
 }

@@ -1,0 +1,40 @@
+// In hour 1, "a" has aired and "b" hasn't.
+fn mid_hour() -> Station {
+  var station = Station.new()
+  for song in ["a", "b", "c"] { station.apply(:add(song, "hits")) }
+  station.apply(:schedule(["a", "b"]))
+  station.apply(:confirm(1, "a"))
+  station
+}
+
+test "an hour remembers the orders that it was picked from" {
+  station = mid_hour()
+  expect station.rotation.songs("hits") == ["b", "c", "a"]
+  expect station.hour.orders["hits"] == ["a", "b", "c"]
+}
+
+test "a refused confirmation says why" {
+  var station = mid_hour()
+  expect station.apply(:confirm(1, "a")) fails :already_confirmed(1, "a")
+  expect station.apply(:confirm(1, each("c", "z"))) fails :not_scheduled(_)
+  expect station.apply(:confirm(each(-1, 0, 2), "b")) fails :no_such_hour(_)
+
+  station.apply(:end_hour)
+  expect station.apply(:confirm(1, "b")) fails :hour_is_over(1, "b")
+}
+
+test "an old confirmation doesn't count for a song that's scheduled again" {
+  var station = mid_hour()
+  station.apply(:schedule(["b", "c", "a"]))
+  expect station.apply(:confirm(1, "a")) fails :already_confirmed(1, "a")
+  expect station.apply(:confirm(1, "b")) fails :hour_is_over(1, "b")
+  expect station.rotation.songs("hits") == ["b", "c", "a"]
+}
+
+test "a song keeps its plays when it's retired and added again" {
+  var station = mid_hour()
+  station.apply(:end_hour)
+  station.apply(:retire("a"))
+  station.apply(:add("a", "gold"))
+  expect station.plays["a"] == [1]
+}
