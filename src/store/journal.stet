@@ -1,0 +1,88 @@
+// Keeps a Station in a folder, as a write-ahead log of its changes.
+pub module
+
+import bytes { Bytes }
+import error
+import io
+import server/wal
+import ./station { Change, Station }
+
+const log_name = "rotation"
+
+// All of a command's changes go in one record, so a crash keeps all of them or none.
+type Record = changes(List<Change>)
+Record is Bytes { is_saved = true }
+
+// The station as one command sees it, with the changes that it has made so far.
+pub type Transaction { pub readonly station: Station, changes: List<Change> = [] }
+
+pub fn Transaction.apply(edit self, change: Change) {
+  @station.apply(change)
+  @changes.push(change)
+}
+
+// Makes an empty station, and leaves one that's there already as it is.
+pub fn create(folder: Path) {
+  io.make_folders(folder)
+  _lock = io.lock("{folder}/")
+  var station = Station.new()
+  _ = open_log(folder, edit station)
+}
+
+pub fn read(folder: Path) -> Station {
+  _lock = lock_station(folder, shared: true)
+  var station = Station.new()
+  wal.read(folder, log_name, record => replay(edit station, record))
+  station
+}
+
+// Runs `work`, and returns its result once its changes are on disk. If it fails, none are saved.
+pub fn update<R, E>(folder: Path, work: fn(edit Transaction) -> R fails E) -> R {
+  claim wal.BlockingLog.append.calls.size <= 1
+  claim if succeeds { wal.BlockingLog.append never failed }
+
+  _lock = lock_station(folder, shared: false)
+  var station = Station.new()
+  var log = open_log(folder, edit station)
+  var transaction = Transaction { station }
+  result = work(edit transaction)
+  if not transaction.changes.is_empty() {
+    log.append(bytes.encode(Record.changes(transaction.changes)))
+  }
+
+  result
+}
+
+// The log's own lock turns a second command away. This one makes it wait, so that the deck's
+// confirmation isn't lost because someone else was looking at the order.
+fn lock_station(folder: Path, shared: Bool) -> io.Lock {
+  // Opening the log would create it, and a mistyped folder shouldn't become a new station.
+  if not io.exists("{folder}/{log_name}.0") and not io.exists("{folder}/{log_name}.1") {
+    fail error.other("there's no station in that folder, and init makes one")
+  }
+
+  io.lock("{folder}/", shared: shared)
+}
+
+fn open_log(folder: Path, edit station: Station) -> wal.BlockingLog {
+  var log = wal.open_blocking(folder, log_name, record => replay(edit station, record))
+
+  // Otherwise "already confirmed" could rest on a record that the next power cut takes away.
+  if not log.repair() {
+    fail error.other("the log can't be made safe, so check the disk's space")
+  }
+
+  log
+}
+
+// Returns false if the record can't be read or breaks a rule, which makes the log count as damaged.
+fn replay(edit station: Station, saved: [u8]) -> Bool {
+  record = bytes.try_decode<Record>(saved) else return false
+  match record {
+    :changes(changes) => for change in changes {
+      station.apply(change) catch _ { return false }
+    }
+  }
+
+  true
+}
