@@ -1,0 +1,24 @@
+// Lays out the station's state for people to read.
+import store/names { Category }
+import store/refusal { Refusal }
+import store/station { Station }
+
+// Lists one category, or all of them by name.
+pub fn orders(station: Station, only: Category?) -> Text {
+  if only is some(category) { return order(station, category) }
+
+  var text = ""
+  for category in station.rotation.orders.keys().sorted() { text.add(order(station, category)) }
+  text
+}
+
+fn order(station: Station, category: Category) -> Text {
+  found = station.rotation.orders.get(category) else fail Refusal.no_such_category(category)
+  var text = "{category}\n"
+  for index, song in found.songs() {
+    mark = if index < found.scheduled.size { " (scheduled)" } else { "" }
+    text.add("  {index + 1}. {song}{mark}\n")
+  }
+
+  text
+}
