@@ -6,6 +6,7 @@ limits src/main.stet
   may edit $1
   only src/store/journal may use files except files.read
 
-// The layers. The command uses the store.
+// The layers. The command uses the scheduler and the store, and the scheduler uses the store.
 folder src/store trusted
+folder src/scheduler trusted
 folder src/command trusted

@@ -42,6 +42,42 @@ test "an edit that's refused changes nothing" with scenarios {
   })
 }
 
+test "an hour airs, and the song that the deck skipped is first in the next" with scenarios {
+  with_station(() => {
+    expect rotation("hour") == printed("no hour has been scheduled\n")
+    expect rotation("schedule hits gold hits") == printed("1 a\n1 x\n1 b\n")
+    expect rotation("confirm 1 b") == printed("confirmed\n")
+    expect rotation("confirm 1 b") == printed("already confirmed\n")
+    expect rotation("show hits") == printed("hits\n  1. a (scheduled)\n  2. c\n  3. b\n")
+    expect rotation("confirm 1 x") == printed("confirmed\n")
+    expect rotation("hour")
+      == printed("hour 1\n  1. a (scheduled)\n  2. x (aired)\n  3. b (aired)\n")
+    expect rotation("schedule hits hits gold") == printed("2 a\n2 c\n2 y\n")
+  })
+}
+
+test "a confirmation for a song that isn't scheduled is refused" with scenarios {
+  with_station(() => {
+    expect rotation("confirm 1 a") == refused("hour 1 hasn't been scheduled")
+    expect rotation("schedule hits") == printed("1 a\n")
+    expect rotation("confirm 1 b") == refused(`"b" wasn't scheduled in that hour`)
+    expect rotation("end-hour") == printed("")
+    expect rotation("confirm 1 a") == refused(`hour 1 is over, with no play of "a"`)
+    expect rotation("hour") == printed("hour 1\n  1. a (returned)\n")
+  })
+}
+
+test "neither an edit nor a refused schedule disturbs the hour on air" with scenarios {
+  with_station(() => {
+    expect rotation("schedule hits") == printed("1 a\n")
+    expect rotation("retire a")
+      == refused("scheduled songs are still to air, so confirm them or run end-hour first")
+    expect rotation("schedule gold gold gold")
+      == refused("gold has only 2 songs, and that hour needs more")
+    expect rotation("confirm 1 a") == printed("confirmed\n")
+  })
+}
+
 test "a wrong command line or folder exits with 2" with scenarios {
   with_station(() => {
     for command in ["add hits", "add hits ''", "add hits ' a'", "add 'a\tb' d", "move a b", "x"] {

@@ -1,7 +1,7 @@
-// Lays out the station's state for people to read.
+// Lays out the station's state for people, and for the deck.
 import store/names { Category }
 import store/refusal { Refusal }
-import store/station { Station }
+import store/station { Hour, Station }
 
 // Lists one category, or all of them by name.
 pub fn orders(station: Station, only: Category?) -> Text {
@@ -18,6 +18,20 @@ fn order(station: Station, category: Category) -> Text {
   for index, song in found.songs() {
     mark = if index < found.scheduled.size { " (scheduled)" } else { "" }
     text.add("  {index + 1}. {song}{mark}\n")
+  }
+
+  text
+}
+
+// The deck confirms a song by repeating its line.
+pub fn playlist(hour: Hour) -> Text { hour.picks.map(song => "{hour.number} {song}\n").join("") }
+
+pub fn latest_hour(station: Station) -> Text {
+  if station.hour.number == 0 { return "no hour has been scheduled\n" }
+
+  var text = "hour {station.hour.number}\n"
+  for index, song in station.hour.picks {
+    text.add("  {index + 1}. {song} ({station.outcome(song).name})\n")
   }
 
   text

@@ -22,6 +22,12 @@ pub fn Order.songs(self) -> List<Song> {
   @scheduled + @waiting
 }
 
+pub fn Order.get(self, index: Size) -> Song? {
+  claim result == @sequence().get(index)
+
+  if index < @scheduled.size { @scheduled[index] } else { @waiting.get(index - @scheduled.size) }
+}
+
 pub fn Order.add(edit self, song: Song) {
   proved require not @sequence().has(song)
   claim @scheduled == old @scheduled and @waiting == old @waiting + [song]

@@ -9,6 +9,7 @@ pub type Refusal =
   | no_such_category(Category)
   | no_such_position(Category, size: Int)
   | mid_hour
+  | too_few_songs(Category, size: Int)
   | not_from_the_front
   | not_scheduled(Song)
   | no_such_hour(Int)
@@ -22,6 +23,8 @@ pub fn Refusal.message(self) -> Text {
     :no_such_category(category) => "there's no category called {category}"
     :no_such_position(category, size) => "{category} has only positions 1 to {size}"
     :mid_hour => "scheduled songs are still to air, so confirm them or run end-hour first"
+    :too_few_songs(category, size) =>
+      "{category} has only {size.with_noun("song", "songs")}, and that hour needs more"
     :not_from_the_front => "an hour has to take its songs from the front of each category"
     :not_scheduled(song) => "\"{song}\" wasn't scheduled in that hour"
     :no_such_hour(hour) => "hour {hour} hasn't been scheduled"

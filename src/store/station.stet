@@ -17,6 +17,8 @@ pub type Change =
 // that the picks were taken from, which explain them after the rotation has moved on.
 pub data Hour { number: Int = 0, picks: List<Song> = [], orders: Map<Category, List<Song>> = Map() }
 
+pub type Outcome = scheduled | aired | returned
+
 // `plays` has every song that was ever added, with the hours in which it aired. That's how a deck's
 // file can be replayed again, however old it is.
 pub type Station {
@@ -29,6 +31,12 @@ pub fn Station.new() -> Station { Station { rotation: Rotation.new() } }
 
 pub fn Station.has_aired(self, song: Song, hour: Int) -> Bool {
   @plays.get(song) is some(hours) and hours.has(hour)
+}
+
+// Says what has become of one of the latest hour's picks.
+pub fn Station.outcome(self, pick: Song) -> Outcome {
+  if @has_aired(pick, @hour.number) { return :aired }
+  if @rotation.is_scheduled(pick) { :scheduled } else { :returned }
 }
 
 // Every change goes through here, whether it comes from a command or from the log.
