@@ -28,7 +28,9 @@ fn main() -> u8 {
     }
   }
 
-  io.write_stdout(output) catch e { return report(3, "done, but the output was lost: {e}") }
+  var exit_code: u8 = 0
+  for refusal in output.refusals { exit_code = report(1, refusal) }
+  io.write_stdout(output.text) catch e { return report(3, "done, but the output was lost: {e}") }
 
-  0
+  exit_code
 }

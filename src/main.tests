@@ -1,5 +1,5 @@
 // These tests run the real main on a simulated machine.
-import server/scenarios { CommandResult, run_command, start_command }
+import server/scenarios { CommandResult, run_command, start_command, write_file }
 
 fn rotation(arguments: Str) -> CommandResult { run_command("data {arguments}") }
 
@@ -75,6 +75,47 @@ test "neither an edit nor a refused schedule disturbs the hour on air" with scen
     expect rotation("schedule gold gold gold")
       == refused("gold has only 2 songs, and that hour needs more")
     expect rotation("confirm 1 a") == printed("confirmed\n")
+  })
+}
+
+test "the deck's file can be replayed again, even hours later" with scenarios {
+  with_station(() => {
+    expect rotation("schedule hits hits gold") == printed("1 a\n1 b\n1 x\n")
+    expect rotation("confirm 1 a") == printed("confirmed\n")
+    write_file("deck", "\u{feff}1 a\r\n\r\n1 b")
+    expect rotation("replay deck") == printed("1 confirmed, 1 already confirmed, 0 refused\n")
+
+    expect rotation("schedule hits hits hits") == printed("2 c\n2 a\n2 b\n")
+    before = rotation("show")
+    expect rotation("replay deck") == printed("0 confirmed, 2 already confirmed, 0 refused\n")
+    expect rotation("show") == before
+  })
+}
+
+test "a replay reports its bad lines, and keeps the good ones" with scenarios {
+  with_station(() => {
+    expect rotation("schedule hits hits") == printed("1 a\n1 b\n")
+    expect run_command("data replay -", input: "1 c\n\u{0}\u{0}\n1 a\n") == CommandResult {
+      exit_code: 1,
+      stdout: "1 confirmed, 0 already confirmed, 2 refused\n",
+      stderr: "rotation: line 1: \"c\" wasn't scheduled in that hour\n"
+        + "rotation: line 2: expected an hour's number, a space and a song\n",
+    }
+
+    expect rotation("show hits") == printed("hits\n  1. b (scheduled)\n  2. c\n  3. a\n")
+    expect rotation("replay nothing")
+      == CommandResult { exit_code: 2, stderr: "rotation: \"nothing\": no such file or folder\n" }
+  })
+}
+
+test "a line that a power cut tore doesn't confirm the wrong song" with scenarios {
+  with_station(() => {
+    expect rotation("add new Call 'Call Me'") == printed("")
+    expect rotation("schedule new new") == printed("1 Call\n1 Call Me\n")
+    torn = run_command("data replay -", input: each("1 Call", "1 Call ", "1 Call M"))
+    expect torn.exit_code == 1 and torn.stdout == "0 confirmed, 0 already confirmed, 1 refused\n"
+    expect run_command("data replay -", input: "1 Call\n1 Call Me")
+      == printed("2 confirmed, 0 already confirmed, 0 refused\n")
   })
 }
 

@@ -2,10 +2,12 @@
 pub module
 
 import cli
+import io
 import scheduler/planner
-import store/journal { Transaction }
+import store/journal
 import store/names { Category, Song }
 import store/station { Change }
+import ./deck
 import ./listings
 
 pub type Command =
@@ -15,6 +17,7 @@ pub type Command =
   | move(song: Song, position: Int)  // move a song within its category, where 1 is the front
   | schedule(categories: Categories)  // schedule the next hour, with a category for each slot
   | confirm(hour: Int, song: Song)  // record that a song has aired
+  | replay(file: cli.FileOrDash)  // confirm each line HOUR SONG of the deck's file
   | end_hour  // return the unaired songs to the front, so that edits can be made
   | hour  // print the latest hour, and what has aired
   | show(category: Category?)  // print each category's order
@@ -24,40 +27,49 @@ pub Command is cli.Cli
 pub type Songs = List<Song> where it.size > 0
 pub type Categories = List<Category> where it.size > 0
 
-// Returns what to print, so that a slow reader never holds the station's lock.
-pub fn run(folder: Path, command: Command) -> Text {
+// What a command has to say. It's printed afterward, so that a slow reader never holds the
+// station's lock. `refusals` are the parts that were left out of a command that was otherwise done.
+pub data Output { text: Text = "", refusals: List<Text> = [] }
+
+pub fn run(folder: Path, command: Command) -> Output {
   match command {
     :init => {
       journal.create(folder)
-      ""
+      Output {}
     }
     :add(category, songs) => save(folder, songs.map(song => Change.add(song, category)))
     :retire(songs) => save(folder, songs.map(song => Change.retire(song)))
     :move(song, position) => save(folder, [:move_to(song, position)])
-    :schedule(clock) => journal.update(folder, (edit transaction) => {
-      transaction.apply(:schedule(planner.plan(transaction.station.rotation, clock)))
-      listings.playlist(transaction.station.hour)
-    })
-    :confirm(hour, song) => journal.update(folder, (edit transaction) => {
-      if confirm(edit transaction, hour, song) { "confirmed\n" } else { "already confirmed\n" }
-    })
+    :schedule(clock) => schedule(folder, clock)
+    :confirm(hour, song) => confirm(folder, hour, song)
+    :replay(file) => replay(folder, io.reader_or_stdin(file.path()).read_all())
     :end_hour => save(folder, [:end_hour])
-    :hour => listings.latest_hour(journal.read(folder))
-    :show(category) => listings.orders(journal.read(folder), category)
+    :hour => Output { text: listings.latest_hour(journal.read(folder)) }
+    :show(category) => Output { text: listings.orders(journal.read(folder), category) }
   }
 }
 
-// Returns false if the play was confirmed before. That's no mistake, since a deck that lost power
-// can't know which of its reports got through.
-fn confirm(edit transaction: Transaction, hour: Int, song: Song) -> Bool {
-  transaction.apply(:confirm(hour, song)) catch :already_confirmed(_, _) { return false }
-  true
-}
-
-fn save(folder: Path, changes: [Change]) -> Text {
+fn save(folder: Path, changes: [Change]) -> Output {
   journal.update(folder, (edit transaction) => {
     for change in changes { transaction.apply(change) }
   })
 
-  ""
+  Output {}
+}
+
+fn schedule(folder: Path, clock: [Category]) -> Output {
+  journal.update(folder, (edit transaction) => {
+    transaction.apply(:schedule(planner.plan(transaction.station.rotation, clock)))
+    Output { text: listings.playlist(transaction.station.hour) }
+  })
+}
+
+fn confirm(folder: Path, hour: Int, song: Song) -> Output {
+  is_new = journal.update(folder, (edit transaction) => deck.confirm(edit transaction, hour, song))
+  Output { text: if is_new { "confirmed\n" } else { "already confirmed\n" } }
+}
+
+fn replay(folder: Path, file: [u8]) -> Output {
+  tally = journal.update(folder, (edit transaction) => deck.replay(edit transaction, file))
+  Output { text: tally.summary(), refusals: tally.refusals }
 }
