@@ -9,6 +9,7 @@ import store/names { Category, Song }
 import store/station { Change }
 import ./deck
 import ./listings
+import ./why
 
 pub type Command =
   | init  // make an empty station
@@ -21,6 +22,7 @@ pub type Command =
   | end_hour  // return the unaired songs to the front, so that edits can be made
   | hour  // print the latest hour, and what has aired
   | show(category: Category?)  // print each category's order
+  | why(song: Song)  // explain why the latest hour did or didn't pick a song
 
 pub Command is cli.Cli
 
@@ -46,6 +48,7 @@ pub fn run(folder: Path, command: Command) -> Output {
     :end_hour => save(folder, [:end_hour])
     :hour => Output { text: listings.latest_hour(journal.read(folder)) }
     :show(category) => Output { text: listings.orders(journal.read(folder), category) }
+    :why(song) => Output { text: why.explain(journal.read(folder), song) }
   }
 }
 

@@ -6,6 +6,7 @@ import ./names { Category, Song }
 pub type Refusal =
   | already_active(Song, Category)
   | not_active(Song)
+  | unknown_song(Song)
   | no_such_category(Category)
   | no_such_position(Category, size: Int)
   | mid_hour
@@ -20,6 +21,7 @@ pub fn Refusal.message(self) -> Text {
   match self {
     :already_active(song, category) => "\"{song}\" is already in {category}"
     :not_active(song) => "\"{song}\" isn't in any category"
+    :unknown_song(song) => "\"{song}\" has never been added"
     :no_such_category(category) => "there's no category called {category}"
     :no_such_position(category, size) => "{category} has only positions 1 to {size}"
     :mid_hour => "scheduled songs are still to air, so confirm them or run end-hour first"
