@@ -5,12 +5,15 @@ import bytes { Bytes }
 import error
 import io
 import server/wal
-import ./station { Change, Station }
+import ./station { Change, Snapshot, Station }
 
 const log_name = "rotation"
 
+// Every command replays the log, so it's kept much shorter than a server's would be.
+const checkpoint_bytes = 64 * 1024
+
 // All of a command's changes go in one record, so a crash keeps all of them or none.
-type Record = changes(List<Change>)
+type Record = changes(List<Change>) | checkpoint(Snapshot)
 Record is Bytes { is_saved = true }
 
 // The station as one command sees it, with the changes that it has made so far.
@@ -48,6 +51,9 @@ pub fn update<R, E>(folder: Path, work: fn(edit Transaction) -> R fails E) -> R 
   result = work(edit transaction)
   if not transaction.changes.is_empty() {
     log.append(bytes.encode(Record.changes(transaction.changes)))
+    log.checkpoint_if_due(
+      put => put(bytes.encode(Record.checkpoint(transaction.station.snapshot())))
+    )
   }
 
   result
@@ -66,6 +72,7 @@ fn lock_station(folder: Path, shared: Bool) -> io.Lock {
 
 fn open_log(folder: Path, edit station: Station) -> wal.BlockingLog {
   var log = wal.open_blocking(folder, log_name, record => replay(edit station, record))
+  log.set_checkpoint_size(checkpoint_bytes)
 
   // Otherwise "already confirmed" could rest on a record that the next power cut takes away.
   if not log.repair() {
@@ -78,7 +85,8 @@ fn open_log(folder: Path, edit station: Station) -> wal.BlockingLog {
 // Returns false if the record can't be read or breaks a rule, which makes the log count as damaged.
 fn replay(edit station: Station, saved: [u8]) -> Bool {
   record = bytes.try_decode<Record>(saved) else return false
-  match record {
+  match take record {
+    :checkpoint(snapshot) => station = Station.restore(snapshot) catch _ { return false }
     :changes(changes) => for change in changes {
       station.apply(change) catch _ { return false }
     }

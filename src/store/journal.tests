@@ -1,4 +1,5 @@
 import system { FakeDisk }
+import ./names { Song }
 
 with Fs, Disk, FileInfo, FileControl = FakeDisk.new()
 
@@ -43,4 +44,30 @@ test "a record that can't be read, or breaks a rule, isn't replayed" {
   var station = Station.new()
   expect not replay(edit station, "junk")
   expect not replay(edit station, bytes.encode(Record.changes([:confirm(1, "a")])))
+}
+
+test "checkpoints keep the log short, and lose nothing" {
+  // With such long names, a checkpoint is due every few changes, and so in the middle of hours.
+  songs: List<Song> = ["a", "b", "c"].map(letter => letter.repeat(checkpoint_bytes / 8))
+  var expected = Station.new()
+  create("data")
+  var changes = songs.map(song => Change.add(song, "hits"))
+  for hour in 1..=30 {
+    (first, second) = (songs[(hour - 1) % 3], songs[hour % 3])
+    changes.extend([:schedule([first, second]), :confirm(hour, first)])
+  }
+
+  for change in changes {
+    save([change])
+    expected.apply(change)
+    expect read("data") == expected
+  }
+
+  var records = 0
+  wal.read("data", log_name, _ => {
+    records += 1
+    true
+  })
+
+  expect records < 12
 }

@@ -1,6 +1,7 @@
 // All that the station keeps: the rotation, the latest hour, and when each song was played.
 pub module
 
+import bytes { Bytes }
 import ./names { Category, Song }
 import ./refusal { Refusal }
 import ./rotation { Rotation }
@@ -27,7 +28,34 @@ pub type Station {
   pub readonly plays: Map<Song, List<Int>> = Map(),
 }
 
+// A Station as a checkpoint saves it.
+pub type Snapshot {
+  orders: Map<Category, List<Song>>,
+  unaired: List<Song>,
+  hour: Hour,
+  plays: Map<Song, List<Int>>,
+}
+
+pub Snapshot is Bytes
+
 pub fn Station.new() -> Station { Station { rotation: Rotation.new() } }
+
+// The rotation is rebuilt by its own rules, so this fails if the snapshot breaks one.
+pub fn Station.restore(take snapshot: Snapshot) -> Station {
+  Snapshot { orders, unaired, hour, plays } = take snapshot
+  var rotation = Rotation.new()
+  for category, songs in orders {
+    for song in songs { rotation.add(song, category) }
+  }
+
+  rotation.schedule(unaired)
+  Station { rotation, hour, plays }
+}
+
+pub fn Station.snapshot(self) -> Snapshot {
+  unaired = @hour.picks.filter(song => @rotation.is_scheduled(song))
+  Snapshot { orders: @orders(), unaired, hour: @hour, plays: @plays }
+}
 
 pub fn Station.has_aired(self, song: Song, hour: Int) -> Bool {
   @plays.get(song) is some(hours) and hours.has(hour)

@@ -38,3 +38,15 @@ test "a song keeps its plays when it's retired and added again" {
   station.apply(:add("a", "gold"))
   expect station.plays["a"] == [1]
 }
+
+test "a snapshot from the middle of an hour restores all of it" {
+  station = mid_hour()
+  expect Station.restore(station.snapshot()) == station
+}
+
+test "a snapshot that breaks a rule isn't restored" {
+  snapshot = mid_hour().snapshot()
+  expect Station.restore(Snapshot { ..snapshot, unaired: ["a"] }) fails :not_from_the_front
+  twice = Snapshot { ..snapshot, orders: Map.of_pairs([("hits", ["b", "a", "b"])]) }
+  expect Station.restore(twice) fails :already_active("b", "hits")
+}
