@@ -1,5 +1,8 @@
 // These tests run the real main on a simulated machine.
-import server/scenarios { CommandResult, run_command, start_command, write_file }
+import server/scenarios {
+  CommandResult, check_all_or_nothing, check_concurrent, power_loss, read_file_bytes, remove_file,
+  run_command, set_disk_fault, start_command, write_file,
+}
 
 fn rotation(arguments: Str) -> CommandResult { run_command("data {arguments}") }
 
@@ -187,5 +190,102 @@ test "output that's lost exits with 3" with scenarios {
     process = start_command("data show")
     process.close_output()
     expect process.wait_for_exit(1m) == 3
+  })
+}
+
+test "after a power cut mid-hour, the unaired songs are first in line" with scenarios {
+  with_station(() => {
+    expect rotation("schedule hits gold hits hits") == printed("1 a\n1 x\n1 b\n1 c\n")
+    expect rotation("confirm 1 b") == printed("confirmed\n")
+    power_loss()
+
+    // The deck played x too, but the power failed before it could say so.
+    write_file("deck", "1 b\n1 x\n")
+    expect rotation("replay deck") == printed("1 confirmed, 1 already confirmed, 0 refused\n")
+    power_loss()
+    expect rotation("schedule hits hits gold hits") == printed("2 a\n2 c\n2 y\n2 b\n")
+  })
+}
+
+// Every command that writes, and whether it's run with an hour on air.
+table Write  | arguments: Str            | is_mid_hour: Bool {
+  add        | "data add hits d e"       | false
+  retire     | "data retire a x"         | false
+  move       | "data move c 1"           | false
+  first_hour | "data schedule hits gold" | false
+  next_hour  | "data schedule hits hits" | true
+  confirm    | "data confirm 1 b"        | true
+  replay     | "data replay deck"        | true
+  end_hour   | "data end-hour"           | true
+}
+
+const reads: List<Text> = ["data show", "data hour"]
+
+fn start_hour() {
+  expect rotation("schedule hits gold hits") == printed("1 a\n1 x\n1 b\n")
+  write_file("deck", "1 a\n1 x\n")
+}
+
+test "whatever fails, a command is done completely or not at all" with scenarios {
+  set_time_limit(120s)
+  write = each(Write.all)
+  with_station(() => {
+    if write.is_mid_hour { start_hour() }
+    check_all_or_nothing(write.arguments, reads: reads)
+  })
+}
+
+test "whatever fails during init, running it again makes the station" with scenarios {
+  scenarios.run(main, autostart: false, () => check_all_or_nothing("data init", reads: reads))
+}
+
+test "whatever fails during a checkpoint, the hour on air survives" with scenarios {
+  // This name is in the log twice, and the confirmation's third copy makes a checkpoint due.
+  long = "z".repeat(25_000)
+  with_station(() => {
+    expect rotation("add new {long}") == printed("")
+    expect rotation("schedule hits new gold hits").exit_code == 0
+    check_all_or_nothing("data confirm 1 {long}", reads: reads)
+  })
+}
+
+test "two commands at once act as if one ran after the other" with scenarios {
+  set_time_limit(120s)
+  write = each(Write.all)
+  other = each("data show", "data add hits f", "data schedule gold", "data confirm 1 a")
+  with_station(() => {
+    if write.is_mid_hour { start_hour() }
+    check_concurrent(write.arguments, other, reads: reads)
+  })
+}
+
+test "a full disk doesn't confirm a play" with scenarios {
+  with_station(() => {
+    start_hour()
+    before = rotation("show")
+    set_disk_fault(:full)
+    failed = rotation("confirm 1 a")
+    expect failed.exit_code == 2 and failed.stdout == ""
+
+    set_disk_fault(:ok)
+    expect rotation("show") == before
+    expect rotation("confirm 1 a") == printed("confirmed\n")
+  })
+}
+
+test "a damaged or lost log is reported, and never taken for an empty station" with scenarios {
+  with_station(() => {
+    start_hour()
+    var log = read_file_bytes("data/rotation.0") else panic("the log is in this file")
+    at = log.find_bytes("hits") else panic("the first add is in the log")
+    log[at] = 'f'
+    if each(true, false) {
+      write_file("data/rotation.0", log)
+    } else {
+      remove_file("data/rotation.0")
+    }
+
+    result = rotation(each("show", "confirm 1 a", "init"))
+    expect result.exit_code == 2 and result.stdout == "" and result.stderr.contains("damaged")
   })
 }

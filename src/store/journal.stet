@@ -33,6 +33,14 @@ pub fn create(folder: Path) {
 }
 
 pub fn read(folder: Path) -> Station {
+  read_without_writing(folder) catch error.Error { cause: :missing, .. } {
+    // One of the log's files is missing. Opening it tells a `create` that was cut short, which it
+    // finishes, from real damage, which it reports.
+    update(folder, (edit transaction) => transaction.station)
+  }
+}
+
+fn read_without_writing(folder: Path) -> Station {
   _lock = lock_station(folder, shared: true)
   var station = Station.new()
   wal.read(folder, log_name, record => replay(edit station, record))
