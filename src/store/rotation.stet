@@ -59,6 +59,8 @@ pub fn Rotation.add(edit self, song: Song, category: Category) {
     other == category or @order_of(other) == (old self).order_of(other)
   }
 
+  claim every name: Category { @scheduled_in(name) == (old self).scheduled_in(name) }
+
   if @is_mid_hour() { fail Refusal.mid_hour }
   if @homes.get(song) is some(home) { fail Refusal.already_active(song, home) }
 
@@ -74,6 +76,8 @@ pub fn Rotation.retire(edit self, song: Song) {
       @order_of(category) == (old self).order_of(category).filter(other => other != song)
     }
   }
+
+  claim every name: Category { @scheduled_in(name) == (old self).scheduled_in(name) }
 
   if @is_mid_hour() { fail Refusal.mid_hour }
   category = @homes.get(song) else fail Refusal.not_active(song)
@@ -111,6 +115,9 @@ pub fn Rotation.move_to(edit self, song: Song, position: Int) {
     @order_of(category).filter(other => other != song)
       == (old self).order_of(category).filter(other => other != song)
   }
+
+  claim identical(@homes, old @homes)
+  claim every name: Category { @scheduled_in(name) == (old self).scheduled_in(name) }
 
   if @is_mid_hour() { fail Refusal.mid_hour }
   category = @homes.get(song) else fail Refusal.not_active(song)
