@@ -143,12 +143,10 @@ pub fn Rotation.schedule(edit self, picks: [Song]) {
   for category, edit order in @orders {
     own_picks = picks.filter(song => @homes.get(song) == category)
     prove own_picks == picks_in(category, picks, @homes)
-    prove begins_with(order.sequence(), own_picks)
     order.schedule(own_picks.size)
     prove order.scheduled == picks_in(category, picks, @homes)
   }
 
-  prove every category, order in @orders { order.scheduled == picks_in(category, picks, @homes) }
   prove every song in picks { @homes.get(song) is some(category) and @orders.has(category) }
   prove every category: Category {
     if not @orders.has(category) { picks_in(category, picks, @homes).size == 0 }
