@@ -17,3 +17,20 @@
    categories, in the order in which they had been scheduled.
 5. Retiring a song doesn't change the relative order of the rest.
 6. What a command has reported as done survives a power cut, and no command is ever half done.
+
+## Other rules
+- A song is known by its name, which is compared exactly, including its case. Song and category
+  names are printable text with no space at either end.
+- A song is in one category at a time. To change its category, retire it and add it again. It keeps
+  its record of plays.
+- A category comes with its first song, and goes with its last. `show` lists categories by name.
+- Hours are numbered from 1 in the order that they're scheduled, and have nothing to do with the
+  clock. An hour ends by itself when its last song is confirmed.
+- A restart doesn't end the hour on air, so its plays can still be confirmed.
+- Plays may be confirmed in any order, and songs go to the back in that order.
+- If `add` or `retire` refuses one of its songs, it changes none of them.
+- `replay` reports each line that it refuses, keeps the other lines, and exits with 1. It skips blank
+  lines, and accepts CR LF and a byte-order mark.
+- A last line with no line ending is refused if it could be the start of another song's name in the
+  latest hour, since a power cut may have torn it.
+- A command that finds another one using the station waits for it.
