@@ -131,7 +131,7 @@ pub fn Rotation.move_to(edit self, song: Song, position: Int) {
 // Schedules `picks` in place of whatever was scheduled. The scheduler proposes them, and this
 // checks that they come from the front of each category, in order.
 pub fn Rotation.schedule(edit self, picks: [Song]) {
-  claim succeeds == (old self).are_at_the_front(picks)
+  claim succeeds == (old self).has_at_the_front(picks)
   claim if fails { identical(self, old self) }
   claim every category: Category { @order_of(category) == (old self).order_of(category) }
   claim if succeeds {
@@ -154,21 +154,25 @@ pub fn Rotation.schedule(edit self, picks: [Song]) {
 }
 
 fn Rotation.are_at_the_front(self, picks: [Song]) -> Bool {
-  claim result
-    == ((every song in picks { @homes.has(song) }) and every category, order in @orders {
-      begins_with(order.sequence(), picks_in(category, picks, @homes))
-    })
+  claim result == @has_at_the_front(picks)
 
   picks.all(song => @homes.has(song)) and @orders.all((category, order) => {
     order.songs().starts_with(picks.filter(song => @homes.get(song) == category))
   })
 }
 
+// Every pick is an active song, and each category's picks are the first songs of its order.
+pub spec fn Rotation.has_at_the_front(self, picks: [Song]) -> Bool {
+  (every song in picks { @homes.has(song) }) and every category, order in @orders {
+    begins_with(order.sequence(), picks_in(category, picks, @homes))
+  }
+}
+
 spec fn begins_with(songs: [Song], front: [Song]) -> Bool {
   front.size <= songs.size and songs[..front.size] == front
 }
 
-spec fn picks_in(category: Category, picks: [Song], homes: Map<Song, Category>) -> [Song] {
+pub spec fn picks_in(category: Category, picks: [Song], homes: Map<Song, Category>) -> [Song] {
   picks.filter(song => homes.get(song) == category)
 }
 

@@ -4,7 +4,7 @@ pub module
 import bytes { Bytes }
 import ./names { Category, Song }
 import ./refusal { Refusal }
-import ./rotation { Rotation }
+import ./rotation { Rotation, picks_in }
 
 pub type Change =
   | add(Song, Category)
@@ -67,22 +67,77 @@ pub fn Station.outcome(self, pick: Song) -> Outcome {
   if @rotation.is_scheduled(pick) { :scheduled } else { :returned }
 }
 
+// Says exactly which changes are accepted.
+pub spec fn Station.allows(self, change: Change) -> Bool {
+  match change {
+    :add(song, _) => not @rotation.is_mid_hour() and not @rotation.homes.has(song)
+    :retire(song) => not @rotation.is_mid_hour() and @rotation.homes.has(song)
+    :move_to(song, position) => not @rotation.is_mid_hour()
+      and @rotation.homes.get(song) is some(home)
+      and 1 <= position <= @rotation.order_of(home).size
+    :schedule(picks) => @rotation.has_at_the_front(picks)
+    :confirm(hour, song) => hour == @hour.number and @rotation.is_scheduled(song)
+    :end_hour => true
+  }
+}
+
+// Says what a change does to one category's order.
+pub spec fn is_right_order(
+  before: Rotation,
+  change: Change,
+  after: Rotation,
+  category: Category,
+) -> Bool {
+  was = before.order_of(category)
+  now = after.order_of(category)
+  match change {
+    :add(song, home) => now == if home == category { was + [song] } else { was }
+    :retire(song) => now == was.filter(other => other != song)
+    :move_to(song, position) => if before.homes.get(song) == category {
+      now.get(position - 1) == song
+        and now.filter(other => other != song) == was.filter(other => other != song)
+    } else {
+      now == was
+    }
+    :confirm(_, song) => if before.homes.get(song) == category {
+      now == was.filter(other => other != song) + [song]
+    } else {
+      now == was
+    }
+    :schedule(_) | :end_hour => now == was
+  }
+}
+
+// Says which of a category's songs are still to air after a change.
+pub spec fn scheduled_after(before: Rotation, change: Change, category: Category) -> [Song] {
+  match change {
+    :schedule(picks) => picks_in(category, picks, before.homes)
+    :confirm(_, song) => before.scheduled_in(category).filter(other => other != song)
+    :add(_, _) | :retire(_) | :move_to(_, _) | :end_hour => []
+  }
+}
+
 // Every change goes through here, whether it comes from a command or from the log.
 pub fn Station.apply(edit self, change: Change) {
+  claim succeeds == (old self).allows(change)
   claim if fails { identical(self, old self) }
+  claim if succeeds {
+    every category: Category { is_right_order(old @rotation, change, @rotation, category) }
+  }
 
-  // A confirmation counts exactly when its song is waiting to air in its hour.
-  claim if change is :confirm(hour, song) {
-    succeeds == (hour == old @hour.number and (old @rotation).is_scheduled(song))
+  claim if succeeds {
+    every category: Category {
+      @rotation.scheduled_in(category) == scheduled_after(old @rotation, change, category)
+    }
   }
 
   claim if succeeds and change is :confirm(_, song) { not @rotation.is_scheduled(song) }
 
-  // Nothing but a play or a programmer's edit changes an order.
-  claim if change is :schedule(_) | :end_hour {
-    every category: Category {
-      @rotation.order_of(category) == (old @rotation).order_of(category)
-    }
+  // Only a schedule begins an hour.
+  claim if succeeds and change is :schedule(picks) {
+    @hour.number == old @hour.number + 1 and @hour.picks == picks
+  } else {
+    identical(@hour, old @hour)
   }
 
   match change {
