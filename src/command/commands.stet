@@ -62,7 +62,7 @@ fn save(folder: Path, changes: [Change]) -> Output {
 
 fn schedule(folder: Path, clock: [Category]) -> Output {
   journal.update(folder, (edit transaction) => {
-    transaction.apply(:schedule(planner.plan(transaction.station.rotation, clock)))
+    planner.schedule(edit transaction, clock)
     Output { text: listings.playlist(transaction.station.hour) }
   })
 }

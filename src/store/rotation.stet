@@ -168,7 +168,7 @@ pub spec fn Rotation.has_at_the_front(self, picks: [Song]) -> Bool {
   }
 }
 
-spec fn begins_with(songs: [Song], front: [Song]) -> Bool {
+pub spec fn begins_with(songs: [Song], front: [Song]) -> Bool {
   front.size <= songs.size and songs[..front.size] == front
 }
 
