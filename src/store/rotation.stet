@@ -35,6 +35,17 @@ pub fn Rotation.songs(self, category: Category) -> List<Song> {
   if @orders.get(category) is some(order) { order.songs() } else { [] }
 }
 
+pub fn Rotation.songs_by_category(self) -> Map<Category, List<Song>> {
+  claim every category: Category {
+    result.has(category) == @orders.has(category)
+      and if result.get(category) is some(songs) { songs == @order_of(category) }
+  }
+
+  var songs = Map<Category, List<Song>>()
+  for category, order in @orders { songs[category] = order.songs() }
+  songs
+}
+
 pub fn Rotation.is_scheduled(self, song: Song) -> Bool {
   claim result == (@homes.get(song) is some(category) and @scheduled_in(category).has(song))
 

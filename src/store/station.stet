@@ -1,6 +1,8 @@
 // All that the station keeps: the rotation, the latest hour, and when each song was played.
 pub module
 
+part station_lemmas
+
 import bytes { Bytes }
 import ./names { Category, Song }
 import ./refusal { Refusal }
@@ -27,6 +29,15 @@ pub type Station {
   pub readonly hour: Hour = Hour {},
   pub readonly plays: Map<Song, List<Int>> = Map(),
 }
+  claim follows_picks(@rotation, @hour.picks)
+
+// The scheduled songs are among the hour's picks, in the order in which they were picked.
+pub spec fn follows_picks(rotation: Rotation, picks: [Song]) -> Bool {
+  every category: Category {
+    rotation.scheduled_in(category)
+      == picks.filter(song => rotation.scheduled_in(category).has(song))
+  }
+}
 
 // A Station as a checkpoint saves it.
 pub type Snapshot {
@@ -37,6 +48,9 @@ pub type Snapshot {
 }
 
 pub Snapshot is Bytes
+
+// The parts of a snapshot contradict each other.
+pub type BadSnapshot {}
 
 pub fn Station.new() -> Station { Station { rotation: Rotation.new() } }
 
@@ -49,12 +63,15 @@ pub fn Station.restore(take snapshot: Snapshot) -> Station {
   }
 
   rotation.schedule(unaired)
+  if hour.picks.filter(song => rotation.is_scheduled(song)) != unaired { fail BadSnapshot {} }
+
+  proof unaired_follow_picks(rotation, hour.picks)
   Station { rotation, hour, plays }
 }
 
 pub fn Station.snapshot(self) -> Snapshot {
   unaired = @hour.picks.filter(song => @rotation.is_scheduled(song))
-  Snapshot { orders: @orders(), unaired, hour: @hour, plays: @plays }
+  Snapshot { orders: @rotation.songs_by_category(), unaired, hour: @hour, plays: @plays }
 }
 
 pub fn Station.has_aired(self, song: Song, hour: Int) -> Bool {
@@ -141,26 +158,40 @@ pub fn Station.apply(edit self, change: Change) {
   }
 
   match change {
-    :add(song, category) => {
-      @rotation.add(song, category)
-      if not @plays.has(song) { @plays[song] = [] }
-    }
-    :retire(song) => @rotation.retire(song)
-    :move_to(song, position) => @rotation.move_to(song, position)
-    :schedule(picks) => {
-      @rotation.schedule(picks)
-      @hour = Hour { number: @hour.number + 1, picks, orders: @orders() }
-    }
-    :confirm(hour, song) => {
-      if hour != @hour.number or not @rotation.is_scheduled(song) {
-        fail @why_unconfirmable(hour, song)
-      }
-
-      @rotation.confirm(song)
-      @plays.get_or_insert(song, []).push(hour)
-    }
-    :end_hour => @rotation.end_hour()
+    :add(song, category) => @add(song, category)
+    :retire(song) => @retire(song)
+    :move_to(song, position) => @move_to(song, position)
+    :schedule(picks) => @schedule(picks)
+    :confirm(hour, song) => @confirm(hour, song)
+    :end_hour => @end_hour()
   }
+}
+
+fn Station.add(edit self, song: Song, category: Category) {
+  @rotation.add(song, category)
+  if not @plays.has(song) { @plays[song] = [] }
+}
+
+fn Station.retire(edit self, song: Song) { @rotation.retire(song) }
+
+fn Station.move_to(edit self, song: Song, position: Int) { @rotation.move_to(song, position) }
+
+fn Station.end_hour(edit self) { @rotation.end_hour() }
+
+fn Station.schedule(edit self, picks: List<Song>) {
+  @rotation.schedule(picks)
+  @hour = Hour { number: @hour.number + 1, picks, orders: @rotation.songs_by_category() }
+  proof all_follow_picks(@rotation, picks)
+}
+
+fn Station.confirm(edit self, hour: Int, song: Song) {
+  if hour != @hour.number or not @rotation.is_scheduled(song) {
+    fail @why_unconfirmable(hour, song)
+  }
+
+  @rotation.confirm(song)
+  @plays.get_or_insert(song, []).push(hour)
+  proof rest_follow_picks(old @rotation, @rotation, @hour.picks, song)
 }
 
 fn Station.why_unconfirmable(self, hour: Int, song: Song) -> Refusal {
@@ -169,10 +200,4 @@ fn Station.why_unconfirmable(self, hour: Int, song: Song) -> Refusal {
   if hour < @hour.number or @hour.picks.has(song) { return :hour_is_over(hour, song) }
 
   :not_scheduled(song)
-}
-
-fn Station.orders(self) -> Map<Category, List<Song>> {
-  var orders = Map<Category, List<Song>>()
-  for category, order in @rotation.orders { orders[category] = order.songs() }
-  orders
 }

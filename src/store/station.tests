@@ -50,3 +50,9 @@ test "a snapshot that breaks a rule isn't restored" {
   twice = Snapshot { ..snapshot, orders: Map.of_pairs([("hits", ["b", "a", "b"])]) }
   expect Station.restore(twice) fails :already_active("b", "hits")
 }
+
+test "a snapshot whose unaired songs aren't its hour's picks, in order, isn't restored" {
+  snapshot = mid_hour().snapshot()
+  hour = Hour { ..snapshot.hour, picks: each(["a", "b"], ["a", "c", "b"], ["b", "c", "b"]) }
+  expect Station.restore(Snapshot { ..snapshot, hour, unaired: ["b", "c"] }) fails BadSnapshot {}
+}
