@@ -31,12 +31,28 @@ pub type Station {
 }
   claim follows_picks(@rotation, @hour.picks)
 
+  // While an hour is on air, its scheduled songs are exactly the picks that haven't aired.
+  claim if @rotation.is_mid_hour() {
+    every pick in @hour.picks {
+      @rotation.is_scheduled(pick) != hours_of(pick, @plays).has(@hour.number)
+    }
+  }
+
+  // No play counts twice, and none is in an hour that hasn't begun.
+  claim every _, hours in @plays {
+    every at, hour in hours { hour <= @hour.number and (at == 0 or hours[at - 1] < hour) }
+  }
+
 // The scheduled songs are among the hour's picks, in the order in which they were picked.
 pub spec fn follows_picks(rotation: Rotation, picks: [Song]) -> Bool {
   every category: Category {
     rotation.scheduled_in(category)
       == picks.filter(song => rotation.scheduled_in(category).has(song))
   }
+}
+
+pub spec fn hours_of(song: Song, plays: Map<Song, List<Int>>) -> [Int] {
+  if plays.get(song) is some(hours) { hours } else { [] }
 }
 
 // A Station as a checkpoint saves it.
@@ -64,9 +80,29 @@ pub fn Station.restore(take snapshot: Snapshot) -> Station {
 
   rotation.schedule(unaired)
   if hour.picks.filter(song => rotation.is_scheduled(song)) != unaired { fail BadSnapshot {} }
+  if not plays.all((_, hours) => is_history(hours, hour.number)) { fail BadSnapshot {} }
+  if rotation.is_mid_hour()
+      and hour.picks.any(
+        pick => rotation.is_scheduled(pick) == is_played(plays, pick, hour.number)
+      ) {
+    fail BadSnapshot {}
+  }
 
   proof unaired_follow_picks(rotation, hour.picks)
   Station { rotation, hour, plays }
+}
+
+// Each hour has to be later than the one before it, and none after `latest`.
+fn is_history(hours: [Int], latest: Int) -> Bool {
+  for at, hour in hours {
+    if hour > latest or (at > 0 and hour <= hours[at - 1]) { return false }
+  }
+
+  true
+}
+
+fn is_played(plays: Map<Song, List<Int>>, song: Song, hour: Int) -> Bool {
+  plays.get(song) is some(hours) and hours.has(hour)
 }
 
 pub fn Station.snapshot(self) -> Snapshot {
@@ -74,9 +110,7 @@ pub fn Station.snapshot(self) -> Snapshot {
   Snapshot { orders: @rotation.songs_by_category(), unaired, hour: @hour, plays: @plays }
 }
 
-pub fn Station.has_aired(self, song: Song, hour: Int) -> Bool {
-  @plays.get(song) is some(hours) and hours.has(hour)
-}
+pub fn Station.has_aired(self, song: Song, hour: Int) -> Bool { is_played(@plays, song, hour) }
 
 // Says what has become of one of the latest hour's picks.
 pub fn Station.outcome(self, pick: Song) -> Outcome {
@@ -150,6 +184,13 @@ pub fn Station.apply(edit self, change: Change) {
 
   claim if succeeds and change is :confirm(_, song) { not @rotation.is_scheduled(song) }
 
+  // Only a confirmation records a play, and no play is ever forgotten.
+  claim every song: Song {
+    hours_of(song, @plays)
+      == hours_of(song, old @plays)
+        + if succeeds and change is :confirm(hour, aired) and aired == song { [hour] } else { [] }
+  }
+
   // Only a schedule begins an hour.
   claim if succeeds and change is :schedule(picks) {
     @hour.number == old @hour.number + 1 and @hour.picks == picks
@@ -195,6 +236,9 @@ fn Station.confirm(edit self, hour: Int, song: Song) {
 }
 
 fn Station.why_unconfirmable(self, hour: Int, song: Song) -> Refusal {
+  // The deck takes this one for success, so it mustn't hide a play that was never recorded.
+  claim (result is :already_confirmed(_, _)) == (1 <= hour and hours_of(song, @plays).has(hour))
+
   if not 1 <= hour <= @hour.number { return :no_such_hour(hour) }
   if @has_aired(song, hour) { return :already_confirmed(hour, song) }
   if hour < @hour.number or @hour.picks.has(song) { return :hour_is_over(hour, song) }

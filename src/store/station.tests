@@ -56,3 +56,12 @@ test "a snapshot whose unaired songs aren't its hour's picks, in order, isn't re
   hour = Hour { ..snapshot.hour, picks: each(["a", "b"], ["a", "c", "b"], ["b", "c", "b"]) }
   expect Station.restore(Snapshot { ..snapshot, hour, unaired: ["b", "c"] }) fails BadSnapshot {}
 }
+
+test "a snapshot whose plays contradict its hour isn't restored" {
+  var snapshot = mid_hour().snapshot()
+
+  // A play counts twice, is in a later hour, is missing, or is of a song that's still to air.
+  (song, hours): (Song, List<Int>) = each(("a", [1, 1]), ("c", [2]), ("a", []), ("b", [1]))
+  snapshot.plays[song] = hours
+  expect Station.restore(snapshot) fails BadSnapshot {}
+}
