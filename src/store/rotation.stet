@@ -18,6 +18,9 @@ pub type Rotation {
     every song in order.sequence() { @homes.get(song) == category }
   }
 
+  // A category goes with its last song.
+  claim every _, order in @orders { order.sequence().size > 0 }
+
 pub spec fn Rotation.order_of(self, category: Category) -> [Song] {
   if @orders.get(category) is some(order) { order.sequence() } else { [] }
 }
@@ -28,6 +31,68 @@ pub spec fn Rotation.scheduled_in(self, category: Category) -> [Song] {
 
 pub fn Rotation.new() -> Rotation { Rotation {} }
 
+// Rebuilds a rotation by its own rules, with nothing scheduled. Fails if a song is listed twice.
+pub fn Rotation.from_orders(orders: Map<Category, List<Song>>) -> Rotation {
+  claim if succeeds {
+    every category: Category {
+      result.order_of(category) == songs_in(category, orders)
+        and result.scheduled_in(category).size == 0
+    }
+  }
+
+  // Any rotation's orders are accepted.
+  claim every original: Rotation {
+    if original.has_orders(orders) { succeeds }
+  }
+
+  var rotation = Rotation.new()
+  for category, songs in orders {
+    invariant every name: Category { rotation.scheduled_in(name).size == 0 }
+    invariant every name: Category {
+      rotation.order_of(name) == if _rest.has(name) { [] } else { songs_in(name, orders) }
+    }
+
+    rotation.add_all(songs, category)
+  }
+
+  rotation
+}
+
+fn Rotation.add_all(edit self, songs: [Song], category: Category) {
+  proved require every name: Category { @scheduled_in(name).size == 0 }
+  claim every name: Category { @scheduled_in(name).size == 0 }
+  claim if succeeds { @order_of(category) == (old self).order_of(category) + songs }
+  claim every other: Category {
+    other == category or @order_of(other) == (old self).order_of(other)
+  }
+
+  claim if every song in songs { songs.count_of(song) == 1 and not (old @homes).has(song) } {
+    succeeds
+  }
+
+  for at, song in songs {
+    invariant every name: Category { @scheduled_in(name).size == 0 }
+    invariant @order_of(category) == (old self).order_of(category) + songs[..at]
+    invariant every other: Category {
+      other == category or @order_of(other) == (old self).order_of(other)
+    }
+
+    invariant every other: Song {
+      @homes.has(other) == ((old @homes).has(other) or songs[..at].has(other))
+    }
+
+    @add(song, category)
+  }
+}
+
+pub spec fn songs_in(category: Category, orders: Map<Category, List<Song>>) -> [Song] {
+  if orders.get(category) is some(songs) { songs } else { [] }
+}
+
+pub spec fn Rotation.has_orders(self, orders: Map<Category, List<Song>>) -> Bool {
+  every category: Category { @order_of(category) == songs_in(category, orders) }
+}
+
 // Returns a category's order, which is empty if there's no such category.
 pub fn Rotation.songs(self, category: Category) -> List<Song> {
   claim result == @order_of(category)
@@ -36,10 +101,7 @@ pub fn Rotation.songs(self, category: Category) -> List<Song> {
 }
 
 pub fn Rotation.songs_by_category(self) -> Map<Category, List<Song>> {
-  claim every category: Category {
-    result.has(category) == @orders.has(category)
-      and if result.get(category) is some(songs) { songs == @order_of(category) }
-  }
+  claim @has_orders(result)
 
   var songs = Map<Category, List<Song>>()
   for category, order in @orders { songs[category] = order.songs() }
@@ -99,6 +161,10 @@ pub fn Rotation.retire(edit self, song: Song) {
   prove order.sequence() == before.filter(other => other != song)
   prove every other in order.sequence() { other != song and before.has(other) }
   prove every other in order.sequence() { @homes.get(other) == category }
+  prove every other, home in @homes {
+    other == song or home != category or order.sequence().has(other)
+  }
+
   if order.waiting.is_empty() { _ = @orders.swap_remove(category) }
   prove every name, each_order in @orders {
     every other in each_order.sequence() { other != song and @homes.get(other) == name }

@@ -73,11 +73,7 @@ pub fn Station.new() -> Station { Station { rotation: Rotation.new() } }
 // The rotation is rebuilt by its own rules, so this fails if the snapshot breaks one.
 pub fn Station.restore(take snapshot: Snapshot) -> Station {
   Snapshot { orders, unaired, hour, plays } = take snapshot
-  var rotation = Rotation.new()
-  for category, songs in orders {
-    for song in songs { rotation.add(song, category) }
-  }
-
+  var rotation = Rotation.from_orders(orders)
   rotation.schedule(unaired)
   if hour.picks.filter(song => rotation.is_scheduled(song)) != unaired { fail BadSnapshot {} }
   if not plays.all((_, hours) => is_history(hours, hour.number)) { fail BadSnapshot {} }
