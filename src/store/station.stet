@@ -65,6 +65,13 @@ pub type Snapshot {
 
 pub Snapshot is Bytes
 
+pub spec fn Snapshot.is_of(self, station: Station) -> Bool {
+  station.rotation.has_orders(@orders)
+    and @unaired == station.hour.picks.filter(song => station.rotation.is_scheduled(song))
+    and identical(@hour, station.hour)
+    and identical(@plays, station.plays)
+}
+
 // The parts of a snapshot contradict each other.
 pub type BadSnapshot {}
 
@@ -72,9 +79,18 @@ pub fn Station.new() -> Station { Station { rotation: Rotation.new() } }
 
 // The rotation is rebuilt by its own rules, so this fails if the snapshot breaks one.
 pub fn Station.restore(take snapshot: Snapshot) -> Station {
+  // A snapshot of any station is accepted, and gives that station.
+  claim every original: Station {
+    if (old snapshot).is_of(original) { succeeds and result == original }
+  }
+
   Snapshot { orders, unaired, hour, plays } = take snapshot
   var rotation = Rotation.from_orders(orders)
+  proof unaired_fit(old snapshot, rotation)
+  spec rebuilt = rotation
   rotation.schedule(unaired)
+  proof rotation_is_restored(old snapshot, rebuilt, rotation)
+
   if hour.picks.filter(song => rotation.is_scheduled(song)) != unaired { fail BadSnapshot {} }
   if not plays.all((_, hours) => is_history(hours, hour.number)) { fail BadSnapshot {} }
   if rotation.is_mid_hour()
@@ -102,8 +118,15 @@ fn is_played(plays: Map<Song, List<Int>>, song: Song, hour: Int) -> Bool {
 }
 
 pub fn Station.snapshot(self) -> Snapshot {
+  claim result.is_of(self)
+
   unaired = @hour.picks.filter(song => @rotation.is_scheduled(song))
   Snapshot { orders: @rotation.songs_by_category(), unaired, hour: @hour, plays: @plays }
+}
+
+// A checkpoint loses nothing, even in the middle of an hour, and is never refused.
+pub proof fn snapshot_restores(station: Station) {
+  claim Station.restore(station.snapshot()) == station
 }
 
 pub fn Station.has_aired(self, song: Song, hour: Int) -> Bool { is_played(@plays, song, hour) }
