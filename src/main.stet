@@ -7,6 +7,7 @@ import error
 import io
 import system
 import command/commands { Command }
+import store/journal { Journal, usual_checkpoint_bytes }
 import store/refusal { Refusal }
 
 // Keeps a radio station's category rotations in the folder DIR.
@@ -18,9 +19,12 @@ fn report(exit_code: u8, message: Str) -> u8 {
   io.report(exit_code, "rotation: {system.unquoted_line(message)}")
 }
 
-fn main() -> u8 {
+fn main() -> u8 { run(usual_checkpoint_bytes) }
+
+fn run(checkpoint_bytes: Int) -> u8 {
   options = cli.read<Options>("rotation") catch e { return cli.report(e) }
-  output = commands.run(options.folder.path(), options.command) catch e {
+  journal = Journal { folder: options.folder.path(), checkpoint_bytes }
+  output = commands.run(journal, options.command) catch e {
     return match e {
       Refusal(refusal) => report(1, refusal.message())
       io.Error(problem) => report(2, "{problem}")

@@ -1,7 +1,8 @@
 // These tests run the real main on a simulated machine.
+import server/wal
 import server/scenarios {
-  CommandResult, check_all_or_nothing, check_concurrent, power_loss, read_file_bytes, remove_file,
-  run_command, set_disk_fault, start_command, write_file,
+  CommandResult, check_all_or_nothing, check_concurrent, main_host, power_loss, read_file_bytes,
+  remove_file, run_command, set_disk_fault, start_command, write_file,
 }
 
 fn rotation(arguments: Str) -> CommandResult { run_command("data {arguments}") }
@@ -15,11 +16,38 @@ fn refused(message: Str) -> CommandResult {
 // Runs a scene with a station that has a, b and c in hits, and x and y in gold.
 fn with_station(scene: fn()) {
   scenarios.run(main, autostart: false, () => {
-    created = "journal: rotation wasn't in data, so a new empty one was created there\n"
-    expect rotation("init") == CommandResult { stderr: created }
-    expect rotation("add hits a b c") == printed("")
-    expect rotation("add gold x y") == printed("")
+    make_station()
     scene()
+  })
+}
+
+// The same, but a checkpoint is due after every few commands that write.
+fn with_checkpoints(scene: fn()) {
+  scenarios.run(checkpointing_main, autostart: false, () => {
+    make_station()
+    scene()
+  })
+}
+
+fn checkpointing_main() -> u8 { run(checkpoint_bytes: 1) }
+
+fn make_station() {
+  created = "journal: rotation wasn't in data, so a new empty one was created there\n"
+  expect rotation("init") == CommandResult { stderr: created }
+  expect rotation("add hits a b c") == printed("")
+  expect rotation("add gold x y") == printed("")
+}
+
+// A checkpoint starts the log afresh, so nothing else changes this.
+fn first_record() -> List<u8> {
+  main_host().run_function(() => {
+    var records = List<List<u8>>()
+    wal.read("data", "rotation", record => {
+      records.push(copy record)
+      true
+    })
+
+    records[0]
   })
 }
 
@@ -239,14 +267,27 @@ test "whatever fails during init, running it again makes the station" with scena
   scenarios.run(main, autostart: false, () => check_all_or_nothing("data init", reads: reads))
 }
 
-test "whatever fails during a checkpoint, the hour on air survives" with scenarios {
-  // This name is in the log twice, and the confirmation's third copy makes a checkpoint due.
+// Returns a confirmation that makes a checkpoint due, by putting a long name in the log a third
+// time.
+fn prepare_checkpoint() -> Text {
   long = "z".repeat(25_000)
+  expect rotation("add new {long}") == printed("")
+  expect rotation("schedule hits new gold hits").exit_code == 0
+  "confirm 1 {long}"
+}
+
+test "a checkpoint is made once the log has grown" with scenarios {
   with_station(() => {
-    expect rotation("add new {long}") == printed("")
-    expect rotation("schedule hits new gold hits").exit_code == 0
-    check_all_or_nothing("data confirm 1 {long}", reads: reads)
+    before = first_record()
+    command = prepare_checkpoint()
+    expect first_record() == before
+    expect rotation(command) == printed("confirmed\n")
+    expect first_record() != before
   })
+}
+
+test "whatever fails during a checkpoint, the hour on air survives" with scenarios {
+  with_station(() => check_all_or_nothing("data {prepare_checkpoint()}", reads: reads))
 }
 
 test "two commands at once act as if one ran after the other" with scenarios {
@@ -408,23 +449,48 @@ fn command_for(step: Step, hour: Int) -> Text? {
   }
 }
 
+// Returns how many checkpoints were made with songs still to air.
+fn compare_with_model(steps: [Step]) -> Int {
+  var model = Model {}, checkpoints = 0
+  for step in steps {
+    first = first_record()
+    if command_for(step, model.hour) is some(command) {
+      result = rotation(command)
+      if model.perform(step) is some(stdout) {
+        expect result == printed(stdout)
+      } else {
+        expect result.exit_code == 1 and result.stdout == ""
+      }
+    } else {
+      power_loss()
+    }
+
+    expect rotation("show") == printed(model.listing())
+    if first_record() != first and not model.unaired.is_empty() { checkpoints += 1 }
+  }
+
+  checkpoints
+}
+
 test "any run of commands and power cuts matches a plain model" (steps: List<Step>) with scenarios {
   set_time_limit(120s)
-  with_station(() => {
-    var model = Model {}
-    for step in steps {
-      if command_for(step, model.hour) is some(command) {
-        result = rotation(command)
-        if model.perform(step) is some(stdout) {
-          expect result == printed(stdout)
-        } else {
-          expect result.exit_code == 1 and result.stdout == ""
-        }
-      } else {
-        power_loss()
-      }
+  with_station(() => { _ = compare_with_model(steps) })
+}
 
-      expect rotation("show") == printed(model.listing())
-    }
+test "so does any run with frequent checkpoints" (steps: List<Step>) with scenarios {
+  set_time_limit(120s)
+  with_checkpoints(() => { _ = compare_with_model(steps) })
+}
+
+test "checkpoints in the middle of hours match the model" with scenarios {
+  hour: List<Step> = [
+    :schedule(:hits, [:gold, :hits, :hits]),
+    :confirm(:b, is_for_last_hour: false),
+    :confirm(:x, is_for_last_hour: false),
+    :power_cut,
+  ]
+
+  with_checkpoints(() => {
+    expect compare_with_model(List.filled(8, hour).flat_map(steps => steps)) >= 3
   })
 }

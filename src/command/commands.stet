@@ -4,7 +4,7 @@ pub module
 import cli
 import io
 import scheduler/planner
-import store/journal
+import store/journal { Journal }
 import store/names { Category, Song }
 import store/station { Change }
 import ./deck
@@ -33,46 +33,46 @@ pub type Categories = List<Category> where it.size > 0
 // station's lock. `refusals` are the parts that were left out of a command that was otherwise done.
 pub data Output { text: Text = "", refusals: List<Text> = [] }
 
-pub fn run(folder: Path, command: Command) -> Output {
+pub fn run(journal: Journal, command: Command) -> Output {
   match command {
     :init => {
-      journal.create(folder)
+      journal.create()
       Output {}
     }
-    :add(category, songs) => save(folder, songs.map(song => Change.add(song, category)))
-    :retire(songs) => save(folder, songs.map(song => Change.retire(song)))
-    :move(song, position) => save(folder, [:move_to(song, position)])
-    :schedule(clock) => schedule(folder, clock)
-    :confirm(hour, song) => confirm(folder, hour, song)
-    :replay(file) => replay(folder, io.reader_or_stdin(file.path()).read_all())
-    :end_hour => save(folder, [:end_hour])
-    :hour => Output { text: listings.latest_hour(journal.read(folder)) }
-    :show(category) => Output { text: listings.orders(journal.read(folder), category) }
-    :why(song) => Output { text: why.explain(journal.read(folder), song) }
+    :add(category, songs) => save(journal, songs.map(song => Change.add(song, category)))
+    :retire(songs) => save(journal, songs.map(song => Change.retire(song)))
+    :move(song, position) => save(journal, [:move_to(song, position)])
+    :schedule(clock) => schedule(journal, clock)
+    :confirm(hour, song) => confirm(journal, hour, song)
+    :replay(file) => replay(journal, io.reader_or_stdin(file.path()).read_all())
+    :end_hour => save(journal, [:end_hour])
+    :hour => Output { text: listings.latest_hour(journal.read()) }
+    :show(category) => Output { text: listings.orders(journal.read(), category) }
+    :why(song) => Output { text: why.explain(journal.read(), song) }
   }
 }
 
-fn save(folder: Path, changes: [Change]) -> Output {
-  journal.update(folder, (edit transaction) => {
+fn save(journal: Journal, changes: [Change]) -> Output {
+  journal.update((edit transaction) => {
     for change in changes { transaction.apply(change) }
   })
 
   Output {}
 }
 
-fn schedule(folder: Path, clock: [Category]) -> Output {
-  journal.update(folder, (edit transaction) => {
+fn schedule(journal: Journal, clock: [Category]) -> Output {
+  journal.update((edit transaction) => {
     planner.schedule(edit transaction, clock)
     Output { text: listings.playlist(transaction.station.hour) }
   })
 }
 
-fn confirm(folder: Path, hour: Int, song: Song) -> Output {
-  is_new = journal.update(folder, (edit transaction) => deck.confirm(edit transaction, hour, song))
+fn confirm(journal: Journal, hour: Int, song: Song) -> Output {
+  is_new = journal.update((edit transaction) => deck.confirm(edit transaction, hour, song))
   Output { text: if is_new { "confirmed\n" } else { "already confirmed\n" } }
 }
 
-fn replay(folder: Path, file: [u8]) -> Output {
-  tally = journal.update(folder, (edit transaction) => deck.replay(edit transaction, file))
+fn replay(journal: Journal, file: [u8]) -> Output {
+  tally = journal.update((edit transaction) => deck.replay(edit transaction, file))
   Output { text: tally.summary(), refusals: tally.refusals }
 }

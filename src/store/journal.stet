@@ -10,7 +10,10 @@ import ./station { Change, Snapshot, Station }
 const log_name = "rotation"
 
 // Every command replays the log, so it's kept much shorter than a server's would be.
-const checkpoint_bytes = 64 * 1024
+pub const usual_checkpoint_bytes = 64 * 1024
+
+// `checkpoint_bytes` is the least that the log grows between checkpoints. Tests make it small.
+pub data Journal { folder: Path, checkpoint_bytes: Int = usual_checkpoint_bytes }
 
 // All of a command's changes go in one record, so a crash keeps all of them or none.
 type Record = changes(List<Change>) | checkpoint(Snapshot)
@@ -25,36 +28,36 @@ pub fn Transaction.apply(edit self, change: Change) {
 }
 
 // Makes an empty station, and leaves one that's there already as it is.
-pub fn create(folder: Path) {
-  io.make_folders(folder)
-  _lock = io.lock("{folder}/")
+pub fn Journal.create(self) {
+  io.make_folders(@folder)
+  _lock = io.lock("{@folder}/")
   var station = Station.new()
-  _ = open_log(folder, edit station)
+  _ = @open_log(edit station)
 }
 
-pub fn read(folder: Path) -> Station {
-  read_without_writing(folder) catch error.Error { cause: :missing, .. } {
+pub fn Journal.read(self) -> Station {
+  @read_without_writing() catch error.Error { cause: :missing, .. } {
     // One of the log's files is missing. Opening it tells a `create` that was cut short, which it
     // finishes, from real damage, which it reports.
-    update(folder, (edit transaction) => transaction.station)
+    @update((edit transaction) => transaction.station)
   }
 }
 
-fn read_without_writing(folder: Path) -> Station {
-  _lock = lock_station(folder, shared: true)
+fn Journal.read_without_writing(self) -> Station {
+  _lock = @lock(shared: true)
   var station = Station.new()
-  wal.read(folder, log_name, record => replay(edit station, record))
+  wal.read(@folder, log_name, record => replay(edit station, record))
   station
 }
 
 // Runs `work`, and returns its result once its changes are on disk. If it fails, none are saved.
-pub fn update<R, E>(folder: Path, work: fn(edit Transaction) -> R fails E) -> R {
+pub fn Journal.update<R, E>(self, work: fn(edit Transaction) -> R fails E) -> R {
   claim wal.BlockingLog.append.calls.size <= 1
   claim if succeeds { wal.BlockingLog.append never failed }
 
-  _lock = lock_station(folder, shared: false)
+  _lock = @lock(shared: false)
   var station = Station.new()
-  var log = open_log(folder, edit station)
+  var log = @open_log(edit station)
   var transaction = Transaction { station }
   result = work(edit transaction)
   if not transaction.changes.is_empty() {
@@ -69,18 +72,18 @@ pub fn update<R, E>(folder: Path, work: fn(edit Transaction) -> R fails E) -> R 
 
 // The log's own lock turns a second command away. This one makes it wait, so that the deck's
 // confirmation isn't lost because someone else was looking at the order.
-fn lock_station(folder: Path, shared: Bool) -> io.Lock {
+fn Journal.lock(self, shared: Bool) -> io.Lock {
   // Opening the log would create it, and a mistyped folder shouldn't become a new station.
-  if not io.exists("{folder}/{log_name}.0") and not io.exists("{folder}/{log_name}.1") {
+  if not io.exists("{@folder}/{log_name}.0") and not io.exists("{@folder}/{log_name}.1") {
     fail error.other("there's no station in that folder, and init makes one")
   }
 
-  io.lock("{folder}/", shared: shared)
+  io.lock("{@folder}/", shared: shared)
 }
 
-fn open_log(folder: Path, edit station: Station) -> wal.BlockingLog {
-  var log = wal.open_blocking(folder, log_name, record => replay(edit station, record))
-  log.set_checkpoint_size(checkpoint_bytes)
+fn Journal.open_log(self, edit station: Station) -> wal.BlockingLog {
+  var log = wal.open_blocking(@folder, log_name, record => replay(edit station, record))
+  log.set_checkpoint_size(@checkpoint_bytes)
 
   // Otherwise "already confirmed" could rest on a record that the next power cut takes away.
   if not log.repair() {

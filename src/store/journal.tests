@@ -3,40 +3,42 @@ import ./names { Song }
 
 with Fs, Disk, FileInfo, FileControl = FakeDisk.new()
 
+fn journal() -> Journal { Journal { folder: "data" } }
+
 fn save(changes: [Change]) {
-  update("data", (edit transaction) => {
+  journal().update((edit transaction) => {
     for change in changes { transaction.apply(change) }
   })
 }
 
 test "saved changes survive a power cut" {
-  create("data")
+  journal().create()
   save([:add("a", "hits"), :add("b", "hits"), :add("c", "hits")])
   save([:schedule(["a", "b"])])
   save([:confirm(1, "b")])
   Disk.restart(each(0..9))
 
-  station = read("data")
+  station = journal().read()
   expect station.rotation.songs("hits") == ["a", "c", "b"]
   expect station.rotation.is_scheduled("a")
 }
 
 test "a transaction that fails saves nothing" {
-  create("data")
+  journal().create()
   expect save([:add("a", "hits"), :retire("b")]) fails :not_active("b")
-  expect read("data").plays.is_empty()
+  expect journal().read().plays.is_empty()
 }
 
 test "creating a station again keeps it" {
-  create("data")
+  journal().create()
   save([:add("a", "hits")])
-  create("data")
-  expect read("data").rotation.songs("hits") == ["a"]
+  journal().create()
+  expect journal().read().rotation.songs("hits") == ["a"]
 }
 
 test "a folder with no station isn't given one" {
   expect save([:add("a", "hits")]) fails error.Error { .. }
-  expect read("data") fails error.Error { .. }
+  expect journal().read() fails error.Error { .. }
   expect Fs.files.is_empty()
 }
 
@@ -48,9 +50,9 @@ test "a record that can't be read, or breaks a rule, isn't replayed" {
 
 test "checkpoints keep the log short, and lose nothing" {
   // With such long names, a checkpoint is due every few changes, and so in the middle of hours.
-  songs: List<Song> = ["a", "b", "c"].map(letter => letter.repeat(checkpoint_bytes / 8))
+  songs: List<Song> = ["a", "b", "c"].map(letter => letter.repeat(usual_checkpoint_bytes / 8))
   var expected = Station.new()
-  create("data")
+  journal().create()
   var changes = songs.map(song => Change.add(song, "hits"))
   for hour in 1..=30 {
     (first, second) = (songs[(hour - 1) % 3], songs[hour % 3])
@@ -60,7 +62,7 @@ test "checkpoints keep the log short, and lose nothing" {
   for change in changes {
     save([change])
     expected.apply(change)
-    expect read("data") == expected
+    expect journal().read() == expected
   }
 
   var records = 0
