@@ -4,7 +4,7 @@ import server/scenarios {
   CommandResult, check_all_or_nothing, check_concurrent, main_host, power_loss, read_file_bytes,
   remove_file, run_command, set_disk_fault, start_command, write_file,
 }
-import ./model { Model, Step, command_for }
+import ./model { Model, SongName, Step }
 
 fn rotation(arguments: Str) -> CommandResult { run_command("data {arguments}") }
 
@@ -337,22 +337,35 @@ fn compare_with_model(steps: [Step]) -> Int {
   var model = Model {}, checkpoints = 0
   for step in steps {
     first = first_record()
-    if command_for(step, model.hour) is some(command) {
-      result = rotation(command)
-      if model.perform(step) is some(stdout) {
-        expect result == printed(stdout)
-      } else {
-        expect result.exit_code == 1 and result.stdout == ""
-      }
-    } else {
-      power_loss()
-    }
-
+    take_step(edit model, step)
     expect rotation("show") == printed(model.listing())
+    expect rotation("hour") == printed(model.hour_listing())
     if first_record() != first and not model.unaired.is_empty() { checkpoints += 1 }
   }
 
+  for song in SongName.all { take_step(edit model, :why(song)) }
+
   checkpoints
+}
+
+fn take_step(edit model: Model, step: Step) {
+  command = model.command_for(step) else {
+    power_loss()
+    return
+  }
+
+  result = run_command("data {command}", input: model.input_for(step))
+  reply = model.perform(step) else {
+    expect result.exit_code == 1 and result.stdout == ""
+    return
+  }
+
+  expect result.stdout == reply.stdout
+  expect result.exit_code == Int(not reply.refused_lines.is_empty())
+  expect result.stderr.lines().size == reply.refused_lines.size
+  for index, line in result.stderr.lines() {
+    expect line.starts_with("rotation: line {reply.refused_lines[index]}: ")
+  }
 }
 
 test "any run of commands and power cuts matches a plain model" (steps: List<Step>) with scenarios {
@@ -360,7 +373,7 @@ test "any run of commands and power cuts matches a plain model" (steps: List<Ste
   with_station(() => { _ = compare_with_model(steps) })
 }
 
-test "so does any run with frequent checkpoints" (steps: List<Step>) with scenarios {
+test "so does any long run with frequent checkpoints" (steps: [Step; 60]) with scenarios {
   set_time_limit(120s)
   with_checkpoints(() => { _ = compare_with_model(steps) })
 }

@@ -1,7 +1,7 @@
 // A plain model of the command, which main.tests compares with the real one.
 
-// With so few names, steps often meet on the same song.
-pub type SongName = a | b | c | d | x | y
+// With so few names, steps often meet on the same song. A torn "ab" reads as "a".
+pub type SongName = a | ab | b | c | d | x | y
 pub type CategoryName = gold | hits
 
 pub type Step =
@@ -10,8 +10,14 @@ pub type Step =
   | move(SongName, position: Few)
   | schedule(CategoryName, more: [CategoryName?; 3])
   | confirm(SongName, is_for_last_hour: Bool)
+  | air(Few)  // confirms one of the songs that are still to air, so that hours often get somewhere
+  | replay([Line; 3], has_last_line_ending: Bool)
   | end_hour
+  | why(SongName)
   | power_cut
+
+// A line of the deck's file. `pick` is a play of one of the latest hour's songs.
+pub type Line = pick(Few) | play(SongName, hours_ago: Few) | blank | junk
 
 pub type Few = Int where 0 <= it <= 4
 
@@ -28,6 +34,9 @@ pub data Model {
   hour: Int = 0,
   unaired: List<SongName> = [],
   plays: List<(Int, SongName)> = [],
+  picks: List<SongName> = [],
+  songs_when_picked: List<(SongName, CategoryName)> = [],
+  retired: List<SongName> = [],
 }
 
 fn Model.order(self, category: CategoryName) -> List<SongName> {
@@ -43,8 +52,12 @@ fn Model.send_back(edit self, song: SongName, category: CategoryName) {
   @songs.push((song, category))
 }
 
-// Returns what the command prints, or none if it's refused.
-pub fn Model.perform(edit self, step: Step) -> Text? {
+// What a command that wasn't refused outright prints, and the lines of a deck's file that it
+// refuses.
+pub data Reply { stdout: Text, refused_lines: List<Int> = [] }
+
+// Returns none if the command is refused.
+pub fn Model.perform(edit self, step: Step) -> Reply? {
   if step is :add(_, _) | :retire(_) | :move(_, _) and not @unaired.is_empty() { return none }
 
   match step {
@@ -55,6 +68,7 @@ pub fn Model.perform(edit self, step: Step) -> Text? {
     :retire(song) => {
       _ = try @category_of(song)
       @songs.retain(entry => entry.0 != song)
+      @retired.push(song)
     }
     :move(song, position) => {
       category = try @category_of(song)
@@ -71,21 +85,118 @@ pub fn Model.perform(edit self, step: Step) -> Text? {
 
       @hour += 1
       @unaired = picks
-      return @unaired.map(song => "{@hour} {song.name}\n").join("")
+      @picks = picks
+      @songs_when_picked = @songs
+      return Reply { stdout: picks.map(song => "{@hour} {song.name}\n").join("") }
     }
-    :confirm(song, is_for_last_hour) => {
-      if @plays.has((@hour - Int(is_for_last_hour), song)) { return "already confirmed\n" }
-      if is_for_last_hour or not @unaired.has(song) { return none }
-      @unaired.retain(other => other != song)
-      @plays.push((@hour, song))
-      @send_back(song, try @category_of(song))
-      return "confirmed\n"
+    :confirm(song, is_for_last_hour) => return Reply {
+      stdout: "{try @confirm(@hour - Int(is_for_last_hour), song)}\n",
     }
+    :air(index) => return Reply { stdout: "{try @confirm(@hour, one_of(@unaired, index))}\n" }
+    :replay(lines, has_last_line_ending) => return @replay(lines, has_last_line_ending)
     :end_hour => @unaired = []
+    :why(song) => return Reply { stdout: try @explanation(song) }
     :power_cut => {}
   }
 
-  ""
+  Reply { stdout: "" }
+}
+
+fn Model.confirm(edit self, hour: Int, song: SongName) -> Text? {
+  if @plays.has((hour, song)) { return "already confirmed" }
+  if hour != @hour or not @unaired.has(song) { return none }
+  @unaired.retain(other => other != song)
+  @plays.push((hour, song))
+  @send_back(song, try @category_of(song))
+  "confirmed"
+}
+
+fn Model.replay(edit self, lines: [Line], has_last_line_ending: Bool) -> Reply {
+  var answers = List<Text>(), refused_lines = List<Int>()
+  for index, line in lines {
+    if line is :blank { continue }
+
+    may_be_torn = index == lines.size - 1 and not has_last_line_ending and @picks.has(:ab)
+    if @play_on(line) is some((hour, song))
+        and not (may_be_torn and song == :a)
+        and @confirm(hour, song) is some(answer) {
+      answers.push(answer)
+    } else {
+      refused_lines.push(index + 1)
+    }
+  }
+
+  confirmed = answers.count(answer => answer == "confirmed")
+  repeated = answers.size - confirmed
+  stdout = "{confirmed} confirmed, {repeated} already confirmed, {refused_lines.size} refused\n"
+  Reply { stdout, refused_lines }
+}
+
+fn Model.play_on(self, line: Line) -> (Int, SongName)? {
+  match line {
+    :pick(index) => (@hour, one_of(@picks, index))
+    :play(song, hours_ago) => (@hour - hours_ago, song)
+    :blank | :junk => none
+  }
+}
+
+fn one_of(songs: [SongName], index: Few) -> SongName {
+  if songs.is_empty() { :a } else { songs[index % songs.size] }
+}
+
+fn Model.outcome(self, pick: SongName) -> Text {
+  if @unaired.has(pick) { return "scheduled" }
+  if @plays.has((@hour, pick)) { "aired" } else { "returned" }
+}
+
+fn Model.explanation(self, song: SongName) -> Text? {
+  var text = "\"{song.name}\" {@choice(song)}\n"
+  if @category_of(song) is some(category) {
+    text.add("It's now number {(try @order(category).find(song)) + 1} in {category.name}.\n")
+  } else if @retired.has(song) {
+    text.add("It's now retired.\n")
+  } else {
+    return none
+  }
+
+  plays = @plays.filter(play => play.1 == song)
+  last = plays.last() else return "{text}It has never aired.\n"
+  "{text}It has aired {plays.size.with_noun("time", "times")}, most recently in hour {last.0}.\n"
+}
+
+fn Model.choice(self, song: SongName) -> Text {
+  if @hour == 0 { return "hasn't been picked: no hour has been scheduled." }
+
+  then = Model { songs: @songs_when_picked }
+  not_picked = "wasn't picked for hour {@hour}"
+  category = then.category_of(song)
+    else return "{not_picked}: it wasn't in rotation when the hour was scheduled."
+  index = then.order(category).find(song) else panic("a song is in its category")
+  place = "it was number {index + 1} in {category.name}"
+  if @picks.find(song) is some(slot) {
+    fate = match @outcome(song) {
+      "scheduled" => "Its play hasn't been confirmed, so it keeps its place at the front."
+      "aired" => "Its play was confirmed, which moved it to the back."
+      else => "The hour ended before it aired, which returned it to the front."
+    }
+
+    return "was picked for slot {slot + 1} of hour {@hour}: {place}.\n{fate}"
+  }
+
+  slots = @picks.count(pick => then.category_of(pick) == category)
+  if slots == 0 {
+    return "{not_picked}: the hour had no slot for {category.name}."
+  }
+
+  "{not_picked}: {place}, and the hour took the first {slots}."
+}
+
+pub fn Model.hour_listing(self) -> Text {
+  if @hour == 0 { return "no hour has been scheduled\n" }
+
+  var text = "hour {@hour}\n"
+  for index, song in @picks { text.add("  {index + 1}. {song.name} ({@outcome(song)})\n") }
+  text
 }
 
 pub fn Model.listing(self) -> Text {
@@ -105,15 +216,28 @@ fn clock_of(first: CategoryName, more: [CategoryName?]) -> List<CategoryName> {
   [first] + more.filter_map(category => category)
 }
 
-pub fn command_for(step: Step, hour: Int) -> Text? {
+pub fn Model.command_for(self, step: Step) -> Text? {
   match step {
     :add(song, category) => "add {category.name} {song.name}"
     :retire(song) => "retire {song.name}"
     :move(song, position) => "move {song.name} {position}"
     :schedule(first, more) =>
       "schedule {clock_of(first, more).map(category => category.name).join(" ")}"
-    :confirm(song, is_for_last_hour) => "confirm {hour - Int(is_for_last_hour)} {song.name}"
+    :confirm(song, is_for_last_hour) => "confirm {@hour - Int(is_for_last_hour)} {song.name}"
+    :air(index) => "confirm {@hour} {one_of(@unaired, index).name}"
+    :replay(_, _) => "replay -"
+    :why(song) => "why {song.name}"
     :end_hour => "end-hour"
     :power_cut => none
   }
+}
+
+pub fn Model.input_for(self, step: Step) -> Text {
+  :replay(lines, has_last_line_ending) = step else return ""
+  texts = lines.map(line => {
+    (hour, song) = @play_on(line) else return if line is :junk { "junk" } else { "" }
+    "{hour} {song.name}"
+  })
+
+  texts.join("\n") + if has_last_line_ending { "\n" } else { "" }
 }
