@@ -250,6 +250,11 @@ table Write  | arguments: Str            | is_mid_hour: Bool {
 
 const reads: List<Text> = ["data show", "data hour"]
 
+// A fault may leave the count behind the log. If it were ever ahead, the reads would fail.
+fn check_whole(command: Str) {
+  check_all_or_nothing(command, reads: reads, ignored_files: ["data/saved-count"])
+}
+
 fn start_hour() {
   expect rotation("schedule hits gold hits") == printed("1 a\n1 x\n1 b\n")
   write_file("deck", "1 a\n1 x\n")
@@ -260,7 +265,15 @@ test "whatever fails, a command is done completely or not at all" with scenarios
   write = each(Write.all)
   with_station(() => {
     if write.is_mid_hour { start_hour() }
-    check_all_or_nothing(write.arguments, reads: reads)
+    check_whole(write.arguments)
+  })
+}
+
+test "whatever fails during the first command, which makes the count, the station works"
+    with scenarios {
+  scenarios.run(main, autostart: false, () => {
+    expect rotation("init").exit_code == 0
+    check_whole("data add hits a b")
   })
 }
 
@@ -288,7 +301,7 @@ test "a checkpoint is made once the log has grown" with scenarios {
 }
 
 test "whatever fails during a checkpoint, the hour on air survives" with scenarios {
-  with_station(() => check_all_or_nothing("data {prepare_checkpoint()}", reads: reads))
+  with_station(() => check_whole("data {prepare_checkpoint()}"))
 }
 
 test "two commands at once act as if one ran after the other" with scenarios {
@@ -329,6 +342,69 @@ test "a damaged or lost log is reported, and never taken for an empty station" w
 
     result = rotation(each("show", "confirm 1 a", "init"))
     expect result.exit_code == 2 and result.stdout == "" and result.stderr.contains("damaged")
+  })
+}
+
+// The log is in the fuller of its two files. This leaves out the zeros that pad it.
+fn log_file() -> (Text, List<u8>) {
+  names: List<Text> = ["data/rotation.0", "data/rotation.1"]
+  files = names.map(name => (name, copy (read_file_bytes(name) else []).trim_chars("\u{0}")))
+  files.max_by(file => file.1.size) else panic("there are two")
+}
+
+fn is_damaged(result: CommandResult) -> Bool {
+  result.exit_code == 2 and result.stdout == "" and result.stderr.contains("damaged")
+}
+
+fn expect_every_cut_noticed() {
+  start_hour()
+  for song in ["a", "x"] {
+    expect rotation("confirm 1 {song}") == printed("confirmed\n")
+  }
+
+  whole = rotation("show")
+  (name, log) = log_file()
+  for size in 0..log.size {
+    write_file(name, log[..size])
+    result = rotation("show")
+    expect is_damaged(result) or result == whole
+  }
+}
+
+test "wherever the log is cut short, that's reported, unless no command was lost" with scenarios {
+  if each(true, false) {
+    with_station(expect_every_cut_noticed)
+  } else {
+    with_checkpoints(expect_every_cut_noticed)
+  }
+}
+
+test "every command reports a lost or damaged last record, until it's given up" with scenarios {
+  with_station(() => {
+    before = rotation("show")
+    expect rotation("add new last") == printed("")
+    (name, log) = log_file()
+    at = log.find_bytes("last") else panic("the last add is in the log")
+    write_file(name, each(copy log[..at], concat([log[..at], "lost", log[at + 4..at + 9]])))
+    for command in ["show", "hour", "why a", "init", "schedule hits", "end-hour", "show"] {
+      result = rotation(command)
+      expect is_damaged(result) and result.stderr.contains("only 2 of the 3 commands")
+    }
+
+    write_file("data/saved-count", "")
+    expect rotation("show") == before
+    expect rotation("add new last") == printed("")
+  })
+}
+
+test "a copy that stopped before it reached the count is reported" with scenarios {
+  with_station(() => {
+    before = rotation("show")
+    remove_file("data/saved-count")
+    expect is_damaged(rotation(each("show", "init", "end-hour")))
+
+    write_file("data/saved-count", "")
+    expect rotation("show") == before
   })
 }
 

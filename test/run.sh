@@ -28,5 +28,13 @@ expect_exit 1 "$PROGRAM" station retire z
 expect_exit 0 "$PROGRAM" station show
 printf 'hits\n  1. c\n  2. a\n  3. b\n' | diff - out
 
+# A copy whose log was cut short isn't taken for the station as it was before.
+for position in 1 2 3 1 2 3; do expect_exit 0 "$PROGRAM" station move a "$position"; done
+cp -r station copy
+log=$(ls -S copy/rotation.[01] | head -n 1)
+truncate -s $(($(tr -d '\0' < "$log" | wc -c) - 60)) "$log"
+expect_exit 2 "$PROGRAM" copy show
+expect_text err 'damaged'
+
 expect_exit 0 "$PROGRAM" --help
 expect_text out usage

@@ -1,6 +1,8 @@
 // Keeps a Station in a folder, as a write-ahead log of its changes.
 pub module
 
+part saved_count
+
 import bytes { Bytes }
 import error
 import io
@@ -16,8 +18,17 @@ pub const usual_checkpoint_bytes = 64 * 1024
 pub data Journal { folder: Path, checkpoint_bytes: Int = usual_checkpoint_bytes }
 
 // All of a command's changes go in one record, so a crash keeps all of them or none.
-type Record = changes(List<Change>) | checkpoint(Snapshot)
+type Record =
+  | changes(List<Change>)  // only in logs from before transactions were numbered
+  | checkpoint(Snapshot)
+  | transaction(number: Int, List<Change>)
+
 Record is Bytes { is_saved = true }
+
+// What a log's records add up to. `count` is the number of the last transaction, or 0.
+type Replayed { station: Station, count: Int = 0 }
+
+fn Replayed.new() -> Replayed { Replayed { station: Station.new() } }
 
 // The station as one command sees it, with the changes that it has made so far.
 pub type Transaction { pub readonly station: Station, changes: List<Change> = [] }
@@ -31,8 +42,8 @@ pub fn Transaction.apply(edit self, change: Change) {
 pub fn Journal.create(self) {
   io.make_folders(@folder)
   _lock = io.lock("{@folder}/")
-  var station = Station.new()
-  _ = @open_log(edit station)
+  var replayed = Replayed.new()
+  _ = @open_log(edit replayed)
 }
 
 pub fn Journal.read(self) -> Station {
@@ -45,9 +56,10 @@ pub fn Journal.read(self) -> Station {
 
 fn Journal.read_without_writing(self) -> Station {
   _lock = @lock(shared: true)
-  var station = Station.new()
-  wal.read(@folder, log_name, record => replay(edit station, record))
-  station
+  var replayed = Replayed.new()
+  wal.read(@folder, log_name, record => replayed.add(record))
+  @check_count(replayed.count)
+  replayed.station
 }
 
 // Runs `work`, and returns its result once its changes are on disk. If it fails, none are saved.
@@ -56,15 +68,19 @@ pub fn Journal.update<R, E>(self, work: fn(edit Transaction) -> R fails E) -> R 
   claim if succeeds { wal.BlockingLog.append never failed }
 
   _lock = @lock(shared: false)
-  var station = Station.new()
-  var log = @open_log(edit station)
+  var replayed = Replayed.new()
+  var log = @open_log(edit replayed)
+  Replayed { station, count } = take replayed
   var transaction = Transaction { station }
   result = work(edit transaction)
   if not transaction.changes.is_empty() {
-    log.append(bytes.encode(Record.changes(transaction.changes)))
-    log.checkpoint_if_due(
-      put => put(bytes.encode(Record.checkpoint(transaction.station.snapshot())))
-    )
+    count_file = @open_count(is_first: count == 0)
+    log.append(bytes.encode(Record.transaction(count + 1, transaction.changes)))
+    write_count(count_file, count + 1)
+    log.checkpoint_if_due(put => {
+      put(bytes.encode(Record.checkpoint(transaction.station.snapshot())))
+      put(bytes.encode(Record.transaction(count + 1, [])))  // This carries the count over.
+    })
   }
 
   result
@@ -81,8 +97,9 @@ fn Journal.lock(self, shared: Bool) -> io.Lock {
   io.lock("{@folder}/", shared: shared)
 }
 
-fn Journal.open_log(self, edit station: Station) -> wal.BlockingLog {
-  var log = wal.open_blocking(@folder, log_name, record => replay(edit station, record))
+fn Journal.open_log(self, edit replayed: Replayed) -> wal.BlockingLog {
+  var log = wal.open_blocking(@folder, log_name, record => replayed.add(record))
+  @check_count(replayed.count)
   log.set_checkpoint_size(@checkpoint_bytes)
 
   // Otherwise "already confirmed" could rest on a record that the next power cut takes away.
@@ -94,14 +111,20 @@ fn Journal.open_log(self, edit station: Station) -> wal.BlockingLog {
 }
 
 // Returns false if the record can't be read or breaks a rule, which makes the log count as damaged.
-fn replay(edit station: Station, saved: [u8]) -> Bool {
+fn Replayed.add(edit self, saved: [u8]) -> Bool {
   record = bytes.try_decode<Record>(saved) else return false
   match take record {
-    :checkpoint(snapshot) => station = Station.restore(snapshot) catch _ { return false }
-    :changes(changes) => for change in changes {
-      station.apply(change) catch _ { return false }
+    :checkpoint(snapshot) => @station = Station.restore(snapshot) catch _ { return false }
+    :changes(changes) => @apply_all(changes) catch _ { return false }
+    :transaction(number, changes) => {
+      @apply_all(changes) catch _ { return false }
+      @count = number
     }
   }
 
   true
+}
+
+fn Replayed.apply_all(edit self, changes: [Change]) {
+  for change in changes { @station.apply(change) }
 }

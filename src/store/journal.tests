@@ -43,9 +43,10 @@ test "a folder with no station isn't given one" {
 }
 
 test "a record that can't be read, or breaks a rule, isn't replayed" {
-  var station = Station.new()
-  expect not replay(edit station, "junk")
-  expect not replay(edit station, bytes.encode(Record.changes([:confirm(1, "a")])))
+  var replayed = Replayed.new()
+  expect not replayed.add("junk")
+  expect not replayed.add(bytes.encode(Record.changes([:confirm(1, "a")])))
+  expect not replayed.add(bytes.encode(Record.transaction(1, [:confirm(1, "a")])))
 }
 
 test "checkpoints keep the log short, and lose nothing" {
@@ -72,4 +73,25 @@ test "checkpoints keep the log short, and lose nothing" {
   })
 
   expect records < 12
+}
+
+test "a log from before transactions were numbered is read, and counted from then on" {
+  io.make_folders("data")
+  var log = wal.open_blocking("data", log_name, _ => true)
+  log.append(bytes.encode(Record.changes([:add("a", "hits")])))
+  wal.ended(log)
+  expect journal().read().rotation.songs("hits") == ["a"]
+
+  save([:add("b", "hits")])
+  expect journal().read().rotation.songs("hits") == ["a", "b"]
+  expect decode_count(io.read("data/{count_name}")) == 1
+}
+
+test "a count reads back" (count: Size) { expect decode_count(encode_count(count)) == count }
+
+test "a count that's torn as it's written never reads as a third number" {
+  (before, after) = (encode_count(199), encode_count(200))
+  at = each(0..=before.size)
+  torn = each(after[..at] + before[at..], before[..at] + after[at..], copy after[..at])
+  expect decode_count(torn) is none | some(199) | some(200)
 }
