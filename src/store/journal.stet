@@ -25,15 +25,24 @@ type Record =
 
 Record is Bytes { is_saved = true }
 
+pub proof fn records_read_back() {
+  claim every record: Record { bytes.try_decode<Record>(bytes.encode(record)) == record }
+}
+
 // What a log's records add up to. `count` is the number of the last transaction, or 0.
 type Replayed { station: Station, count: Int = 0 }
 
 fn Replayed.new() -> Replayed { Replayed { station: Station.new() } }
 
 // The station as one command sees it, with the changes that it has made so far.
-pub type Transaction { pub readonly station: Station, changes: List<Change> = [] }
+pub type Transaction { pub readonly station: Station, pub readonly changes: List<Change> = [] }
 
 pub fn Transaction.apply(edit self, change: Change) {
+  // The changes that will be saved are exactly those that the station accepted.
+  claim succeeds == (old @station).allows(change)
+  claim @changes == if succeeds { old @changes + [change] } else { old @changes }
+  claim if fails { identical(@station, old @station) }
+
   @station.apply(change)
   @changes.push(change)
 }
@@ -55,6 +64,8 @@ pub fn Journal.read(self) -> Station {
 }
 
 fn Journal.read_without_writing(self) -> Station {
+  claim if succeeds { Journal.check_count returned _ }
+
   _lock = @lock(shared: true)
   var replayed = Replayed.new()
   wal.read(@folder, log_name, record => replayed.add(record))
@@ -66,6 +77,11 @@ fn Journal.read_without_writing(self) -> Station {
 pub fn Journal.update<R, E>(self, work: fn(edit Transaction) -> R fails E) -> R {
   claim wal.BlockingLog.append.calls.size <= 1
   claim if succeeds { wal.BlockingLog.append never failed }
+  claim if succeeds { Journal.save returned _ }
+
+  // Nothing is added to a log that has lost its end, and the count is never ahead of the log.
+  claim before wal.BlockingLog.append(_, _) { Journal.check_count returned _ }
+  claim before write_count(_, _) { wal.BlockingLog.append returned _ }
 
   _lock = @lock(shared: false)
   var replayed = Replayed.new()
@@ -73,17 +89,28 @@ pub fn Journal.update<R, E>(self, work: fn(edit Transaction) -> R fails E) -> R 
   Replayed { station, count } = take replayed
   var transaction = Transaction { station }
   result = work(edit transaction)
-  if not transaction.changes.is_empty() {
-    count_file = @open_count(is_first: count == 0)
-    log.append(bytes.encode(Record.transaction(count + 1, transaction.changes)))
-    write_count(count_file, count + 1)
-    log.checkpoint_if_due(put => {
-      put(bytes.encode(Record.checkpoint(transaction.station.snapshot())))
-      put(bytes.encode(Record.transaction(count + 1, [])))  // This carries the count over.
-    })
+  @save(edit log, count + 1, transaction)
+  result
+}
+
+fn Journal.save(self, edit log: wal.BlockingLog, number: Int, transaction: Transaction) {
+  claim if succeeds and not transaction.changes.is_empty() {
+    any wal.BlockingLog.append(_, record) returned _ {
+      record == bytes.encode(Record.transaction(number, transaction.changes))
+    }
   }
 
-  result
+  claim before write_count(_, count) { count == number }
+
+  if transaction.changes.is_empty() { return }
+
+  count_file = @open_count(is_first: number == 1)
+  log.append(bytes.encode(Record.transaction(number, transaction.changes)))
+  write_count(count_file, number)
+  log.checkpoint_if_due(put => {
+    put(bytes.encode(Record.checkpoint(transaction.station.snapshot())))
+    put(bytes.encode(Record.transaction(number, [])))  // This carries the count over.
+  })
 }
 
 // The log's own lock turns a second command away. This one makes it wait, so that the deck's
