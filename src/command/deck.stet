@@ -14,6 +14,16 @@ pub fn Tally.summary(self) -> Text {
 // Returns false if the play was confirmed before. That's no mistake, since a deck that lost power
 // can't know which of its reports got through.
 pub fn confirm(edit transaction: Transaction, hour: Int, song: Song) -> Bool {
+  // The deck is never told that a play is recorded when it isn't, and a repeat changes nothing.
+  claim if succeeds { transaction.station.has_aired(song, hour) }
+  claim if succeeds {
+    result == not (old transaction.station).has_aired(song, hour)
+  }
+
+  claim if fails or not result { identical(transaction.station, old transaction.station) }
+  claim if hour >= 1 and (old transaction.station).has_aired(song, hour) { succeeds }
+  claim if (old transaction.station).allows(:confirm(hour, song)) { succeeds }
+
   transaction.apply(:confirm(hour, song)) catch :already_confirmed(_, _) { return false }
   true
 }

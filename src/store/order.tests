@@ -1,4 +1,8 @@
-fn order_of(songs: [Song]) -> Order { Order { waiting: copy songs } }
+fn order_of(songs: [Song]) -> Order {
+  require every song in songs { songs.count(other => other == song) == 1 }
+
+  Order { waiting: copy songs }
+}
 
 test "scheduling leaves the order as it was" {
   var order = order_of(["a", "b", "c"])
