@@ -249,6 +249,10 @@ fn Station.confirm(edit self, hour: Int, song: Song) {
     fail @why_unconfirmable(hour, song)
   }
 
+  // The song is still to air, so all of its plays are in earlier hours.
+  prove @rotation.is_mid_hour() and @hour.picks.has(song)
+  prove every played in hours_of(song, @plays) { played < hour }
+
   @rotation.confirm(song)
   @plays.get_or_insert(song, []).push(hour)
   proof rest_follow_picks(old @rotation, @rotation, @hour.picks, song)

@@ -70,10 +70,7 @@ proof fn unaired_follow_picks(rotation: Rotation, picks: [Song]) {
 
 proof fn same_homes(a: Rotation, b: Rotation) {
   require every category: Category { a.order_of(category) == b.order_of(category) }
-  claim every song: Song { a.homes.get(song) == b.homes.get(song) } by {
-    if a.homes.get(song) is some(home) { prove b.order_of(home).has(song) }
-    if b.homes.get(song) is some(home) { prove a.order_of(home).has(song) }
-  }
+  claim every song: Song { a.homes.get(song) == b.homes.get(song) }
 }
 
 // A rotation is no more than its orders and its scheduled songs.
