@@ -45,28 +45,52 @@ read or written, and with 3 if the command was done but its output was lost.
 - src/command has the commands, the deck's file and the wording.
 
 ## What's proved
-These hold of the rotation in memory, for every input:
+These hold of the station in memory, for every change, whether it comes from a command or the log:
 - Each category's order holds every one of its active songs exactly once, and no other song.
-- Each slot of an hour gets the first song of its category that an earlier slot didn't take. Planning
-  fails only if a category runs out.
-- The scheduled songs are at the front of their categories, in the order in which they were
-  scheduled. Scheduling an hour or ending one changes no order.
+- Each slot of an hour gets the first song of its category that an earlier slot didn't take.
+  Scheduling is refused only if a category runs out: the store accepts every hour that's planned.
+- A schedule begins the next hour, with just its picks scheduled. Until the hour ends, the picks that
+  haven't aired are at the front of their categories, in the order in which they were scheduled.
+  Scheduling an hour or ending one changes no order.
 - A confirmation counts exactly when its song is still to air in that hour. It moves that song to
   the back, and leaves the rest in order.
-- Adding, retiring or moving a song keeps the relative order of the rest. They're refused mid-hour.
+- Only a confirmation records a play. No play counts twice or is forgotten. A confirmation that's
+  accepted, as new or as a repeat, is in the record of plays, and a repeat changes nothing.
+- An added song goes to the back, a retired one leaves, and a moved one lands where it was asked to.
+  The rest keep their relative order. These are refused mid-hour, and otherwise only for a song
+  that's already there, or a song or position that isn't.
 - A change that's refused changes nothing.
 
-It's also proved that a transaction appends at most one record to the log, and fails if that does.
+And these hold of what's saved:
+- A checkpoint's snapshot restores the very station that it was taken of, even mid-hour.
+- A record decodes to what was encoded.
+- A command's accepted changes are appended to the log as one record, and it fails if that does.
+- The count in saved-count is written only after the append.
+
+The proofs stop at the log library and the disk, and at the code that turns a command line or a
+deck's file into changes, and a station into text. They don't rule out a panic.
 
 ## What's only tested
-- That what's read back from the log and its checkpoints is what was saved, so that those rules hold
-  across a crash. Each command that writes is tried with a simulated kill, power cut and failing
-  disk at its file operations, and is done completely or not at all.
+- That the log and its checkpoints give back the records that were saved, and that replaying them
+  gives the same station, so that those rules hold across a crash. Each command that writes is
+  tried with a simulated kill, power cut and failing disk at its file operations, and is done
+  completely or not at all. So is one that makes a checkpoint.
 - That commands which run at the same time act as if one ran after the other.
-- The hours' numbers, the record of plays, the deck's file, `why`, and all that's printed. Random
-  runs of commands and power cuts are compared with a plain model.
+- Reading the deck's file, `why`, and what's printed. Random runs of power cuts and of every command
+  but `init` are compared with a plain model, and some cross checkpoints. The wording of refusals is
+  tested by examples.
+- That a log is reported if it's damaged, or cut short at any byte that loses a command.
 - The built program, over a week of hours with 10,000 songs.
 
-The log is checked against the rules each time it's read, and a damaged one is reported. But damage
-to its very last record looks like a write that the power cut short, so that record is dropped. If
-it held plays, replaying the deck's file brings them back.
+## Damage and backups
+The log is checked against the rules each time it's read, and a damaged one is reported. The file
+saved-count says how many commands have been saved, so a log that has lost its end is reported too.
+To back up a station, copy its whole folder while no command is running. If you have no whole copy,
+empty saved-count to go on with what's left of a log that was cut short, and replay the deck's file.
+
+These losses can't be told from a write that the power cut short, so they aren't reported:
+- The last commands before a crash, until the next command is saved. saved-count isn't synced, so a
+  crash can leave it behind the log.
+- Any commands, if saved-count is damaged as well, or is as old as the log.
+- Any commands, if saved-count is missing and the log is from an earlier build that kept no count,
+  or is cut inside its very first command.
