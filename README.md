@@ -64,7 +64,7 @@ These hold of the station in memory, for every change, whether it comes from a c
 And these hold of what's saved:
 - A checkpoint's snapshot restores the very station that it was taken of, even mid-hour.
 - A record decodes to what was encoded.
-- A command's accepted changes are appended to the log as one record, and it fails if that does.
+- Saving a transaction appends one record with exactly its accepted changes, and fails if that does.
 - The count in saved-count is written only after the append.
 
 The proofs stop at the log library and the disk, and at the code that turns a command line or a
@@ -88,7 +88,7 @@ saved-count says how many commands have been saved, so a log that has lost its e
 To back up a station, copy its whole folder while no command is running. If you have no whole copy,
 empty saved-count to go on with what's left of a log that was cut short, and replay the deck's file.
 
-These losses can't be told from a write that the power cut short, so they aren't reported:
+If a log is cut short, these losses can't be told from a torn write, so they aren't reported:
 - The last commands before a crash, until the next command is saved. saved-count isn't synced, so a
   crash can leave it behind the log.
 - Any commands, if saved-count is damaged as well, or is as old as the log.

@@ -49,6 +49,20 @@ test "a record that can't be read, or breaks a rule, isn't replayed" {
   expect not replayed.add(bytes.encode(Record.transaction(1, [:confirm(1, "a")])))
 }
 
+test "a checkpoint that breaks a rule isn't replayed" {
+  var station = Station.new(), replayed = Replayed.new()
+  for song in ["first", "other"] { station.apply(:add(song, "hits")) }
+  saved = bytes.encode(Record.checkpoint(station.snapshot()))
+  expect replayed.add(saved)
+
+  // This lists a song twice in its order, and leaves the record readable.
+  category = saved.find_bytes("hits") else panic("the category is in the checkpoint")
+  at = category + (saved[category..].find_bytes("other") else panic("its songs follow it"))
+  twice = concat([saved[..at], "first", saved[at + 5..]])
+  expect bytes.try_decode<Record>(twice) is not none
+  expect not replayed.add(twice)
+}
+
 test "checkpoints keep the log short, and lose nothing" {
   // With such long names, a checkpoint is due every few changes, and so in the middle of hours.
   songs: List<Song> = ["a", "b", "c"].map(letter => letter.repeat(usual_checkpoint_bytes / 8))
