@@ -39,8 +39,7 @@ fn make_station() {
   expect rotation("add gold x y") == printed("")
 }
 
-// A checkpoint starts the log afresh, so nothing else changes this.
-fn first_record() -> List<u8> {
+fn log_records() -> List<List<u8>> {
   main_host().run_function(() => {
     var records = List<List<u8>>()
     wal.read("data", "rotation", record => {
@@ -48,9 +47,12 @@ fn first_record() -> List<u8> {
       true
     })
 
-    records[0]
+    records
   })
 }
+
+// A checkpoint starts the log afresh, so nothing else changes this.
+fn first_record() -> List<u8> { log_records()[0] }
 
 test "programmers add, move and retire songs" with scenarios {
   with_station(() => {
@@ -297,6 +299,18 @@ test "a checkpoint is made once the log has grown" with scenarios {
     expect first_record() == before
     expect rotation(command) == printed("confirmed\n")
     expect first_record() != before
+  })
+}
+
+test "the log stays short if each power cut is followed by a repeated confirmation" with scenarios {
+  with_checkpoints(() => {
+    for _ in 0..12 {
+      play = rotation("schedule hits").stdout
+      expect rotation("confirm {play.trim()}") == printed("confirmed\n")
+      power_loss()
+      expect rotation("confirm {play.trim()}") == printed("already confirmed\n")
+      expect log_records().size < 12
+    }
   })
 }
 
