@@ -302,13 +302,14 @@ test "a checkpoint is made once the log has grown" with scenarios {
   })
 }
 
-test "the log stays short if each power cut is followed by a repeated confirmation" with scenarios {
+test "the log stays short, whichever command follows each power cut" with scenarios {
+  first_command = each("init", "show", "retire z", "replay -", "confirm 1 a", "end-hour")
   with_checkpoints(() => {
     for _ in 0..12 {
       play = rotation("schedule hits").stdout
       expect rotation("confirm {play.trim()}") == printed("confirmed\n")
       power_loss()
-      expect rotation("confirm {play.trim()}") == printed("already confirmed\n")
+      expect rotation(first_command).exit_code == Int(first_command == "retire z")
       expect log_records().size < 12
     }
   })
