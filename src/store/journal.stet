@@ -107,8 +107,12 @@ fn Journal.save(self, edit log: wal.BlockingLog, number: Int, transaction: Trans
   count_file = @open_count(is_first: number == 1)
   log.append(bytes.encode(Record.transaction(number, transaction.changes)))
   write_count(count_file, number)
+  checkpoint_if_due(edit log, transaction.station, number)
+}
+
+fn checkpoint_if_due(edit log: wal.BlockingLog, station: Station, number: Int) {
   log.checkpoint_if_due(put => {
-    put(bytes.encode(Record.checkpoint(transaction.station.snapshot())))
+    put(bytes.encode(Record.checkpoint(station.snapshot())))
     put(bytes.encode(Record.transaction(number, [])))  // This carries the count over.
   })
 }
@@ -134,6 +138,8 @@ fn Journal.open_log(self, edit replayed: Replayed) -> wal.BlockingLog {
     fail error.other("the log can't be made safe, so check the disk's space")
   }
 
+  // One is due after a crash. If it isn't made now, the log's recovery copy is taken for it.
+  checkpoint_if_due(edit log, replayed.station, replayed.count)
   log
 }
 
