@@ -271,6 +271,19 @@ test "whatever fails, a command is done completely or not at all" with scenarios
   })
 }
 
+test "an hour that's shown after its schedule was killed survives a power cut" with scenarios {
+  with_station(() => {
+    // It's killed between writing its record and syncing it.
+    simulate(replay: "crash(Disk.sync, 2)", () => { _ = rotation("schedule hits gold") })
+    shown = printed("hour 1\n  1. a (scheduled)\n  2. x (scheduled)\n")
+    expect rotation("hour") == shown
+
+    power_loss()
+    expect rotation("hour") == shown
+    expect rotation("confirm 1 a") == printed("confirmed\n")
+  })
+}
+
 test "whatever fails during the first command, which makes the count, the station works"
     with scenarios {
   scenarios.run(main, autostart: false, () => {
