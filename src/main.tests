@@ -284,6 +284,23 @@ test "an hour that's shown after its schedule was killed survives a power cut" w
   })
 }
 
+test "whatever failed before it, a power cut doesn't take back what a command shows"
+    with scenarios {
+  set_time_limit(120s)
+  write = each(Write.all)
+  look = each("show", "hour", "why a")
+  with_station(() => {
+    if write.is_mid_hour { start_hour() }
+    simulate(() => { _ = run_command(write.arguments) })
+    shown = rotation(look)
+    expect shown.exit_code == 0
+
+    power_loss()
+    after = rotation(look)
+    expect after.exit_code == 0 and after.stdout == shown.stdout
+  })
+}
+
 test "whatever fails during the first command, which makes the count, the station works"
     with scenarios {
   scenarios.run(main, autostart: false, () => {
