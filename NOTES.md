@@ -16,7 +16,8 @@
 4. After any crash, the songs that were scheduled but never aired are at the front of their
    categories, in the order in which they had been scheduled.
 5. Retiring a song doesn't change the relative order of the rest.
-6. What a command has reported as done survives a power cut, and no command is ever half done.
+6. What a command has reported as done, or has shown, survives a power cut, and no command is ever
+   half done.
 
 ## Other rules
 - A song is known by its name, which is compared exactly, including its case. Song and category
@@ -35,4 +36,6 @@
   latest hour, since a power cut may have torn it.
 - A station whose log has lost its end, or whose saved-count is missing, refuses every command,
   including `init`, and exits with 2.
+- `show`, `hour` and `why` write nothing, unless saved-count is behind the log, as after a crash.
+  Then they first make the log safe, and exit with 2 if they can't, as on a full or read-only disk.
 - A command that finds another one using the station waits for it.

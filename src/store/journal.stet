@@ -56,28 +56,34 @@ pub fn Journal.create(self) {
 }
 
 pub fn Journal.read(self) -> Station {
-  @read_without_writing() catch error.Error { cause: :missing, .. } {
-    // One of the log's files is missing. Opening it tells a `create` that was cut short, which it
-    // finishes, from real damage, which it reports.
-    @update((edit transaction) => transaction.station)
+  // What's returned can't be taken back by a power cut: it's been counted, or has just been synced.
+  claim if succeeds {
+    Journal.check_count returned :counted or wal.BlockingLog.repair returned true
   }
+
+  // If one of the log's files is missing, opening the log tells a `create` that was cut short,
+  // which it finishes, from real damage, which it reports.
+  station = @read_if_counted() catch error.Error { cause: :missing, .. } { none }
+  station else @update((edit transaction) => transaction.station)
 }
 
-fn Journal.read_without_writing(self) -> Station {
+// Writes nothing. Returns none if the last transaction may not have reached the disk.
+fn Journal.read_if_counted(self) -> Station? {
   claim if succeeds { Journal.check_count returned _ }
 
   _lock = @lock(shared: true)
   var replayed = Replayed.new()
   wal.read(@folder, log_name, record => replayed.add(record))
-  @check_count(replayed.count)
-  replayed.station
+  if @check_count(replayed.count) is :counted { replayed.station } else { none }
 }
 
 // Runs `work`, and returns its result once its changes are on disk. If it fails, none are saved.
 pub fn Journal.update<R, E>(self, work: fn(edit Transaction) -> R fails E) -> R {
   claim wal.BlockingLog.append.calls.size <= 1
   claim if succeeds { wal.BlockingLog.append never failed }
-  claim if succeeds { Journal.save returned _ }
+  claim if succeeds {
+    Journal.save returned _ and wal.BlockingLog.repair returned true
+  }
 
   // Nothing is added to a log that has lost its end, and the count is never ahead of the log.
   claim before wal.BlockingLog.append(_, _) { Journal.check_count returned _ }
@@ -130,7 +136,7 @@ fn Journal.lock(self, shared: Bool) -> io.Lock {
 
 fn Journal.open_log(self, edit replayed: Replayed) -> wal.BlockingLog {
   var log = wal.open_blocking(@folder, log_name, record => replayed.add(record))
-  @check_count(replayed.count)
+  _ = @check_count(replayed.count)
   log.set_checkpoint_size(@checkpoint_bytes)
 
   // Otherwise "already confirmed" could rest on a record that the next power cut takes away.

@@ -7,20 +7,27 @@ import crc
 
 const count_name = "saved-count"
 
+// Whether the count has reached the log's last transaction. If not, a command may have been killed
+// before it synced that one.
+type LogEnd = counted | uncounted
+
 // Fails unless the log, which ends with transaction `count`, has all that was saved in it.
-fn Journal.check_count(self, count: Int) {
+fn Journal.check_count(self, count: Int) -> LogEnd {
   contents = io.read("{@folder}/{count_name}") catch io.Error { reason: :missing, .. } {
     // The file is made before the first numbered transaction.
-    if count == 0 { return }
+    if count == 0 { return :counted }
     fail damaged("{count_name} is missing", "make an empty {count_name}")
   }
 
-  if decode_count(contents) is some(saved) and saved > count {
+  saved = decode_count(contents) else 0
+  if saved > count {
     fail damaged(
       "its log has only {count} of the {saved} commands that were saved",
       "empty the file {count_name}",
     )
   }
+
+  if saved == count { :counted } else { :uncounted }
 }
 
 fn damaged(problem: LogLine, way_on: LogLine) -> error.Error {
