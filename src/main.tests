@@ -442,6 +442,18 @@ test "every command reports a lost or damaged last record, until it's given up" 
   })
 }
 
+test "a confirmed play isn't lost unnoticed to a power cut and then a log that's cut short"
+    with scenarios {
+  with_station(() => {
+    start_hour()
+    (name, log) = log_file()
+    expect rotation("confirm 1 a") == printed("confirmed\n")
+    power_loss()
+    write_file(name, log)
+    expect is_damaged(rotation("hour"))
+  })
+}
+
 test "a copy that stopped before it reached the count is reported" with scenarios {
   with_station(() => {
     before = rotation("show")
