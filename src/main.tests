@@ -390,10 +390,11 @@ test "a damaged or lost log is reported, and never taken for an empty station" w
   })
 }
 
+const log_names: List<Text> = ["data/rotation.0", "data/rotation.1"]
+
 // The log is in the fuller of its two files. This leaves out the zeros that pad it.
 fn log_file() -> (Text, List<u8>) {
-  names: List<Text> = ["data/rotation.0", "data/rotation.1"]
-  files = names.map(name => (name, copy (read_file_bytes(name) else []).trim_chars("\u{0}")))
+  files = log_names.map(name => (name, copy (read_file_bytes(name) else []).trim_chars("\u{0}")))
   files.max_by(file => file.1.size) else panic("there are two")
 }
 
@@ -451,6 +452,29 @@ test "a confirmed play isn't lost unnoticed to a power cut and then a log that's
     power_loss()
     write_file(name, log)
     expect is_damaged(rotation("hour"))
+  })
+}
+
+fn shown_state() -> List<Text> { reads.map(command => run_command(command).stdout) }
+
+test "whatever fails, a change that's been reported or shown isn't lost unnoticed" with scenarios {
+  set_time_limit(120s)
+  write = each(Write.all)
+  with_station(() => {
+    if write.is_mid_hour { start_hour() }
+    before = shown_state()
+    logs = log_names.map(name => read_file_bytes(name) else [])
+    result = simulate(() => run_command(write.arguments))
+    power_loss()
+
+    // A command that was interrupted may have been done all the same, and the next one shows that.
+    if result.exit_code != 0 or result.stderr != "" {
+      if shown_state() == before { return }
+      power_loss()
+    }
+
+    for index, name in log_names { write_file(name, logs[index]) }
+    expect is_damaged(rotation("show"))
   })
 }
 
