@@ -65,7 +65,10 @@ And these hold of what's saved:
 - A checkpoint's snapshot restores the very station that it was taken of, even mid-hour.
 - A record decodes to what was encoded.
 - Saving a transaction appends one record with exactly its accepted changes, and fails if that does.
-- The count in saved-count is written only after the append.
+- A count is written to saved-count only after the append, or, to catch up with a log that's ahead
+  of it, only once the log library has said that the log is safe.
+- A station is read for `show`, `hour` or `why` only if the check of its count found the count up to
+  date, or the log library has said that the log is safe. The check itself is only tested.
 
 The proofs stop at the log library and the disk, and at the code that turns a command line or a
 deck's file into changes, and a station into text. They don't rule out a panic.
@@ -74,12 +77,14 @@ deck's file into changes, and a station into text. They don't rule out a panic.
 - That the log and its checkpoints give back the records that were saved, and that replaying them
   gives the same station, so that those rules hold across a crash. Each command that writes is
   tried with a simulated kill, power cut and failing disk at its file operations, and is done
-  completely or not at all. So is one that makes a checkpoint.
+  completely or not at all. So is one that makes a checkpoint. What's shown after such a fault
+  survives a power cut.
 - That commands which run at the same time act as if one ran after the other.
 - Reading the deck's file, `why`, and what's printed. Random runs of power cuts and of every command
   but `init` are compared with a plain model, and some cross checkpoints. The wording of refusals is
   tested by examples.
-- That a log is reported if it's damaged, or cut short at any byte that loses a command.
+- That a log is reported if it's damaged, or cut short at any byte that loses a command, and that
+  it stays short through power cuts.
 - The built program, over a week of hours with 10,000 songs.
 
 ## Damage and backups
@@ -89,8 +94,8 @@ To back up a station, copy its whole folder while no command is running. If you 
 empty saved-count to go on with what's left of a log that was cut short, and replay the deck's file.
 
 If a log is cut short, these losses can't be told from a torn write, so they aren't reported:
-- The last commands before a crash, until the next command is saved. saved-count isn't synced, so a
-  crash can leave it behind the log.
+- A command that was interrupted before its count reached the disk, or that warned that the count
+  wasn't updated. A later command that finds the count behind the log brings it up to date.
 - Any commands, if saved-count is damaged as well, or is as old as the log.
 - Any commands, if saved-count is missing and the log is from an earlier build that kept no count,
   or is cut inside its very first command.

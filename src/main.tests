@@ -252,10 +252,7 @@ table Write  | arguments: Str            | is_mid_hour: Bool {
 
 const reads: List<Text> = ["data show", "data hour"]
 
-// A fault may leave the count behind the log. If it were ever ahead, the reads would fail.
-fn check_whole(command: Str) {
-  check_all_or_nothing(command, reads: reads, ignored_files: ["data/saved-count"])
-}
+fn check_whole(command: Str) { check_all_or_nothing(command, reads: reads) }
 
 fn start_hour() {
   expect rotation("schedule hits gold hits") == printed("1 a\n1 x\n1 b\n")

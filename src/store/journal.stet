@@ -87,7 +87,10 @@ pub fn Journal.update<R, E>(self, work: fn(edit Transaction) -> R fails E) -> R 
 
   // Nothing is added to a log that has lost its end, and the count is never ahead of the log.
   claim before wal.BlockingLog.append(_, _) { Journal.check_count returned _ }
-  claim before write_count(_, _) { wal.BlockingLog.append returned _ }
+  claim before write_count(_, count) {
+    wal.BlockingLog.append returned _
+      or (Journal.check_count(_, count) returned _ and wal.BlockingLog.repair returned true)
+  }
 
   _lock = @lock(shared: false)
   var replayed = Replayed.new()
@@ -106,7 +109,8 @@ fn Journal.save(self, edit log: wal.BlockingLog, number: Int, transaction: Trans
     }
   }
 
-  claim before write_count(_, count) { count == number }
+  claim before write_count(_, count) { count == number and wal.BlockingLog.append returned _ }
+  claim if succeeds and not transaction.changes.is_empty() { write_count called }
 
   if transaction.changes.is_empty() { return }
 
@@ -136,7 +140,7 @@ fn Journal.lock(self, shared: Bool) -> io.Lock {
 
 fn Journal.open_log(self, edit replayed: Replayed) -> wal.BlockingLog {
   var log = wal.open_blocking(@folder, log_name, record => replayed.add(record))
-  _ = @check_count(replayed.count)
+  end = @check_count(replayed.count)
   log.set_checkpoint_size(@checkpoint_bytes)
 
   // Otherwise "already confirmed" could rest on a record that the next power cut takes away.
@@ -144,7 +148,9 @@ fn Journal.open_log(self, edit replayed: Replayed) -> wal.BlockingLog {
     fail error.other("the log can't be made safe, so check the disk's space")
   }
 
-  // One is due after a crash. If it isn't made now, the log's recovery copy is taken for it.
+  if end is :uncounted { write_count(@open_count(is_first: false), replayed.count) }
+
+  // A checkpoint is due after a crash. If it isn't made now, the recovery copy is taken for it.
   checkpoint_if_due(edit log, replayed.station, replayed.count)
   log
 }

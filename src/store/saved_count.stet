@@ -39,10 +39,15 @@ fn Journal.open_count(self, is_first: Bool) -> io.File {
   io.open_to_write("{@folder}/{count_name}", durable: is_first)
 }
 
-// This isn't synced, and a failure doesn't fail the command, whose changes are safe by now. A count
-// that's out of date or unreadable only weakens the check until the next one is written.
+// A failure doesn't fail the command, whose changes are safe by now. A count that's out of date or
+// unreadable only weakens the check until the next one is written.
 fn write_count(file: io.File, count: Int) {
-  file.write_at(0, encode_count(count)) catch e {
+  claim io.File.write_at failed _ or io.File.sync called
+
+  {
+    file.write_at(0, encode_count(count))
+    file.sync()
+  } catch e {
     Log.line("rotation: the count wasn't updated: {e}")
   }
 }
