@@ -486,6 +486,14 @@ test "a copy that stopped before it reached the count is reported" with scenario
   })
 }
 
+test "a station that has lost both of its log's files isn't taken for a wrong folder"
+    with scenarios {
+  with_station(() => {
+    for name in log_names { remove_file(name) }
+    expect is_damaged(rotation("show"))
+  })
+}
+
 // Returns how many checkpoints were made with songs still to air.
 fn compare_with_model(steps: [Step]) -> Int {
   var model = Model {}, checkpoints = 0
