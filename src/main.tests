@@ -494,6 +494,23 @@ test "a station that has lost both of its log's files isn't taken for a wrong fo
   })
 }
 
+test "whichever of its files are lost, a station is whole or is reported as damaged"
+    with scenarios {
+  names = log_names + ["data/saved-count"]
+  lost = names.filter(_ => each(true, false))
+  if lost == names { return }  // Nothing is left to tell that there was a station.
+
+  command = each("show", "init", "confirm 1 a")
+  with_checkpoints(() => {
+    start_hour()
+    expect rotation("confirm 1 a") == printed("confirmed\n")
+    whole = shown_state()
+    for name in lost { remove_file(name) }
+    result = rotation(command)
+    expect is_damaged(result) or (result.exit_code == 0 and shown_state() == whole)
+  })
+}
+
 // Returns how many checkpoints were made with songs still to air.
 fn compare_with_model(steps: [Step]) -> Int {
   var model = Model {}, checkpoints = 0
