@@ -34,8 +34,8 @@
   lines, and accepts CR LF and a byte-order mark.
 - A last line with no line ending is refused if it could be the start of another song's name in the
   latest hour, since a power cut may have torn it.
-- A station whose log has lost its end, or whose saved-count is missing, refuses every command,
-  including `init`, and exits with 2.
+- A station whose log has lost its end, or whose log or saved-count is missing, refuses every
+  command, including `init`, and exits with 2.
 - `show`, `hour` and `why` write nothing, unless saved-count is behind the log, as after a crash.
   Then they first make the log safe, and exit with 2 if they can't, as on a full or read-only disk.
 - A command that finds another one using the station waits for it.

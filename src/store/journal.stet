@@ -130,8 +130,12 @@ fn checkpoint_if_due(edit log: wal.BlockingLog, station: Station, number: Int) {
 // The log's own lock turns a second command away. This one makes it wait, so that the deck's
 // confirmation isn't lost because someone else was looking at the order.
 fn Journal.lock(self, shared: Bool) -> io.Lock {
+  // The count is made after the log, so looking for it first can't be fooled by a new station.
+  has_count = io.exists("{@folder}/{count_name}")
+
   // Opening the log would create it, and a mistyped folder shouldn't become a new station.
   if not io.exists("{@folder}/{log_name}.0") and not io.exists("{@folder}/{log_name}.1") {
+    if has_count { _ = @check_count(0) }
     fail error.other("there's no station in that folder, and init makes one")
   }
 
