@@ -370,6 +370,23 @@ test "a full disk doesn't confirm a play" with scenarios {
   })
 }
 
+test "a failing disk stops show only if there's a change that it can't make safe" with scenarios {
+  with_station(() => {
+    before = rotation("show")
+    set_disk_fault(:error, optional: true)
+    expect rotation("show") == before
+
+    set_disk_fault(:ok)
+    simulate(replay: "crash(Disk.sync, 2)", () => { _ = rotation("retire a") })
+    set_disk_fault(:error)
+    failed = rotation("show")
+    expect failed.exit_code == 2 and failed.stdout == ""
+
+    set_disk_fault(:ok)
+    expect rotation("show hits").stdout == "hits\n  1. b\n  2. c\n"
+  })
+}
+
 test "a damaged or lost log is reported, and never taken for an empty station" with scenarios {
   with_station(() => {
     start_hour()
