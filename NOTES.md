@@ -8,6 +8,13 @@
   the song may already be in the next hour. So after a power cut, replay the deck's file first.
 - **What should an hour do if a category has too few songs for it?** Here the whole hour is
   refused, so that no song repeats within an hour and no hour is short without anyone knowing.
+- **Should an hour's number be used again after a backup is restored?** Here it is, so a line that
+  the deck wrote for a lost hour can confirm a song in the new hour with that number. README says to
+  start a new deck's file. An id that's never reused would rule this out, but would change the lines
+  that the deck reads and writes.
+- **Should an unreadable saved-count stop the station?** Here it's written again from the log, since
+  a power cut can tear it. So a log that's been cut short as well goes unreported. Refusing would
+  catch that, but could keep the station off the air after an ordinary power cut.
 
 ## Rules that must always hold
 1. Each category's order holds every one of its active songs exactly once.

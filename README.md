@@ -37,7 +37,9 @@ on air, and a play can't be confirmed once its hour is over.
 | `why SONG` | Explains why the latest hour did or didn't pick a song |
 
 It exits with 1 if something was refused, with 2 for a wrong command line or a file that can't be
-read or written, and with 3 if the command was done but its output was lost.
+read or written, and with 3 if the command was done but its output was lost. If a failing disk
+leaves it unknown whether a command was saved, it says so and exits with 2. Look at `hour` or `show`
+before you run it again. Put `--` before a name that starts with a dash.
 
 ## How it's built
 - src/store has the orders and their rules, and keeps them in a write-ahead log with checkpoints.
@@ -92,6 +94,10 @@ The log is checked against the rules each time it's read, and a damaged one is r
 saved-count says how many commands have been saved, so a log that has lost its end is reported too.
 To back up a station, copy its whole folder while no command is running. If you have no whole copy,
 empty saved-count to go on with what's left of a log that was cut short, and replay the deck's file.
+
+After you restore a backup or go on with a shortened log, the lost hours' numbers are used again. So
+replay the deck's file once, and **start a new one before you schedule**. Its old lines would
+otherwise confirm songs in the new hours before they air.
 
 If a log is cut short, these losses can't be told from a torn write, so they aren't reported:
 - A command that was interrupted before its count reached the disk, or that warned that the count
