@@ -1,3 +1,4 @@
+import codec
 import system { FakeDisk }
 import ./names { Song }
 
@@ -99,6 +100,31 @@ test "a log from before transactions were numbered is read, and counted from the
   save([:add("b", "hits")])
   expect journal().read().rotation.songs("hits") == ["a", "b"]
   expect decode_count(io.read("data/{count_name}")) == 1
+}
+
+// These two records were written by the last build that had one hour open at a time. In the
+// checkpoint, hour 1 has picked a, b and c from a, b, c and d, and a has aired.
+const old_checkpoint =
+  "c19b5284db79d5970c9ab2a46241624163684161410141624041634041644083766b1971b2a4"
+    + "0163416141624163624468697473644161416241634164624468697473644162416341644161"
+
+// Confirms c, ends the hour, moves d to 1, retires a, adds e, and schedules d and b, and then d.
+const old_transaction = "c22a220467c2959e014163c02571c2ef04416401c11f1c4161c24d2941654468697473c1ea"
+  + "656241644162c1ea65614164"
+
+test "a log from before hours could be queued is read, even mid-hour" {
+  var replayed = Replayed.new()
+  expect replayed.add(codec.from_hex(old_checkpoint) else panic("it's hex"))
+  var expected = Station.new()
+  for song in ["a", "b", "c", "d"] { expected.apply(:add(song, "hits")) }
+  expected.apply(:schedule(["a", "b", "c"]))
+  expected.apply(:confirm(1, "a"))
+  expect replayed.station == expected
+
+  expect replayed.add(codec.from_hex(old_transaction) else panic("it's hex"))
+  expect replayed.station.rotation.songs("hits") == ["d", "b", "c", "e"]
+  expect replayed.station.apply(:confirm(2, "b")) fails :hour_is_over(2, "b")
+  replayed.station.apply(:confirm(3, "d"))
 }
 
 test "a count reads back" (count: Size) { expect decode_count(encode_count(count)) == count }
