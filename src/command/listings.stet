@@ -15,8 +15,8 @@ pub fn orders(station: Station, only: Category?) -> Text {
 fn order(station: Station, category: Category) -> Text {
   found = station.rotation.orders.get(category) else fail Refusal.no_such_category(category)
   var text = "{category}\n"
-  for index, song in found.songs() {
-    mark = if index < found.scheduled.size { " (scheduled)" } else { "" }
+  for index, song in found.songs {
+    mark = if station.rotation.is_scheduled(song) { " (scheduled)" } else { "" }
     text.add("  {index + 1}. {song}{mark}\n")
   }
 

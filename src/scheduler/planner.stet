@@ -54,7 +54,7 @@ fn plan(rotation: Rotation, clock: [Category]) -> List<Song> {
 
     order = rotation.orders.get(category) else fail Refusal.no_such_category(category)
     index = taken.get(category) else 0
-    song = order.get(index) else fail Refusal.too_few_songs(category, index)
+    song = order.songs.get(index) else fail Refusal.too_few_songs(category, index)
     picks.push(song)
     taken[category] = index + 1
   }

@@ -11,7 +11,7 @@ test "slots take songs from the front of their categories" {
 
 test "unaired songs are picked first" {
   var rotation = sample()
-  rotation.schedule(["a", "b"])
+  rotation.schedule(["a", "b"], 1)
   rotation.confirm("a")
   expect plan(rotation, ["hits", "hits", "hits"]) == ["b", "c", "a"]
 }

@@ -5,49 +5,50 @@ import ./names { Category, Song }
 import ./order { Order }
 import ./refusal { Refusal }
 
-// `homes` has the category of each active song.
+// `homes` has the category of each active song. `waiting` has the songs that are still to air, each
+// with the number of its hour.
 pub type Rotation {
   pub readonly orders: Map<Category, Order> = Map(),
   pub readonly homes: Map<Song, Category> = Map(),
+  pub readonly waiting: Map<Song, Int> = Map(),
 }
   // Each category's order holds every one of its active songs exactly once, and no other song.
   claim every song, category in @homes {
-    @orders.get(category) is some(order) and order.sequence().count_of(song) == 1
+    @orders.get(category) is some(order) and order.songs.count_of(song) == 1
   }
   claim every category, order in @orders {
-    every song in order.sequence() { @homes.get(song) == category }
+    every song in order.songs { @homes.get(song) == category }
   }
 
   // A category goes with its last song.
-  claim every _, order in @orders { order.sequence().size > 0 }
+  claim every _, order in @orders { order.songs.size > 0 }
+
+  claim every song, _ in @waiting { @homes.has(song) }
 
 pub spec fn Rotation.order_of(self, category: Category) -> [Song] {
-  if @orders.get(category) is some(order) { order.sequence() } else { [] }
-}
-
-pub spec fn Rotation.scheduled_in(self, category: Category) -> [Song] {
-  if @orders.get(category) is some(order) { order.scheduled } else { [] }
+  if @orders.get(category) is some(order) { order.songs } else { [] }
 }
 
 pub fn Rotation.new() -> Rotation { Rotation {} }
 
-// Rebuilds a rotation by its own rules, with nothing scheduled. Fails if a song is listed twice.
-pub fn Rotation.from_orders(orders: Map<Category, List<Song>>) -> Rotation {
+// Rebuilds a rotation by its own rules. Fails if a song is listed twice, or is waiting but in no
+// order.
+pub fn Rotation.from_orders(
+  orders: Map<Category, List<Song>>,
+  waiting: Map<Song, Int>,
+) -> Rotation {
   claim if succeeds {
-    every category: Category {
-      result.order_of(category) == songs_in(category, orders)
-        and result.scheduled_in(category).size == 0
-    }
+    result.has_orders(orders) and identical(result.waiting, waiting)
   }
 
   // Any rotation's orders are accepted.
   claim every original: Rotation {
-    if original.has_orders(orders) { succeeds }
+    if original.has_orders(orders) and identical(original.waiting, waiting) { succeeds }
   }
 
   var rotation = Rotation.new()
   for category, songs in orders {
-    invariant every name: Category { rotation.scheduled_in(name).size == 0 }
+    invariant rotation.waiting.is_empty()
     invariant every name: Category {
       rotation.order_of(name) == if _rest.has(name) { [] } else { songs_in(name, orders) }
     }
@@ -55,12 +56,17 @@ pub fn Rotation.from_orders(orders: Map<Category, List<Song>>) -> Rotation {
     rotation.add_all(songs, category)
   }
 
+  for song, _ in waiting {
+    if not rotation.homes.has(song) { fail Refusal.not_active(song) }
+  }
+
+  rotation.waiting = waiting
   rotation
 }
 
 fn Rotation.add_all(edit self, songs: [Song], category: Category) {
-  proved require every name: Category { @scheduled_in(name).size == 0 }
-  claim every name: Category { @scheduled_in(name).size == 0 }
+  proved require @waiting.is_empty()
+  claim @waiting.is_empty()
   claim if succeeds { @order_of(category) == (old self).order_of(category) + songs }
   claim every other: Category {
     other == category or @order_of(other) == (old self).order_of(other)
@@ -71,7 +77,7 @@ fn Rotation.add_all(edit self, songs: [Song], category: Category) {
   }
 
   for at, song in songs {
-    invariant every name: Category { @scheduled_in(name).size == 0 }
+    invariant @waiting.is_empty()
     invariant @order_of(category) == (old self).order_of(category) + songs[..at]
     invariant every other: Category {
       other == category or @order_of(other) == (old self).order_of(other)
@@ -97,29 +103,23 @@ pub spec fn Rotation.has_orders(self, orders: Map<Category, List<Song>>) -> Bool
 pub fn Rotation.songs(self, category: Category) -> List<Song> {
   claim result == @order_of(category)
 
-  if @orders.get(category) is some(order) { order.songs() } else { [] }
+  if @orders.get(category) is some(order) { order.songs } else { [] }
 }
 
 pub fn Rotation.songs_by_category(self) -> Map<Category, List<Song>> {
   claim @has_orders(result)
 
   var songs = Map<Category, List<Song>>()
-  for category, order in @orders { songs[category] = order.songs() }
+  for category, order in @orders { songs[category] = order.songs }
   songs
 }
 
-pub fn Rotation.is_scheduled(self, song: Song) -> Bool {
-  claim result == (@homes.get(song) is some(category) and @scheduled_in(category).has(song))
+pub fn Rotation.is_scheduled(self, song: Song) -> Bool { @waiting.has(song) }
 
-  category = @homes.get(song) else return false
-  @orders.get(category) is some(order) and order.scheduled.has(song)
-}
+// An hour is open for as long as a song is waiting for it. The oldest comes first.
+pub fn Rotation.open_hours(self) -> List<Int> { Set.of(@waiting.values()).keys().sorted() }
 
-pub fn Rotation.is_mid_hour(self) -> Bool {
-  claim result == any _, order in @orders { order.scheduled.size > 0 }
-
-  @orders.any((_, order) => not order.scheduled.is_empty())
-}
+pub fn Rotation.is_mid_hour(self) -> Bool { not @waiting.is_empty() }
 
 pub fn Rotation.add(edit self, song: Song, category: Category) {
   claim fails == ((old self).is_mid_hour() or (old @homes).has(song))
@@ -132,7 +132,7 @@ pub fn Rotation.add(edit self, song: Song, category: Category) {
     other == category or @order_of(other) == (old self).order_of(other)
   }
 
-  claim every name: Category { @scheduled_in(name) == (old self).scheduled_in(name) }
+  claim identical(@waiting, old @waiting)
 
   if @is_mid_hour() { fail Refusal.mid_hour }
   if @homes.get(song) is some(home) { fail Refusal.already_active(song, home) }
@@ -150,24 +150,22 @@ pub fn Rotation.retire(edit self, song: Song) {
     }
   }
 
-  claim every name: Category { @scheduled_in(name) == (old self).scheduled_in(name) }
+  claim identical(@waiting, old @waiting)
 
   if @is_mid_hour() { fail Refusal.mid_hour }
   category = @homes.get(song) else fail Refusal.not_active(song)
 
   edit order = @orders.get(category) else panic("an active song's category has an order")
-  spec before = order.sequence()
+  spec before = order.songs
   order.remove(song)
-  prove order.sequence() == before.filter(other => other != song)
-  prove every other in order.sequence() { other != song and before.has(other) }
-  prove every other in order.sequence() { @homes.get(other) == category }
-  prove every other, home in @homes {
-    other == song or home != category or order.sequence().has(other)
-  }
+  prove order.songs == before.filter(other => other != song)
+  prove every other in order.songs { other != song and before.has(other) }
+  prove every other in order.songs { @homes.get(other) == category }
+  prove every other, home in @homes { other == song or home != category or order.songs.has(other) }
 
-  if order.waiting.is_empty() { _ = @orders.swap_remove(category) }
+  if order.songs.is_empty() { _ = @orders.swap_remove(category) }
   prove every name, each_order in @orders {
-    every other in each_order.sequence() { other != song and @homes.get(other) == name }
+    every other in each_order.songs { other != song and @homes.get(other) == name }
   }
 
   prove every name: Category {
@@ -194,54 +192,47 @@ pub fn Rotation.move_to(edit self, song: Song, position: Int) {
   }
 
   claim identical(@homes, old @homes)
-  claim every name: Category { @scheduled_in(name) == (old self).scheduled_in(name) }
+  claim identical(@waiting, old @waiting)
 
   if @is_mid_hour() { fail Refusal.mid_hour }
   category = @homes.get(song) else fail Refusal.not_active(song)
   edit order = @orders.get(category) else panic("an active song's category has an order")
-  size = order.waiting.size
+  size = order.songs.size
   if not 1 <= position <= size { fail Refusal.no_such_position(category, size) }
 
   order.move_to(song, position - 1)
 }
 
-// Schedules `picks` in place of whatever was scheduled. The scheduler proposes them, and this
-// checks that they come from the front of each category, in order.
-pub fn Rotation.schedule(edit self, picks: [Song]) {
+// Schedules `picks` for `hour`, in place of whatever was scheduled. The scheduler proposes them,
+// and this checks that they come from the front of each category, in order.
+pub fn Rotation.schedule(edit self, picks: [Song], hour: Int) {
   claim succeeds == (old self).has_at_the_front(picks)
   claim if fails { identical(self, old self) }
   claim every category: Category { @order_of(category) == (old self).order_of(category) }
   claim if succeeds {
-    every category: Category { @scheduled_in(category) == picks_in(category, picks, @homes) }
+    every song: Song {
+      @waiting.get(song) == if picks.has(song) { some(hour) } else { none }
+    }
   }
 
   if not @are_at_the_front(picks) { fail Refusal.not_from_the_front }
 
-  for category, edit order in @orders {
-    own_picks = picks.filter(song => @homes.get(song) == category)
-    prove own_picks == picks_in(category, picks, @homes)
-    order.schedule(own_picks.size)
-    prove order.scheduled == picks_in(category, picks, @homes)
-  }
-
-  prove every song in picks { @homes.get(song) is some(category) and @orders.has(category) }
-  prove every category: Category {
-    if not @orders.has(category) { picks_in(category, picks, @homes).size == 0 }
-  }
+  @waiting.clear()
+  for song in picks { @waiting[song] = hour }
 }
 
 fn Rotation.are_at_the_front(self, picks: [Song]) -> Bool {
   claim result == @has_at_the_front(picks)
 
   picks.all(song => @homes.has(song)) and @orders.all((category, order) => {
-    order.songs().starts_with(picks.filter(song => @homes.get(song) == category))
+    order.songs.starts_with(picks.filter(song => @homes.get(song) == category))
   })
 }
 
 // Every pick is an active song, and each category's picks are the first songs of its order.
 pub spec fn Rotation.has_at_the_front(self, picks: [Song]) -> Bool {
   (every song in picks { @homes.has(song) }) and every category, order in @orders {
-    begins_with(order.sequence(), picks_in(category, picks, @homes))
+    begins_with(order.songs, picks_in(category, picks, @homes))
   }
 }
 
@@ -266,20 +257,17 @@ pub fn Rotation.confirm(edit self, song: Song) {
   }
 
   claim if succeeds {
-    every category: Category {
-      @scheduled_in(category) == (old self).scheduled_in(category).filter(other => other != song)
+    every other: Song {
+      @waiting.get(other) == if other == song { none } else { (old @waiting).get(other) }
     }
   }
 
-  category = @homes.get(song) else fail Refusal.not_scheduled(song)
-  edit order = @orders.get(category) else panic("an active song's category has an order")
-  spec before = order
-  if not order.confirm(song) { fail Refusal.not_scheduled(song) }
+  if not @waiting.has(song) { fail Refusal.not_scheduled(song) }
 
-  prove not before.waiting.has(song)
-  proof filter_join(before.scheduled, before.waiting, other => other != song)
-  proof filter_all(before.waiting, other => other != song)
-  prove order.sequence() == before.sequence().filter(other => other != song) + [song]
+  category = @homes.get(song) else panic("a waiting song is active")
+  edit order = @orders.get(category) else panic("an active song's category has an order")
+  order.send_back(song)
+  _ = @waiting.swap_remove(song)
   prove every name: Category {
     name == category or every other in (old self).order_of(name) { other != song }
   }
@@ -288,7 +276,7 @@ pub fn Rotation.confirm(edit self, song: Song) {
 // Gives up on the songs that haven't aired. They keep their places at the front.
 pub fn Rotation.end_hour(edit self) {
   claim every category: Category { @order_of(category) == (old self).order_of(category) }
-  claim every category: Category { @scheduled_in(category).size == 0 }
+  claim @waiting.is_empty()
 
-  for _, edit order in @orders { order.return_unaired() }
+  @waiting.clear()
 }

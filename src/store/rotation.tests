@@ -42,13 +42,20 @@ test "a song can be moved to any position in its category" {
 test "an hour can only take songs from the front, in order" {
   var rotation = sample()
   picks: List<Song> = each(["b"], ["b", "a"], ["a", "a"], ["a", "c"], ["a", "y"], ["a", "z"])
-  expect rotation.schedule(picks) fails :not_from_the_front
+  expect rotation.schedule(picks, 1) fails :not_from_the_front
   expect not rotation.is_mid_hour()
+}
+
+test "scheduling leaves the order as it was" {
+  var rotation = sample()
+  rotation.schedule(["a", "b"], 1)
+  expect rotation.waiting.keys() == ["a", "b"]
+  expect rotation.songs("hits") == ["a", "b", "c"]
 }
 
 test "only confirmed songs move to the back" {
   var rotation = sample()
-  rotation.schedule(["a", "x", "b"])
+  rotation.schedule(["a", "x", "b"], 1)
   rotation.confirm("b")
   expect rotation.confirm(each("b", "c", "y", "z")) fails :not_scheduled(_)
 
@@ -60,14 +67,14 @@ test "only confirmed songs move to the back" {
 
 test "a new hour takes the place of the last" {
   var rotation = sample()
-  rotation.schedule(["a", "x", "b"])
-  rotation.schedule(["a"])
+  rotation.schedule(["a", "x", "b"], 1)
+  rotation.schedule(["a"], 2)
   expect rotation.homes.keys().filter(song => rotation.is_scheduled(song)) == ["a"]
 }
 
 test "edits wait until the hour's last song has aired" {
   var rotation = sample()
-  rotation.schedule(["x"])
+  rotation.schedule(["x"], 1)
   expect rotation.add("d", "hits") fails :mid_hour
   expect rotation.retire("a") fails :mid_hour
   expect rotation.move_to("c", 1) fails :mid_hour

@@ -1,12 +1,12 @@
 // All that the station keeps: the rotation, the latest hour, and when each song was played.
 pub module
 
-part station_lemmas
+part snapshot
 
 import bytes { Bytes }
 import ./names { Category, Song }
 import ./refusal { Refusal }
-import ./rotation { Rotation, picks_in }
+import ./rotation { Rotation }
 
 pub type Change =
   | add(Song, Category)
@@ -29,12 +29,12 @@ pub type Station {
   pub readonly hour: Hour = Hour {},
   pub readonly plays: Map<Song, List<Int>> = Map(),
 }
-  claim follows_picks(@rotation, @hour.picks)
+  claim every number: Int { follows_picks(@rotation, number, picks_for(number, @hour)) }
 
-  // While an hour is on air, its scheduled songs are exactly the picks that haven't aired.
-  claim if @rotation.is_mid_hour() {
-    every pick in @hour.picks {
-      @rotation.is_scheduled(pick) != hours_of(pick, @plays).has(@hour.number)
+  // While an hour is open, its waiting songs are exactly the picks that haven't aired.
+  claim every _, number in @rotation.waiting {
+    every pick in picks_for(number, @hour) {
+      (@rotation.waiting.get(pick) == number) != hours_of(pick, @plays).has(number)
     }
   }
 
@@ -43,90 +43,28 @@ pub type Station {
     every at, hour in hours { hour <= @hour.number and (at == 0 or hours[at - 1] < hour) }
   }
 
-// The scheduled songs are among the hour's picks, in the order in which they were picked.
-pub spec fn follows_picks(rotation: Rotation, picks: [Song]) -> Bool {
+// An hour's waiting songs are among its picks, and each category has them in the order in which
+// they were picked.
+pub spec fn follows_picks(rotation: Rotation, hour: Int, picks: [Song]) -> Bool {
   every category: Category {
-    rotation.scheduled_in(category)
-      == picks.filter(song => rotation.scheduled_in(category).has(song))
+    rotation.order_of(category).filter(song => rotation.waiting.get(song) == hour) == picks.filter(
+      song => rotation.waiting.get(song) == hour and rotation.homes.get(song) == category
+    )
   }
+}
+
+fn picks_for(number: Int, latest: Hour) -> [Song] {
+  if number == latest.number { latest.picks } else { [] }
 }
 
 pub spec fn hours_of(song: Song, plays: Map<Song, List<Int>>) -> [Int] {
   if plays.get(song) is some(hours) { hours } else { [] }
 }
 
-// A Station as a checkpoint saves it.
-pub type Snapshot {
-  orders: Map<Category, List<Song>>,
-  unaired: List<Song>,
-  hour: Hour,
-  plays: Map<Song, List<Int>>,
-}
-
-pub Snapshot is Bytes
-
-pub spec fn Snapshot.is_of(self, station: Station) -> Bool {
-  station.rotation.has_orders(@orders)
-    and @unaired == station.hour.picks.filter(song => station.rotation.is_scheduled(song))
-    and identical(@hour, station.hour)
-    and identical(@plays, station.plays)
-}
-
-// The parts of a snapshot contradict each other.
-pub type BadSnapshot {}
-
 pub fn Station.new() -> Station { Station { rotation: Rotation.new() } }
-
-// The rotation is rebuilt by its own rules, so this fails if the snapshot breaks one.
-pub fn Station.restore(take snapshot: Snapshot) -> Station {
-  // A snapshot of any station is accepted, and gives that station.
-  claim every original: Station {
-    if (old snapshot).is_of(original) { succeeds and result == original }
-  }
-
-  Snapshot { orders, unaired, hour, plays } = take snapshot
-  var rotation = Rotation.from_orders(orders)
-  proof unaired_fit(old snapshot, rotation)
-  spec rebuilt = rotation
-  rotation.schedule(unaired)
-  proof rotation_is_restored(old snapshot, rebuilt, rotation)
-
-  if hour.picks.filter(song => rotation.is_scheduled(song)) != unaired { fail BadSnapshot {} }
-  if not plays.all((_, hours) => is_history(hours, hour.number)) { fail BadSnapshot {} }
-  if rotation.is_mid_hour()
-      and hour.picks.any(
-        pick => rotation.is_scheduled(pick) == is_played(plays, pick, hour.number)
-      ) {
-    fail BadSnapshot {}
-  }
-
-  proof unaired_follow_picks(rotation, hour.picks)
-  Station { rotation, hour, plays }
-}
-
-// Each hour has to be later than the one before it, and none after `latest`.
-fn is_history(hours: [Int], latest: Int) -> Bool {
-  for at, hour in hours {
-    if hour > latest or (at > 0 and hour <= hours[at - 1]) { return false }
-  }
-
-  true
-}
 
 fn is_played(plays: Map<Song, List<Int>>, song: Song, hour: Int) -> Bool {
   plays.get(song) is some(hours) and hours.has(hour)
-}
-
-pub fn Station.snapshot(self) -> Snapshot {
-  claim result.is_of(self)
-
-  unaired = @hour.picks.filter(song => @rotation.is_scheduled(song))
-  Snapshot { orders: @rotation.songs_by_category(), unaired, hour: @hour, plays: @plays }
-}
-
-// A checkpoint loses nothing, even in the middle of an hour, and is never refused.
-pub proof fn snapshot_restores(station: Station) {
-  claim Station.restore(station.snapshot()) == station
 }
 
 pub fn Station.has_aired(self, song: Song, hour: Int) -> Bool { is_played(@plays, song, hour) }
@@ -146,7 +84,7 @@ pub spec fn Station.allows(self, change: Change) -> Bool {
       and @rotation.homes.get(song) is some(home)
       and 1 <= position <= @rotation.order_of(home).size
     :schedule(picks) => @rotation.has_at_the_front(picks)
-    :confirm(hour, song) => hour == @hour.number and @rotation.is_scheduled(song)
+    :confirm(hour, song) => @rotation.waiting.get(song) == hour
     :end_hour => true
   }
 }
@@ -178,12 +116,19 @@ pub spec fn is_right_order(
   }
 }
 
-// Says which of a category's songs are still to air after a change.
-pub spec fn scheduled_after(before: Rotation, change: Change, category: Category) -> [Song] {
+// Says which hour a song is waiting for after a change, if any.
+pub spec fn is_right_wait(before: Station, change: Change, after: Rotation, song: Song) -> Bool {
+  was = before.rotation.waiting.get(song)
+  now = after.waiting.get(song)
   match change {
-    :schedule(picks) => picks_in(category, picks, before.homes)
-    :confirm(_, song) => before.scheduled_in(category).filter(other => other != song)
-    :add(_, _) | :retire(_) | :move_to(_, _) | :end_hour => []
+    :schedule(picks) => if picks.has(song) {
+      now is some(hour) and hour == before.hour.number + 1
+    } else {
+      now is none
+    }
+    :confirm(_, aired) => now == if song == aired { none } else { was }
+    :add(_, _) | :retire(_) | :move_to(_, _) => now == was
+    :end_hour => now is none
   }
 }
 
@@ -196,12 +141,8 @@ pub fn Station.apply(edit self, change: Change) {
   }
 
   claim if succeeds {
-    every category: Category {
-      @rotation.scheduled_in(category) == scheduled_after(old @rotation, change, category)
-    }
+    every song: Song { is_right_wait(old self, change, @rotation, song) }
   }
-
-  claim if succeeds and change is :confirm(_, song) { not @rotation.is_scheduled(song) }
 
   // Only a confirmation records a play, and no play is ever forgotten.
   claim every song: Song {
@@ -239,23 +180,15 @@ fn Station.move_to(edit self, song: Song, position: Int) { @rotation.move_to(son
 fn Station.end_hour(edit self) { @rotation.end_hour() }
 
 fn Station.schedule(edit self, picks: List<Song>) {
-  @rotation.schedule(picks)
+  @rotation.schedule(picks, @hour.number + 1)
   @hour = Hour { number: @hour.number + 1, picks, orders: @rotation.songs_by_category() }
-  proof all_follow_picks(@rotation, picks)
 }
 
 fn Station.confirm(edit self, hour: Int, song: Song) {
-  if hour != @hour.number or not @rotation.is_scheduled(song) {
-    fail @why_unconfirmable(hour, song)
-  }
-
-  // The song is still to air, so all of its plays are in earlier hours.
-  prove @rotation.is_mid_hour() and @hour.picks.has(song)
-  prove every played in hours_of(song, @plays) { played < hour }
+  if @rotation.waiting.get(song) != hour { fail @why_unconfirmable(hour, song) }
 
   @rotation.confirm(song)
   @plays.get_or_insert(song, []).push(hour)
-  proof rest_follow_picks(old @rotation, @rotation, @hour.picks, song)
 }
 
 fn Station.why_unconfirmable(self, hour: Int, song: Song) -> Refusal {

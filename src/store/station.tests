@@ -44,9 +44,12 @@ test "a snapshot from the middle of an hour restores all of it" {
   expect Station.restore(station.snapshot()) == station
 }
 
+fn in_hour_1(songs: [Song]) -> Map<Song, Int> { Map.of(songs, song => (song, 1)) }
+
 test "a snapshot that breaks a rule isn't restored" {
   snapshot = mid_hour().snapshot()
-  expect Station.restore(Snapshot { ..snapshot, unaired: ["a"] }) fails :not_from_the_front
+  expect Station.restore(Snapshot { ..snapshot, waiting: in_hour_1(["a"]) }) fails BadSnapshot {}
+  expect Station.restore(Snapshot { ..snapshot, waiting: in_hour_1(["z"]) }) fails :not_active("z")
   twice = Snapshot { ..snapshot, orders: Map.of_pairs([("hits", ["b", "a", "b"])]) }
   expect Station.restore(twice) fails :already_active("b", "hits")
 }
@@ -54,7 +57,8 @@ test "a snapshot that breaks a rule isn't restored" {
 test "a snapshot whose unaired songs aren't its hour's picks, in order, isn't restored" {
   snapshot = mid_hour().snapshot()
   hour = Hour { ..snapshot.hour, picks: each(["a", "b"], ["a", "c", "b"], ["b", "c", "b"]) }
-  expect Station.restore(Snapshot { ..snapshot, hour, unaired: ["b", "c"] }) fails BadSnapshot {}
+  waiting = in_hour_1(["b", "c"])
+  expect Station.restore(Snapshot { ..snapshot, hour, waiting }) fails BadSnapshot {}
 }
 
 test "a snapshot whose plays contradict its hour isn't restored" {

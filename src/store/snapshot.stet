@@ -1,0 +1,101 @@
+// A Station as a checkpoint saves it, and the checks on one that's read back.
+part of station
+
+pub type Snapshot {
+  orders: Map<Category, List<Song>>,
+  waiting: Map<Song, Int>,
+  hour: Hour,
+  plays: Map<Song, List<Int>>,
+}
+
+pub Snapshot is Bytes {
+  is_saved = true
+  version = 2
+
+  fn upgrade(take old: SnapshotV1) -> Snapshot {
+    waiting = Map.of(old.unaired, song => (song, old.hour.number))
+    Snapshot { orders: old.orders, waiting, hour: old.hour, plays: old.plays }
+  }
+}
+
+// From when only the latest hour could be open.
+type SnapshotV1 {
+  orders: Map<Category, List<Song>>,
+  unaired: List<Song>,
+  hour: Hour,
+  plays: Map<Song, List<Int>>,
+}
+
+pub SnapshotV1 is Bytes
+
+pub spec fn Snapshot.is_of(self, station: Station) -> Bool {
+  station.rotation.has_orders(@orders)
+    and identical(@waiting, station.rotation.waiting)
+    and identical(@hour, station.hour)
+    and identical(@plays, station.plays)
+}
+
+// The parts of a snapshot contradict each other.
+pub type BadSnapshot {}
+
+pub fn Station.snapshot(self) -> Snapshot {
+  claim result.is_of(self)
+
+  Snapshot {
+    orders: @rotation.songs_by_category(),
+    waiting: @rotation.waiting,
+    hour: @hour,
+    plays: @plays,
+  }
+}
+
+// The rotation is rebuilt by its own rules, so this fails if the snapshot breaks one.
+pub fn Station.restore(take snapshot: Snapshot) -> Station {
+  // A snapshot of any station is accepted, and gives that station.
+  claim every original: Station {
+    if (old snapshot).is_of(original) { succeeds and result == original }
+  }
+
+  Snapshot { orders, waiting, hour, plays } = take snapshot
+  rotation = Rotation.from_orders(orders, waiting)
+  if not are_in_picked_order(rotation, hour) { fail BadSnapshot {} }
+  if not plays.all((_, hours) => is_history(hours, hour.number)) { fail BadSnapshot {} }
+  for number in rotation.open_hours() {
+    if picks_for(number, hour)
+        .any(pick => (waiting.get(pick) == number) == is_played(plays, pick, number)) {
+      fail BadSnapshot {}
+    }
+  }
+
+  Station { rotation, hour, plays }
+}
+
+// A checkpoint loses nothing, even in the middle of an hour, and is never refused.
+pub proof fn snapshot_restores(station: Station) {
+  claim Station.restore(station.snapshot()) == station
+}
+
+fn are_in_picked_order(rotation: Rotation, latest: Hour) -> Bool {
+  claim result == every number: Int { follows_picks(rotation, number, picks_for(number, latest)) }
+
+  for category, order in rotation.orders {
+    waiting = order.songs.filter(song => rotation.is_scheduled(song))
+    for hour, songs in waiting.group_by(song => rotation.waiting[song]) {
+      picks = picks_for(hour, latest)
+        .filter(song => rotation.waiting.get(song) == hour and rotation.homes.get(song) == category)
+
+      if songs != picks { return false }
+    }
+  }
+
+  true
+}
+
+// Each hour has to be later than the one before it, and none after `latest`.
+fn is_history(hours: [Int], latest: Int) -> Bool {
+  for at, hour in hours {
+    if hour > latest or (at > 0 and hour <= hours[at - 1]) { return false }
+  }
+
+  true
+}
