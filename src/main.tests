@@ -101,14 +101,34 @@ test "a confirmation for a song that isn't scheduled is refused" with scenarios 
   })
 }
 
-test "neither an edit nor a refused schedule disturbs the hour on air" with scenarios {
+test "neither a refused move nor a refused schedule disturbs the hour on air" with scenarios {
   with_station(() => {
     expect rotation("schedule hits") == printed("1 a\n")
-    expect rotation("retire a")
-      == refused("scheduled songs are still to air, so confirm them or run end-hour first")
+    expect rotation("move a 3") == refused(`"a" is still to air in hour 1, so it can't be moved`)
+    expect rotation("move c 1")
+      == refused(`that would be ahead of "a", which is still to air in hour 1`)
     expect rotation("schedule gold gold gold")
       == refused("gold has only 2 songs, and that hour needs more")
     expect rotation("confirm 1 a") == printed("confirmed\n")
+  })
+}
+
+test "songs are added, moved and pulled while an hour is on air" with scenarios {
+  with_station(() => {
+    expect rotation("schedule hits hits") == printed("1 a\n1 b\n")
+    for command in ["retire a", "add hits a", "move a 2"] {
+      expect rotation(command) == printed("")
+    }
+
+    expect rotation("show hits") == printed("hits\n  1. b (scheduled)\n  2. a\n  3. c\n")
+    expect rotation("confirm 1 a") == refused(`"a" was retired, which pulled it from hour 1`)
+    expect rotation("hour") == printed("hour 1\n  1. a (pulled)\n  2. b (scheduled)\n")
+    expect rotation("why a") == lines([
+      `"a" was picked for slot 1 of hour 1: it was number 1 in hits.`,
+      "It was retired before it aired, which pulled it from the hour.",
+      "It's now number 2 in hits.",
+      "It has never aired.",
+    ])
   })
 }
 
@@ -242,6 +262,7 @@ test "after a power cut mid-hour, the unaired songs are first in line" with scen
 table Write  | arguments: Str            | is_mid_hour: Bool {
   add        | "data add hits d e"       | false
   retire     | "data retire a x"         | false
+  pull       | "data retire a x"         | true
   move       | "data move c 1"           | false
   first_hour | "data schedule hits gold" | false
   next_hour  | "data schedule hits hits" | true

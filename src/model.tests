@@ -35,6 +35,7 @@ pub data Model {
   unaired: List<SongName> = [],
   plays: List<(Int, SongName)> = [],
   picks: List<SongName> = [],
+  pulled: List<SongName> = [],
   songs_when_picked: List<(SongName, CategoryName)> = [],
   retired: List<SongName> = [],
 }
@@ -58,8 +59,6 @@ pub data Reply { stdout: Text, refused_lines: List<Int> = [] }
 
 // Returns none if the command is refused.
 pub fn Model.perform(edit self, step: Step) -> Reply? {
-  if step is :add(_, _) | :retire(_) | :move(_, _) and not @unaired.is_empty() { return none }
-
   match step {
     :add(song, category) => {
       if @category_of(song) is not none { return none }
@@ -69,12 +68,15 @@ pub fn Model.perform(edit self, step: Step) -> Reply? {
       _ = try @category_of(song)
       @songs.retain(entry => entry.0 != song)
       @retired.push(song)
+      if @unaired.has(song) { @pulled.push(song) }
+      @unaired.retain(other => other != song)
     }
     :move(song, position) => {
       category = try @category_of(song)
       var order = @order(category).filter(other => other != song)
       if position < 1 or position > order.size + 1 { return none }
       order.insert(position - 1, song)
+      if order[position - 1..].any(other => @unaired.has(other)) { return none }
       for other in order { @send_back(other, category) }
     }
     :schedule(first, more) => {
@@ -86,6 +88,7 @@ pub fn Model.perform(edit self, step: Step) -> Reply? {
       @hour += 1
       @unaired = picks
       @picks = picks
+      @pulled = []
       @songs_when_picked = @songs
       return Reply { stdout: picks.map(song => "{@hour} {song.name}\n").join("") }
     }
@@ -146,6 +149,7 @@ fn one_of(songs: [SongName], index: Few) -> SongName {
 
 fn Model.outcome(self, pick: SongName) -> Text {
   if @unaired.has(pick) { return "scheduled" }
+  if @pulled.has(pick) { return "pulled" }
   if @plays.has((@hour, pick)) { "aired" } else { "returned" }
 }
 
@@ -177,6 +181,7 @@ fn Model.choice(self, song: SongName) -> Text {
     fate = match @outcome(song) {
       "scheduled" => "Its play hasn't been confirmed, so it keeps its place at the front."
       "aired" => "Its play was confirmed, which moved it to the back."
+      "pulled" => "It was retired before it aired, which pulled it from the hour."
       else => "The hour ended before it aired, which returned it to the front."
     }
 

@@ -14,12 +14,12 @@ import ./why
 pub type Command =
   | init  // make an empty station
   | add(category: Category, songs: Songs)  // add songs at the back of a category
-  | retire(songs: Songs)  // take songs out of rotation
+  | retire(songs: Songs)  // take songs out of rotation, and out of any hour that they wait for
   | move(song: Song, position: Int)  // move a song within its category, where 1 is the front
   | schedule(categories: Categories)  // schedule the next hour, with a category for each slot
   | confirm(hour: Int, song: Song)  // record that a song has aired
   | replay(file: cli.FileOrDash)  // confirm each line HOUR SONG of the deck's file
-  | end_hour  // return the unaired songs to the front, so that edits can be made
+  | end_hour  // return the unaired songs to the front
   | hour  // print the latest hour, and what has aired
   | show(category: Category?)  // print each category's order
   | why(song: Song)  // explain why the latest hour did or didn't pick a song

@@ -32,6 +32,7 @@ table fate(outcome: Outcome) -> Str {
   :scheduled => "Its play hasn't been confirmed, so it keeps its place at the front."
   :aired     => "Its play was confirmed, which moved it to the back."
   :returned  => "The hour ended before it aired, which returned it to the front."
+  :pulled    => "It was retired before it aired, which pulled it from the hour."
 }
 
 fn whereabouts(station: Station, song: Song) -> Text {

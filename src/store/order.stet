@@ -25,6 +25,14 @@ pub fn Order.remove(edit self, song: Song) {
   _ = @songs.remove(at)
 }
 
+// Returns the songs that would be behind `song` if it were moved to `index`. If that's toward the
+// front, the song itself is among them.
+pub fn Order.behind(self, song: Song, index: Size) -> [Song] {
+  require index < @songs.size
+
+  if @songs[..index].has(song) { @songs[index + 1..] } else { @songs[index..] }
+}
+
 pub fn Order.move_to(edit self, song: Song, index: Size) {
   proved require @songs.has(song) and index < @songs.size
   claim is_permutation(@songs, old @songs)

@@ -65,8 +65,7 @@ pub fn Rotation.from_orders(
 }
 
 fn Rotation.add_all(edit self, songs: [Song], category: Category) {
-  proved require @waiting.is_empty()
-  claim @waiting.is_empty()
+  claim identical(@waiting, old @waiting)
   claim if succeeds { @order_of(category) == (old self).order_of(category) + songs }
   claim every other: Category {
     other == category or @order_of(other) == (old self).order_of(other)
@@ -77,7 +76,7 @@ fn Rotation.add_all(edit self, songs: [Song], category: Category) {
   }
 
   for at, song in songs {
-    invariant @waiting.is_empty()
+    invariant identical(@waiting, old @waiting)
     invariant @order_of(category) == (old self).order_of(category) + songs[..at]
     invariant every other: Category {
       other == category or @order_of(other) == (old self).order_of(other)
@@ -119,10 +118,8 @@ pub fn Rotation.is_scheduled(self, song: Song) -> Bool { @waiting.has(song) }
 // An hour is open for as long as a song is waiting for it. The oldest comes first.
 pub fn Rotation.open_hours(self) -> List<Int> { Set.of(@waiting.values()).keys().sorted() }
 
-pub fn Rotation.is_mid_hour(self) -> Bool { not @waiting.is_empty() }
-
 pub fn Rotation.add(edit self, song: Song, category: Category) {
-  claim fails == ((old self).is_mid_hour() or (old @homes).has(song))
+  claim fails == (old @homes).has(song)
   claim if fails { identical(self, old self) }
   claim if succeeds {
     @order_of(category) == (old self).order_of(category) + [song]
@@ -134,15 +131,15 @@ pub fn Rotation.add(edit self, song: Song, category: Category) {
 
   claim identical(@waiting, old @waiting)
 
-  if @is_mid_hour() { fail Refusal.mid_hour }
   if @homes.get(song) is some(home) { fail Refusal.already_active(song, home) }
 
   @orders.get_or_insert(category, Order.new()).add(song)
   @homes[song] = category
 }
 
+// A waiting song leaves its hour too.
 pub fn Rotation.retire(edit self, song: Song) {
-  claim fails == ((old self).is_mid_hour() or not (old @homes).has(song))
+  claim fails == not (old @homes).has(song)
   claim if fails { identical(self, old self) }
   claim if succeeds {
     every category: Category {
@@ -150,9 +147,10 @@ pub fn Rotation.retire(edit self, song: Song) {
     }
   }
 
-  claim identical(@waiting, old @waiting)
+  claim every other: Song {
+    @waiting.get(other) == if other == song { none } else { (old @waiting).get(other) }
+  }
 
-  if @is_mid_hour() { fail Refusal.mid_hour }
   category = @homes.get(song) else fail Refusal.not_active(song)
 
   edit order = @orders.get(category) else panic("an active song's category has an order")
@@ -173,14 +171,12 @@ pub fn Rotation.retire(edit self, song: Song) {
   }
 
   _ = @homes.swap_remove(song)
+  _ = @waiting.swap_remove(song)
 }
 
 // Moves a song within its category. The front is position 1.
 pub fn Rotation.move_to(edit self, song: Song, position: Int) {
-  claim succeeds
-    == (not (old self).is_mid_hour()
-      and (old @homes).get(song) is some(category)
-      and 1 <= position <= (old self).order_of(category).size)
+  claim succeeds == (old self).can_move(song, position)
   claim if fails { identical(self, old self) }
   claim if succeeds {
     @homes.get(song) is some(category) and @order_of(category).get(position - 1) == song
@@ -194,13 +190,26 @@ pub fn Rotation.move_to(edit self, song: Song, position: Int) {
   claim identical(@homes, old @homes)
   claim identical(@waiting, old @waiting)
 
-  if @is_mid_hour() { fail Refusal.mid_hour }
   category = @homes.get(song) else fail Refusal.not_active(song)
   edit order = @orders.get(category) else panic("an active song's category has an order")
   size = order.songs.size
   if not 1 <= position <= size { fail Refusal.no_such_position(category, size) }
+  if @waiting.get(song) is some(hour) { fail Refusal.still_to_air(song, hour) }
+  for other in order.behind(song, position - 1) {
+    if @waiting.get(other) is some(hour) { fail Refusal.ahead_of(other, hour) }
+  }
 
   order.move_to(song, position - 1)
+}
+
+// Neither the song nor any that would end up behind it is waiting.
+pub spec fn Rotation.can_move(self, song: Song, position: Int) -> Bool {
+  @homes.get(song) is some(category)
+    and 1 <= position <= @order_of(category).size
+    and not @waiting.has(song)
+    and every at, other in @order_of(category).filter(other => other != song) {
+      at < position - 1 or not @waiting.has(other)
+    }
 }
 
 // Schedules `picks` for `hour`, in place of whatever was scheduled. The scheduler proposes them,

@@ -43,7 +43,7 @@ test "an hour can only take songs from the front, in order" {
   var rotation = sample()
   picks: List<Song> = each(["b"], ["b", "a"], ["a", "a"], ["a", "c"], ["a", "y"], ["a", "z"])
   expect rotation.schedule(picks, 1) fails :not_from_the_front
-  expect not rotation.is_mid_hour()
+  expect rotation.waiting.is_empty()
 }
 
 test "scheduling leaves the order as it was" {
@@ -72,13 +72,21 @@ test "a new hour takes the place of the last" {
   expect rotation.homes.keys().filter(song => rotation.is_scheduled(song)) == ["a"]
 }
 
-test "edits wait until the hour's last song has aired" {
+test "a song can't be moved while it's waiting, or ahead of one that is" {
   var rotation = sample()
-  rotation.schedule(["x"], 1)
-  expect rotation.add("d", "hits") fails :mid_hour
-  expect rotation.retire("a") fails :mid_hour
-  expect rotation.move_to("c", 1) fails :mid_hour
+  rotation.schedule(["a", "x", "b"], 1)
+  rotation.add("d", "hits")
+  expect rotation.move_to("b", each(1..=4)) fails :still_to_air("b", 1)
+  expect rotation.move_to("d", 1) fails :ahead_of("a", 1)
+  expect rotation.move_to("d", 2) fails :ahead_of("b", 1)
 
-  rotation.confirm("x")
-  rotation.move_to("c", 1)
+  rotation.move_to("d", 3)
+  expect rotation.songs("hits") == ["a", "b", "d", "c"]
+}
+
+test "retiring a waiting song takes it out of its hour" {
+  var rotation = sample()
+  rotation.schedule(["a", "b"], 1)
+  rotation.retire("a")
+  expect rotation.waiting.keys() == ["b"]
 }

@@ -6,6 +6,7 @@ pub type Snapshot {
   waiting: Map<Song, Int>,
   hour: Hour,
   plays: Map<Song, List<Int>>,
+  pulls: Map<Song, List<Int>>,
 }
 
 pub Snapshot is Bytes {
@@ -14,7 +15,7 @@ pub Snapshot is Bytes {
 
   fn upgrade(take old: SnapshotV1) -> Snapshot {
     waiting = Map.of(old.unaired, song => (song, old.hour.number))
-    Snapshot { orders: old.orders, waiting, hour: old.hour, plays: old.plays }
+    Snapshot { orders: old.orders, waiting, hour: old.hour, plays: old.plays, pulls: Map() }
   }
 }
 
@@ -33,6 +34,7 @@ pub spec fn Snapshot.is_of(self, station: Station) -> Bool {
     and identical(@waiting, station.rotation.waiting)
     and identical(@hour, station.hour)
     and identical(@plays, station.plays)
+    and identical(@pulls, station.pulls)
 }
 
 // The parts of a snapshot contradict each other.
@@ -46,6 +48,7 @@ pub fn Station.snapshot(self) -> Snapshot {
     waiting: @rotation.waiting,
     hour: @hour,
     plays: @plays,
+    pulls: @pulls,
   }
 }
 
@@ -56,18 +59,24 @@ pub fn Station.restore(take snapshot: Snapshot) -> Station {
     if (old snapshot).is_of(original) { succeeds and result == original }
   }
 
-  Snapshot { orders, waiting, hour, plays } = take snapshot
+  Snapshot { orders, waiting, hour, plays, pulls } = take snapshot
   rotation = Rotation.from_orders(orders, waiting)
   if not are_in_picked_order(rotation, hour) { fail BadSnapshot {} }
   if not plays.all((_, hours) => is_history(hours, hour.number)) { fail BadSnapshot {} }
-  for number in rotation.open_hours() {
-    if picks_for(number, hour)
-        .any(pick => (waiting.get(pick) == number) == is_played(plays, pick, number)) {
+  for song, hours in pulls {
+    if hours.any(number => number > hour.number or has_hour(plays, song, number)) {
       fail BadSnapshot {}
     }
   }
 
-  Station { rotation, hour, plays }
+  for number in rotation.open_hours() {
+    for pick in picks_for(number, hour) {
+      is_gone = has_hour(plays, pick, number) or has_hour(pulls, pick, number)
+      if (waiting.get(pick) == number) == is_gone { fail BadSnapshot {} }
+    }
+  }
+
+  Station { rotation, hour, plays, pulls }
 }
 
 // A checkpoint loses nothing, even in the middle of an hour, and is never refused.

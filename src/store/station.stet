@@ -20,27 +20,38 @@ pub type Change =
 // that the picks were taken from, which explain them after the rotation has moved on.
 pub data Hour { number: Int = 0, picks: List<Song> = [], orders: Map<Category, List<Song>> = Map() }
 
-pub type Outcome = scheduled | aired | returned
+pub type Outcome = scheduled | aired | returned | pulled
 
 // `plays` has every song that was ever added, with the hours in which it aired. That's how a deck's
-// file can be replayed again, however old it is.
+// file can be replayed again, however old it is. `pulls` has the hours that a song was retired from
+// while it was waiting.
 pub type Station {
   pub readonly rotation: Rotation,
   pub readonly hour: Hour = Hour {},
   pub readonly plays: Map<Song, List<Int>> = Map(),
+  pub readonly pulls: Map<Song, List<Int>> = Map(),
 }
   claim every number: Int { follows_picks(@rotation, number, picks_for(number, @hour)) }
 
-  // While an hour is open, its waiting songs are exactly the picks that haven't aired.
+  // While an hour is open, its waiting songs are exactly the picks that haven't aired or been
+  // pulled.
   claim every _, number in @rotation.waiting {
     every pick in picks_for(number, @hour) {
-      (@rotation.waiting.get(pick) == number) != hours_of(pick, @plays).has(number)
+      (@rotation.waiting.get(pick) == number)
+        != (hours_of(pick, @plays).has(number) or hours_of(pick, @pulls).has(number))
     }
   }
 
   // No play counts twice, and none is in an hour that hasn't begun.
   claim every _, hours in @plays {
     every at, hour in hours { hour <= @hour.number and (at == 0 or hours[at - 1] < hour) }
+  }
+
+  // A song that's been pulled from an hour never has a play in it.
+  claim every song, hours in @pulls {
+    every hour in hours {
+      hour <= @hour.number and not hours_of(song, @plays).has(hour)
+    }
   }
 
 // An hour's waiting songs are among its picks, and each category has them in the order in which
@@ -57,32 +68,31 @@ fn picks_for(number: Int, latest: Hour) -> [Song] {
   if number == latest.number { latest.picks } else { [] }
 }
 
-pub spec fn hours_of(song: Song, plays: Map<Song, List<Int>>) -> [Int] {
-  if plays.get(song) is some(hours) { hours } else { [] }
+pub spec fn hours_of(song: Song, history: Map<Song, List<Int>>) -> [Int] {
+  if history.get(song) is some(hours) { hours } else { [] }
 }
 
 pub fn Station.new() -> Station { Station { rotation: Rotation.new() } }
 
-fn is_played(plays: Map<Song, List<Int>>, song: Song, hour: Int) -> Bool {
-  plays.get(song) is some(hours) and hours.has(hour)
+fn has_hour(history: Map<Song, List<Int>>, song: Song, hour: Int) -> Bool {
+  history.get(song) is some(hours) and hours.has(hour)
 }
 
-pub fn Station.has_aired(self, song: Song, hour: Int) -> Bool { is_played(@plays, song, hour) }
+pub fn Station.has_aired(self, song: Song, hour: Int) -> Bool { has_hour(@plays, song, hour) }
 
 // Says what has become of one of the latest hour's picks.
 pub fn Station.outcome(self, pick: Song) -> Outcome {
   if @has_aired(pick, @hour.number) { return :aired }
+  if has_hour(@pulls, pick, @hour.number) { return :pulled }
   if @rotation.is_scheduled(pick) { :scheduled } else { :returned }
 }
 
 // Says exactly which changes are accepted.
 pub spec fn Station.allows(self, change: Change) -> Bool {
   match change {
-    :add(song, _) => not @rotation.is_mid_hour() and not @rotation.homes.has(song)
-    :retire(song) => not @rotation.is_mid_hour() and @rotation.homes.has(song)
-    :move_to(song, position) => not @rotation.is_mid_hour()
-      and @rotation.homes.get(song) is some(home)
-      and 1 <= position <= @rotation.order_of(home).size
+    :add(song, _) => not @rotation.homes.has(song)
+    :retire(song) => @rotation.homes.has(song)
+    :move_to(song, position) => @rotation.can_move(song, position)
     :schedule(picks) => @rotation.has_at_the_front(picks)
     :confirm(hour, song) => @rotation.waiting.get(song) == hour
     :end_hour => true
@@ -126,8 +136,8 @@ pub spec fn is_right_wait(before: Station, change: Change, after: Rotation, song
     } else {
       now is none
     }
-    :confirm(_, aired) => now == if song == aired { none } else { was }
-    :add(_, _) | :retire(_) | :move_to(_, _) => now == was
+    :confirm(_, gone) | :retire(gone) => now == if song == gone { none } else { was }
+    :add(_, _) | :move_to(_, _) => now == was
     :end_hour => now is none
   }
 }
@@ -149,6 +159,19 @@ pub fn Station.apply(edit self, change: Change) {
     hours_of(song, @plays)
       == hours_of(song, old @plays)
         + if succeeds and change is :confirm(hour, aired) and aired == song { [hour] } else { [] }
+  }
+
+  // Only retiring a waiting song pulls it, and that's never forgotten either.
+  claim every song: Song {
+    hours_of(song, @pulls)
+      == hours_of(song, old @pulls)
+        + if change is :retire(retired)
+            and retired == song
+            and (old @rotation).waiting.get(song) is some(hour) {
+              [hour]
+            } else {
+              []
+            }
   }
 
   // Only a schedule begins an hour.
@@ -173,7 +196,11 @@ fn Station.add(edit self, song: Song, category: Category) {
   if not @plays.has(song) { @plays[song] = [] }
 }
 
-fn Station.retire(edit self, song: Song) { @rotation.retire(song) }
+fn Station.retire(edit self, song: Song) {
+  waited_for = @rotation.waiting.get(song)
+  @rotation.retire(song)
+  if waited_for is some(hour) { @pulls.get_or_insert(song, []).push(hour) }
+}
 
 fn Station.move_to(edit self, song: Song, position: Int) { @rotation.move_to(song, position) }
 
@@ -197,6 +224,7 @@ fn Station.why_unconfirmable(self, hour: Int, song: Song) -> Refusal {
 
   if not 1 <= hour <= @hour.number { return :no_such_hour(hour) }
   if @has_aired(song, hour) { return :already_confirmed(hour, song) }
+  if has_hour(@pulls, song, hour) { return :pulled(hour, song) }
   if hour < @hour.number or @hour.picks.has(song) { return :hour_is_over(hour, song) }
 
   :not_scheduled(song)

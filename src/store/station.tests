@@ -39,6 +39,15 @@ test "a song keeps its plays when it's retired and added again" {
   expect station.plays["a"] == [1]
 }
 
+test "a pulled song's play is refused, even once it's added again" {
+  var station = mid_hour()
+  station.apply(:retire("b"))
+  station.apply(:add("b", "hits"))
+  expect station.outcome("b") == :pulled
+  expect station.apply(:confirm(1, "b")) fails :pulled(1, "b")
+  expect Station.restore(station.snapshot()) == station
+}
+
 test "a snapshot from the middle of an hour restores all of it" {
   station = mid_hour()
   expect Station.restore(station.snapshot()) == station
@@ -67,5 +76,14 @@ test "a snapshot whose plays contradict its hour isn't restored" {
   // A play counts twice, is in a later hour, is missing, or is of a song that's still to air.
   (song, hours): (Song, List<Int>) = each(("a", [1, 1]), ("c", [2]), ("a", []), ("b", [1]))
   snapshot.plays[song] = hours
+  expect Station.restore(snapshot) fails BadSnapshot {}
+}
+
+test "a snapshot whose pulled songs contradict its hour isn't restored" {
+  var snapshot = mid_hour().snapshot()
+
+  // The song has aired, is still to air, or is pulled from a later hour.
+  (song, hour): (Song, Int) = each(("a", 1), ("b", 1), ("c", 2))
+  snapshot.pulls[song] = [hour]
   expect Station.restore(snapshot) fails BadSnapshot {}
 }
