@@ -31,7 +31,7 @@ pub fn latest_hour(station: Station) -> Text {
 
   var text = "hour {station.hour.number}\n"
   for index, song in station.hour.picks {
-    text.add("  {index + 1}. {song} ({station.outcome(song).name})\n")
+    text.add("  {index + 1}. {song} ({station.outcome(song, station.hour.number).name})\n")
   }
 
   text

@@ -19,7 +19,7 @@ fn choice(station: Station, song: Song) -> Text {
   match reasons.reason_for(song, station.hour) {
     :picked(slot, category, position) => {
       picked = "\"{song}\" was picked for slot {slot} of hour {number}"
-      "{picked}: it was number {position} in {category}.\n{fate(station.outcome(song))}"
+      "{picked}: it was number {position} in {category}.\n{fate(station.outcome(song, number))}"
     }
     :too_far_back(category, position, taken) =>
       "{not_picked}: it was number {position} in {category}, and the hour took the first {taken}."

@@ -36,7 +36,7 @@ fn plan(rotation: Rotation, clock: [Category]) -> List<Song> {
   claim fails == runs_out(rotation, clock)
 
   // The store accepts every hour that's planned here.
-  claim if succeeds { rotation.has_at_the_front(result) }
+  claim if succeeds { rotation.has_at_the_front(result, Map()) }
 
   var picks = List<Song>(), taken = Map<Category, Size>()
   for slot, category in clock {

@@ -10,6 +10,19 @@ pub type Order { pub readonly songs: List<Song> = [] }
 
 pub fn Order.new() -> Order { Order {} }
 
+// Returns the first `count` songs that aren't in `skipped`, or as many as there are.
+pub fn Order.first_songs(self, count: Size, skipped: Map<Song, Int>) -> List<Song> {
+  claim result == @songs.filter(song => not skipped.has(song)).first_items(count)
+
+  var found = List<Song>()
+  for song in @songs {
+    if found.size == count { break }
+    if not skipped.has(song) { found.push(song) }
+  }
+
+  found
+}
+
 pub fn Order.add(edit self, song: Song) {
   proved require not @songs.has(song)
   claim @songs == old @songs + [song]

@@ -215,7 +215,7 @@ pub spec fn Rotation.can_move(self, song: Song, position: Int) -> Bool {
 // Schedules `picks` for `hour`, in place of whatever was scheduled. The scheduler proposes them,
 // and this checks that they come from the front of each category, in order.
 pub fn Rotation.schedule(edit self, picks: [Song], hour: Int) {
-  claim succeeds == (old self).has_at_the_front(picks)
+  claim succeeds == (old self).has_at_the_front(picks, Map())
   claim if fails { identical(self, old self) }
   claim every category: Category { @order_of(category) == (old self).order_of(category) }
   claim if succeeds {
@@ -224,25 +224,47 @@ pub fn Rotation.schedule(edit self, picks: [Song], hour: Int) {
     }
   }
 
-  if not @are_at_the_front(picks) { fail Refusal.not_from_the_front }
+  if not @are_at_the_front(picks, Map()) { fail Refusal.not_from_the_front }
 
   @waiting.clear()
   for song in picks { @waiting[song] = hour }
 }
 
-fn Rotation.are_at_the_front(self, picks: [Song]) -> Bool {
-  claim result == @has_at_the_front(picks)
+// The same, but what's waiting stays as it is, and the picks have to pass over it.
+pub fn Rotation.queue(edit self, picks: [Song], hour: Int) {
+  claim succeeds == (old self).has_at_the_front(picks, old @waiting)
+  claim if fails { identical(self, old self) }
+  claim every category: Category { @order_of(category) == (old self).order_of(category) }
+  claim if succeeds {
+    every song: Song {
+      @waiting.get(song) == if picks.has(song) { some(hour) } else { (old @waiting).get(song) }
+    }
+  }
+
+  if not @are_at_the_front(picks, @waiting) { fail Refusal.not_from_the_front }
+
+  for song in picks { @waiting[song] = hour }
+}
+
+fn Rotation.are_at_the_front(self, picks: [Song], skipped: Map<Song, Int>) -> Bool {
+  claim result == @has_at_the_front(picks, skipped)
 
   picks.all(song => @homes.has(song)) and @orders.all((category, order) => {
-    order.songs.starts_with(picks.filter(song => @homes.get(song) == category))
+    own_picks = picks.filter(song => @homes.get(song) == category)
+    order.first_songs(own_picks.size, skipped) == own_picks
   })
 }
 
-// Every pick is an active song, and each category's picks are the first songs of its order.
-pub spec fn Rotation.has_at_the_front(self, picks: [Song]) -> Bool {
-  (every song in picks { @homes.has(song) }) and every category, order in @orders {
-    begins_with(order.songs, picks_in(category, picks, @homes))
+// Every pick is an active song, and each category's picks are the first songs of its order that
+// aren't skipped.
+pub spec fn Rotation.has_at_the_front(self, picks: [Song], skipped: Map<Song, Int>) -> Bool {
+  (every song in picks { @homes.has(song) }) and every category, _ in @orders {
+    begins_with(@order_without(category, skipped), picks_in(category, picks, @homes))
   }
+}
+
+pub spec fn Rotation.order_without(self, category: Category, skipped: Map<Song, Int>) -> [Song] {
+  @order_of(category).filter(song => not skipped.has(song))
 }
 
 pub spec fn begins_with(songs: [Song], front: [Song]) -> Bool {
@@ -253,7 +275,8 @@ pub spec fn picks_in(category: Category, picks: [Song], homes: Map<Song, Categor
   picks.filter(song => homes.get(song) == category)
 }
 
-// Moves a scheduled song to the back of its category, because it has aired.
+// Moves a waiting song to the back of its category, because it has aired. The deck has moved on
+// from any earlier hours, so they end.
 pub fn Rotation.confirm(edit self, song: Song) {
   claim succeeds == (old self).is_scheduled(song)
   claim if fails { identical(self, old self) }
@@ -265,27 +288,35 @@ pub fn Rotation.confirm(edit self, song: Song) {
     }
   }
 
-  claim if succeeds {
+  claim if (old @waiting).get(song) is some(hour) {
     every other: Song {
-      @waiting.get(other) == if other == song { none } else { (old @waiting).get(other) }
+      @waiting.get(other)
+        == if other != song and (old @waiting).get(other) is some(its_hour) and its_hour >= hour {
+          some(its_hour)
+        } else {
+          none
+        }
     }
   }
 
-  if not @waiting.has(song) { fail Refusal.not_scheduled(song) }
-
+  hour = @waiting.get(song) else fail Refusal.not_scheduled(song)
   category = @homes.get(song) else panic("a waiting song is active")
   edit order = @orders.get(category) else panic("an active song's category has an order")
   order.send_back(song)
   _ = @waiting.swap_remove(song)
+  @waiting.retain((_, its_hour) => its_hour >= hour)
   prove every name: Category {
     name == category or every other in (old self).order_of(name) { other != song }
   }
 }
 
-// Gives up on the songs that haven't aired. They keep their places at the front.
-pub fn Rotation.end_hour(edit self) {
+// Gives up on an hour's songs that haven't aired. They keep their places at the front.
+pub fn Rotation.end_hour(edit self, hour: Int) {
   claim every category: Category { @order_of(category) == (old self).order_of(category) }
-  claim @waiting.is_empty()
+  claim every song: Song {
+    @waiting.get(song)
+      == if (old @waiting).get(song) == hour { none } else { (old @waiting).get(song) }
+  }
 
-  @waiting.clear()
+  @waiting.retain((_, its_hour) => its_hour != hour)
 }

@@ -59,7 +59,7 @@ test "only confirmed songs move to the back" {
   rotation.confirm("b")
   expect rotation.confirm(each("b", "c", "y", "z")) fails :not_scheduled(_)
 
-  rotation.end_hour()
+  rotation.end_hour(1)
   expect rotation.confirm("a") fails :not_scheduled("a")
   expect rotation.songs("hits") == ["a", "c", "b"]
   expect rotation.songs("gold") == ["x", "y"]
@@ -89,4 +89,17 @@ test "retiring a waiting song takes it out of its hour" {
   rotation.schedule(["a", "b"], 1)
   rotation.retire("a")
   expect rotation.waiting.keys() == ["b"]
+}
+
+test "a queued hour can only take the first songs that aren't waiting" {
+  var rotation = sample()
+  rotation.queue(["a"], 1)
+  rotation.queue(["b"], 2)
+  rotation.end_hour(1)
+  picks: List<Song> = each(["b"], ["c"], ["a", "b"], ["c", "a"], ["a", "a"], ["a", "z"])
+  expect rotation.queue(picks, 3) fails :not_from_the_front
+
+  rotation.queue(["a", "c"], 3)
+  expect rotation.waiting == Map.of_pairs([("a", 3), ("b", 2), ("c", 3)])
+  expect rotation.songs("hits") == ["a", "b", "c"]
 }

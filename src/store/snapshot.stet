@@ -5,6 +5,7 @@ pub type Snapshot {
   orders: Map<Category, List<Song>>,
   waiting: Map<Song, Int>,
   hour: Hour,
+  earlier: Map<Int, List<Song>>,
   plays: Map<Song, List<Int>>,
   pulls: Map<Song, List<Int>>,
 }
@@ -15,7 +16,14 @@ pub Snapshot is Bytes {
 
   fn upgrade(take old: SnapshotV1) -> Snapshot {
     waiting = Map.of(old.unaired, song => (song, old.hour.number))
-    Snapshot { orders: old.orders, waiting, hour: old.hour, plays: old.plays, pulls: Map() }
+    Snapshot {
+      orders: old.orders,
+      waiting,
+      hour: old.hour,
+      earlier: Map(),
+      plays: old.plays,
+      pulls: Map(),
+    }
   }
 }
 
@@ -33,6 +41,7 @@ pub spec fn Snapshot.is_of(self, station: Station) -> Bool {
   station.rotation.has_orders(@orders)
     and identical(@waiting, station.rotation.waiting)
     and identical(@hour, station.hour)
+    and identical(@earlier, station.earlier)
     and identical(@plays, station.plays)
     and identical(@pulls, station.pulls)
 }
@@ -47,6 +56,7 @@ pub fn Station.snapshot(self) -> Snapshot {
     orders: @rotation.songs_by_category(),
     waiting: @rotation.waiting,
     hour: @hour,
+    earlier: @earlier,
     plays: @plays,
     pulls: @pulls,
   }
@@ -59,9 +69,9 @@ pub fn Station.restore(take snapshot: Snapshot) -> Station {
     if (old snapshot).is_of(original) { succeeds and result == original }
   }
 
-  Snapshot { orders, waiting, hour, plays, pulls } = take snapshot
+  Snapshot { orders, waiting, hour, earlier, plays, pulls } = take snapshot
   rotation = Rotation.from_orders(orders, waiting)
-  if not are_in_picked_order(rotation, hour) { fail BadSnapshot {} }
+  if not are_in_picked_order(rotation, hour, earlier) { fail BadSnapshot {} }
   if not plays.all((_, hours) => is_history(hours, hour.number)) { fail BadSnapshot {} }
   for song, hours in pulls {
     if hours.any(number => number > hour.number or has_hour(plays, song, number)) {
@@ -69,14 +79,21 @@ pub fn Station.restore(take snapshot: Snapshot) -> Station {
     }
   }
 
+  for song, number in waiting {
+    if number > hour.number { fail BadSnapshot {} }
+    if plays.get(song) is some(hours) and hours.any(played => played >= number) {
+      fail BadSnapshot {}
+    }
+  }
+
   for number in rotation.open_hours() {
-    for pick in picks_for(number, hour) {
+    for pick in picks_for(number, hour, earlier) {
       is_gone = has_hour(plays, pick, number) or has_hour(pulls, pick, number)
       if (waiting.get(pick) == number) == is_gone { fail BadSnapshot {} }
     }
   }
 
-  Station { rotation, hour, plays, pulls }
+  Station { rotation, hour, earlier, plays, pulls }
 }
 
 // A checkpoint loses nothing, even in the middle of an hour, and is never refused.
@@ -84,13 +101,15 @@ pub proof fn snapshot_restores(station: Station) {
   claim Station.restore(station.snapshot()) == station
 }
 
-fn are_in_picked_order(rotation: Rotation, latest: Hour) -> Bool {
-  claim result == every number: Int { follows_picks(rotation, number, picks_for(number, latest)) }
+fn are_in_picked_order(rotation: Rotation, latest: Hour, earlier: Map<Int, List<Song>>) -> Bool {
+  claim result == every number: Int {
+    follows_picks(rotation, number, picks_for(number, latest, earlier))
+  }
 
   for category, order in rotation.orders {
     waiting = order.songs.filter(song => rotation.is_scheduled(song))
     for hour, songs in waiting.group_by(song => rotation.waiting[song]) {
-      picks = picks_for(hour, latest)
+      picks = picks_for(hour, latest, earlier)
         .filter(song => rotation.waiting.get(song) == hour and rotation.homes.get(song) == category)
 
       if songs != picks { return false }

@@ -1,4 +1,4 @@
-// All that the station keeps: the rotation, the latest hour, and when each song was played.
+// All that the station keeps: the rotation, its hours, and when each song was played.
 pub module
 
 part snapshot
@@ -14,7 +14,8 @@ pub type Change =
   | move_to(Song, position: Int)
   | schedule(picks: List<Song>)
   | confirm(hour: Int, Song)
-  | end_hour
+  | end_hour  // the oldest one that's open
+  | queue(picks: List<Song>)
 
 // Hours count from 1, so the number is 0 until one has been scheduled. `orders` are the orders
 // that the picks were taken from, which explain them after the rotation has moved on.
@@ -24,19 +25,27 @@ pub type Outcome = scheduled | aired | returned | pulled
 
 // `plays` has every song that was ever added, with the hours in which it aired. That's how a deck's
 // file can be replayed again, however old it is. `pulls` has the hours that a song was retired from
-// while it was waiting.
+// while it was waiting. `earlier` has the picks of the hours that were open when the latest began.
 pub type Station {
   pub readonly rotation: Rotation,
   pub readonly hour: Hour = Hour {},
+  pub readonly earlier: Map<Int, List<Song>> = Map(),
   pub readonly plays: Map<Song, List<Int>> = Map(),
   pub readonly pulls: Map<Song, List<Int>> = Map(),
 }
-  claim every number: Int { follows_picks(@rotation, number, picks_for(number, @hour)) }
+  claim every number: Int {
+    follows_picks(@rotation, number, picks_for(number, @hour, @earlier))
+  }
+
+  // A song only waits for an hour that has begun, and that's later than all of its plays.
+  claim every song, number in @rotation.waiting {
+    number <= @hour.number and every hour in hours_of(song, @plays) { hour < number }
+  }
 
   // While an hour is open, its waiting songs are exactly the picks that haven't aired or been
   // pulled.
   claim every _, number in @rotation.waiting {
-    every pick in picks_for(number, @hour) {
+    every pick in picks_for(number, @hour, @earlier) {
       (@rotation.waiting.get(pick) == number)
         != (hours_of(pick, @plays).has(number) or hours_of(pick, @pulls).has(number))
     }
@@ -64,8 +73,9 @@ pub spec fn follows_picks(rotation: Rotation, hour: Int, picks: [Song]) -> Bool 
   }
 }
 
-fn picks_for(number: Int, latest: Hour) -> [Song] {
-  if number == latest.number { latest.picks } else { [] }
+fn picks_for(number: Int, latest: Hour, earlier: Map<Int, List<Song>>) -> [Song] {
+  if number == latest.number { return latest.picks }
+  if earlier.get(number) is some(picks) { picks } else { [] }
 }
 
 pub spec fn hours_of(song: Song, history: Map<Song, List<Int>>) -> [Int] {
@@ -80,11 +90,18 @@ fn has_hour(history: Map<Song, List<Int>>, song: Song, hour: Int) -> Bool {
 
 pub fn Station.has_aired(self, song: Song, hour: Int) -> Bool { has_hour(@plays, song, hour) }
 
-// Says what has become of one of the latest hour's picks.
-pub fn Station.outcome(self, pick: Song) -> Outcome {
-  if @has_aired(pick, @hour.number) { return :aired }
-  if has_hour(@pulls, pick, @hour.number) { return :pulled }
-  if @rotation.is_scheduled(pick) { :scheduled } else { :returned }
+// Returns the picks of the latest hour or an open one. Those of other hours aren't kept.
+pub fn Station.picks_of(self, hour: Int) -> [Song] { picks_for(hour, @hour, @earlier) }
+
+fn is_open(rotation: Rotation, hour: Int, picks: [Song]) -> Bool {
+  picks.any(pick => rotation.waiting.get(pick) == hour)
+}
+
+// Says what has become of one of an hour's picks.
+pub fn Station.outcome(self, pick: Song, hour: Int) -> Outcome {
+  if @has_aired(pick, hour) { return :aired }
+  if has_hour(@pulls, pick, hour) { return :pulled }
+  if @rotation.waiting.get(pick) == hour { :scheduled } else { :returned }
 }
 
 // Says exactly which changes are accepted.
@@ -93,7 +110,8 @@ pub spec fn Station.allows(self, change: Change) -> Bool {
     :add(song, _) => not @rotation.homes.has(song)
     :retire(song) => @rotation.homes.has(song)
     :move_to(song, position) => @rotation.can_move(song, position)
-    :schedule(picks) => @rotation.has_at_the_front(picks)
+    :schedule(picks) => @rotation.has_at_the_front(picks, Map())
+    :queue(picks) => @rotation.has_at_the_front(picks, @rotation.waiting)
     :confirm(hour, song) => @rotation.waiting.get(song) == hour
     :end_hour => true
   }
@@ -122,7 +140,7 @@ pub spec fn is_right_order(
     } else {
       now == was
     }
-    :schedule(_) | :end_hour => now == was
+    :schedule(_) | :queue(_) | :end_hour => now == was
   }
 }
 
@@ -131,15 +149,20 @@ pub spec fn is_right_wait(before: Station, change: Change, after: Rotation, song
   was = before.rotation.waiting.get(song)
   now = after.waiting.get(song)
   match change {
-    :schedule(picks) => if picks.has(song) {
+    :schedule(picks) | :queue(picks) if picks.has(song) =>
       now is some(hour) and hour == before.hour.number + 1
-    } else {
-      now is none
-    }
-    :confirm(_, gone) | :retire(gone) => now == if song == gone { none } else { was }
-    :add(_, _) | :move_to(_, _) => now == was
-    :end_hour => now is none
+    :schedule(_) => now is none
+    :confirm(hour, aired) => now
+      == if song == aired or (was is some(its_hour) and its_hour < hour) { none } else { was }
+    :retire(retired) => now == if song == retired { none } else { was }
+    :end_hour => now
+      == if was is some(hour) and is_oldest(hour, before.rotation) { none } else { was }
+    :add(_, _) | :move_to(_, _) | :queue(_) => now == was
   }
+}
+
+spec fn is_oldest(hour: Int, rotation: Rotation) -> Bool {
+  every _, other in rotation.waiting { hour <= other }
 }
 
 // Every change goes through here, whether it comes from a command or from the log.
@@ -174,8 +197,8 @@ pub fn Station.apply(edit self, change: Change) {
             }
   }
 
-  // Only a schedule begins an hour.
-  claim if succeeds and change is :schedule(picks) {
+  // Only scheduling or queueing begins an hour.
+  claim if succeeds and change is :schedule(picks) | :queue(picks) {
     @hour.number == old @hour.number + 1 and @hour.picks == picks
   } else {
     identical(@hour, old @hour)
@@ -186,6 +209,7 @@ pub fn Station.apply(edit self, change: Change) {
     :retire(song) => @retire(song)
     :move_to(song, position) => @move_to(song, position)
     :schedule(picks) => @schedule(picks)
+    :queue(picks) => @queue(picks)
     :confirm(hour, song) => @confirm(hour, song)
     :end_hour => @end_hour()
   }
@@ -204,10 +228,20 @@ fn Station.retire(edit self, song: Song) {
 
 fn Station.move_to(edit self, song: Song, position: Int) { @rotation.move_to(song, position) }
 
-fn Station.end_hour(edit self) { @rotation.end_hour() }
+fn Station.end_hour(edit self) {
+  if @rotation.open_hours().first() is some(oldest) { @rotation.end_hour(oldest) }
+}
 
 fn Station.schedule(edit self, picks: List<Song>) {
   @rotation.schedule(picks, @hour.number + 1)
+  @earlier.clear()
+  @hour = Hour { number: @hour.number + 1, picks, orders: @rotation.songs_by_category() }
+}
+
+fn Station.queue(edit self, picks: List<Song>) {
+  @rotation.queue(picks, @hour.number + 1)
+  @earlier[@hour.number] = @hour.picks
+  @earlier.retain((number, its_picks) => is_open(@rotation, number, its_picks))
   @hour = Hour { number: @hour.number + 1, picks, orders: @rotation.songs_by_category() }
 }
 
@@ -225,7 +259,10 @@ fn Station.why_unconfirmable(self, hour: Int, song: Song) -> Refusal {
   if not 1 <= hour <= @hour.number { return :no_such_hour(hour) }
   if @has_aired(song, hour) { return :already_confirmed(hour, song) }
   if has_hour(@pulls, song, hour) { return :pulled(hour, song) }
-  if hour < @hour.number or @hour.picks.has(song) { return :hour_is_over(hour, song) }
+
+  picks = @picks_of(hour)
+  is_past = hour < @hour.number and not is_open(@rotation, hour, picks)
+  if is_past or picks.has(song) { return :hour_is_over(hour, song) }
 
   :not_scheduled(song)
 }

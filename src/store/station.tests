@@ -43,7 +43,7 @@ test "a pulled song's play is refused, even once it's added again" {
   var station = mid_hour()
   station.apply(:retire("b"))
   station.apply(:add("b", "hits"))
-  expect station.outcome("b") == :pulled
+  expect station.outcome("b", 1) == :pulled
   expect station.apply(:confirm(1, "b")) fails :pulled(1, "b")
   expect Station.restore(station.snapshot()) == station
 }
@@ -85,5 +85,55 @@ test "a snapshot whose pulled songs contradict its hour isn't restored" {
   // The song has aired, is still to air, or is pulled from a later hour.
   (song, hour): (Song, Int) = each(("a", 1), ("b", 1), ("c", 2))
   snapshot.pulls[song] = [hour]
+  expect Station.restore(snapshot) fails BadSnapshot {}
+}
+
+// Hour 1 waits for "b", hour 2 for "c" and hour 3 for "a", which aired in hour 1.
+fn three_open() -> Station {
+  var station = mid_hour()
+  for song in ["c", "a"] { station.apply(:queue([song])) }
+  station
+}
+
+test "a play only counts under its own hour, and only a new one ends earlier hours" {
+  var station = three_open()
+  expect station.apply(:confirm(each(1, 3), "c")) fails :not_scheduled("c")
+  expect station.apply(:confirm(1, "a")) fails :already_confirmed(1, "a")
+  expect station.rotation.open_hours() == [1, 2, 3]
+
+  station.apply(:confirm(2, "c"))
+  expect station.rotation.open_hours() == [3]
+  expect station.apply(:confirm(1, "b")) fails :hour_is_over(1, "b")
+}
+
+test "the oldest open hour ends first, and an ended hour's picks aren't kept" {
+  var station = three_open()
+  station.apply(:end_hour)
+  expect station.rotation.open_hours() == [2, 3]
+  station.apply(:queue(["b"]))
+  expect station.earlier.keys() == [2, 3]
+
+  station.apply(:schedule(["b"]))
+  expect station.rotation.open_hours() == [5] and station.earlier.is_empty()
+}
+
+test "a snapshot restores every open hour" {
+  station = three_open()
+  expect Station.restore(station.snapshot()) == station
+}
+
+test "a snapshot whose open hours contradict each other isn't restored" {
+  var snapshot = three_open().snapshot()
+  match each(1..=5) {
+    1 => snapshot.earlier[1].push("c")  // It's in two hours.
+    2 => snapshot.earlier[2].push("c")  // It's twice in one.
+    3 => snapshot.earlier.clear()
+    4 => snapshot.plays["b"] = [2]  // That play would have ended its hour.
+    else => {
+      snapshot.waiting["c"] = 4  // That hour hasn't begun.
+      snapshot.earlier[4] = ["c"]
+    }
+  }
+
   expect Station.restore(snapshot) fails BadSnapshot {}
 }
