@@ -175,6 +175,76 @@ test "a line that a power cut tore doesn't confirm the wrong song" with scenario
 
 fn lines(texts: [Str]) -> CommandResult { printed("{texts.join("\n")}\n") }
 
+test "hours are queued ahead, and edited while they wait" with scenarios {
+  scenarios.run(main, autostart: false, () => {
+    expect rotation("init").exit_code == 0
+    expect rotation("add hits A B C D E F G") == printed("")
+    expect rotation("queue hits hits") == printed("1 A\n1 B\n")
+    expect rotation("queue hits hits hits") == printed("2 C\n2 D\n2 E\n")
+    write_file("deck.log", "1 A\n2 C\n1 B\n")
+    expect rotation("replay deck.log") == CommandResult {
+      exit_code: 1,
+      stdout: "2 confirmed, 0 already confirmed, 1 refused\n",
+      stderr: "rotation: line 3: hour 1 is over, with no play of \"B\"\n",
+    }
+
+    expect rotation("queue hits hits") == printed("3 B\n3 F\n")
+    expect rotation("retire D") == printed("")
+    expect rotation("hour") == lines([
+      "hour 2",
+      "  1. C (aired)",
+      "  2. D (pulled)",
+      "  3. E (scheduled)",
+      "hour 3",
+      "  1. B (scheduled)",
+      "  2. F (scheduled)",
+    ])
+  })
+}
+
+test "a refused hour ends none, and a scheduled one ends them all" with scenarios {
+  with_station(() => {
+    expect rotation("queue hits gold") == printed("1 a\n1 x\n")
+    expect rotation("queue hits") == printed("2 b\n")
+    before = rotation("hour")
+    expect rotation("queue hits gold gold")
+      == refused("gold has only 1 song left to queue, and that hour needs more")
+    expect rotation("schedule gold gold gold").exit_code == 1
+    expect rotation("hour") == before
+
+    expect rotation("schedule hits") == printed("3 a\n")
+    expect rotation("hour") == printed("hour 3\n  1. a (scheduled)\n")
+  })
+}
+
+test "a returned song keeps its place ahead of waiting ones, and can only move behind them"
+    with scenarios {
+  with_station(() => {
+    for command in ["queue hits", "queue hits", "end-hour"] {
+      expect rotation(command).exit_code == 0
+    }
+
+    expect rotation("show hits") == printed("hits\n  1. a\n  2. b (scheduled)\n  3. c\n")
+    expect rotation(each("move a 1", "move c 1", "move c 2"))
+      == refused(`that would be ahead of "b", which is still to air in hour 2`)
+    expect rotation("move a 2") == printed("")
+    expect rotation("show hits") == printed("hits\n  1. b (scheduled)\n  2. a\n  3. c\n")
+  })
+}
+
+test "a torn line is refused for an open hour that isn't the latest" with scenarios {
+  with_station(() => {
+    for command in ["add new Call 'Call Me'", "queue new new", "queue hits"] {
+      expect rotation(command).exit_code == 0
+    }
+
+    expect run_command("data replay -", input: "1 Call").stdout
+      == "0 confirmed, 0 already confirmed, 1 refused\n"
+    expect run_command("data replay -", input: "1 Call\n2 a")
+      == printed("2 confirmed, 0 already confirmed, 0 refused\n")
+  })
+}
+
 test "why follows a picked song through its hour" with scenarios {
   with_station(() => {
     expect rotation("schedule gold hits hits") == printed("1 x\n1 a\n1 b\n")
@@ -557,7 +627,7 @@ fn compare_with_model(steps: [Step]) -> Int {
     take_step(edit model, step)
     expect rotation("show") == printed(model.listing())
     expect rotation("hour") == printed(model.hour_listing())
-    if first_record() != first and not model.unaired.is_empty() { checkpoints += 1 }
+    if first_record() != first and not model.waiting().is_empty() { checkpoints += 1 }
   }
 
   for song in SongName.all { take_step(edit model, :why(song)) }
@@ -598,8 +668,8 @@ test "so does any long run with frequent checkpoints" (steps: [Step; 60]) with s
 test "checkpoints in the middle of hours match the model" with scenarios {
   hour: List<Step> = [
     :schedule(:hits, [:gold, :hits, :hits]),
-    :confirm(:b, is_for_last_hour: false),
-    :confirm(:x, is_for_last_hour: false),
+    :confirm(:b, hours_ago: 0),
+    :confirm(:x, hours_ago: 0),
     :power_cut,
   ]
 

@@ -9,17 +9,22 @@ pub type Step =
   | retire(SongName)
   | move(SongName, position: Few)
   | schedule(CategoryName, more: [CategoryName?; 3])
-  | confirm(SongName, is_for_last_hour: Bool)
+  | queue(CategoryName, more: [CategoryName?; 1])  // is short, so that several hours often fit
+  | confirm(SongName, hours_ago: Few)
   | air(Few)  // confirms one of the songs that are still to air, so that hours often get somewhere
   | replay([Line; 3], has_last_line_ending: Bool)
   | end_hour
   | why(SongName)
   | power_cut
 
-// A line of the deck's file. `pick` is a play of one of the latest hour's songs.
+// A line of the deck's file. `pick` is a play of one of the songs that `hour` lists.
 pub type Line = pick(Few) | play(SongName, hours_ago: Few) | blank | junk
 
 pub type Few = Int where 0 <= it <= 4
+
+pub type Fate = scheduled | aired | returned | pulled
+
+pub data Slot { hour: Int, song: SongName, fate: Fate = :scheduled }
 
 // The spec's rules, on one plain list. A category's order is the songs in it that have that
 // category.
@@ -32,10 +37,8 @@ pub data Model {
     (:y, :gold),
   ],
   hour: Int = 0,
-  unaired: List<SongName> = [],
+  slots: List<Slot> = [],  // of every hour so far
   plays: List<(Int, SongName)> = [],
-  picks: List<SongName> = [],
-  pulled: List<SongName> = [],
   songs_when_picked: List<(SongName, CategoryName)> = [],
   retired: List<SongName> = [],
 }
@@ -53,6 +56,25 @@ fn Model.send_back(edit self, song: SongName, category: CategoryName) {
   @songs.push((song, category))
 }
 
+pub fn Model.waiting(self) -> List<Slot> { @slots.filter(slot => slot.fate == :scheduled) }
+
+fn Model.is_waiting(self, song: SongName) -> Bool { @waiting().any(slot => slot.song == song) }
+
+fn Model.is_open(self, hour: Int) -> Bool { @waiting().any(slot => slot.hour == hour) }
+
+fn Model.latest_slots(self) -> List<Slot> { @slots.filter(slot => slot.hour == @hour) }
+
+fn Model.listed_slots(self) -> List<Slot> {
+  if @waiting().is_empty() { @latest_slots() } else { @slots.filter(slot => @is_open(slot.hour)) }
+}
+
+// Ends the wait of each song that `is_chosen`.
+fn Model.settle(edit self, fate: Fate, is_chosen: fn(Slot) -> Bool) {
+  for edit slot in @slots {
+    if slot.fate == :scheduled and is_chosen(slot) { slot.fate = fate }
+  }
+}
+
 // What a command that wasn't refused outright prints, and the lines of a deck's file that it
 // refuses.
 pub data Reply { stdout: Text, refused_lines: List<Int> = [] }
@@ -68,36 +90,35 @@ pub fn Model.perform(edit self, step: Step) -> Reply? {
       _ = try @category_of(song)
       @songs.retain(entry => entry.0 != song)
       @retired.push(song)
-      if @unaired.has(song) { @pulled.push(song) }
-      @unaired.retain(other => other != song)
+      @settle(:pulled, slot => slot.song == song)
     }
     :move(song, position) => {
       category = try @category_of(song)
       var order = @order(category).filter(other => other != song)
       if position < 1 or position > order.size + 1 { return none }
       order.insert(position - 1, song)
-      if order[position - 1..].any(other => @unaired.has(other)) { return none }
+      if order[position - 1..].any(other => @is_waiting(other)) { return none }
       for other in order { @send_back(other, category) }
     }
     :schedule(first, more) => {
-      var picks = List<SongName>()
-      for category in clock_of(first, more) {
-        picks.push(try @order(category).first_where(song => not picks.has(song)))
-      }
-
-      @hour += 1
-      @unaired = picks
-      @picks = picks
-      @pulled = []
-      @songs_when_picked = @songs
-      return Reply { stdout: picks.map(song => "{@hour} {song.name}\n").join("") }
+      var afresh = copy self
+      afresh.settle(:returned, _ => true)
+      reply = try afresh.queue(clock_of(first, more))
+      self = afresh
+      return reply
     }
-    :confirm(song, is_for_last_hour) => return Reply {
-      stdout: "{try @confirm(@hour - Int(is_for_last_hour), song)}\n",
+    :queue(first, more) => return @queue(clock_of(first, more))
+    :confirm(song, hours_ago) => return Reply {
+      stdout: "{try @confirm(@hour - hours_ago, song)}\n",
     }
-    :air(index) => return Reply { stdout: "{try @confirm(@hour, one_of(@unaired, index))}\n" }
+    :air(index) => {
+      slot = @one_of(@waiting(), index)
+      return Reply { stdout: "{try @confirm(slot.hour, slot.song)}\n" }
+    }
     :replay(lines, has_last_line_ending) => return @replay(lines, has_last_line_ending)
-    :end_hour => @unaired = []
+    :end_hour => if @waiting().first() is some(oldest) {
+      @settle(:returned, slot => slot.hour == oldest.hour)
+    }
     :why(song) => return Reply { stdout: try @explanation(song) }
     :power_cut => {}
   }
@@ -105,10 +126,25 @@ pub fn Model.perform(edit self, step: Step) -> Reply? {
   Reply { stdout: "" }
 }
 
+fn Model.queue(edit self, clock: [CategoryName]) -> Reply? {
+  var picks = List<SongName>()
+  for category in clock {
+    picks.push(
+      try @order(category).first_where(song => not @is_waiting(song) and not picks.has(song))
+    )
+  }
+
+  @hour += 1
+  @songs_when_picked = @songs
+  for song in picks { @slots.push(Slot { hour: @hour, song }) }
+  Reply { stdout: picks.map(song => "{@hour} {song.name}\n").join("") }
+}
+
 fn Model.confirm(edit self, hour: Int, song: SongName) -> Text? {
   if @plays.has((hour, song)) { return "already confirmed" }
-  if hour != @hour or not @unaired.has(song) { return none }
-  @unaired.retain(other => other != song)
+  if not @waiting().has(Slot { hour, song }) { return none }
+  @settle(:aired, slot => slot.song == song)
+  @settle(:returned, slot => slot.hour < hour)
   @plays.push((hour, song))
   @send_back(song, try @category_of(song))
   "confirmed"
@@ -116,11 +152,14 @@ fn Model.confirm(edit self, hour: Int, song: SongName) -> Text? {
 
 fn Model.replay(edit self, lines: [Line], has_last_line_ending: Bool) -> Reply {
   var answers = List<Text>(), refused_lines = List<Int>()
+  plays = lines.map(line => @play_on(line))
   for index, line in lines {
     if line is :blank { continue }
 
-    may_be_torn = index == lines.size - 1 and not has_last_line_ending and @picks.has(:ab)
-    if @play_on(line) is some((hour, song))
+    may_be_torn = index == lines.size - 1
+      and not has_last_line_ending
+      and (@listed_slots() + @latest_slots()).any(slot => slot.song == :ab)
+    if plays[index] is some((hour, song))
         and not (may_be_torn and song == :a)
         and @confirm(hour, song) is some(answer) {
       answers.push(answer)
@@ -137,20 +176,17 @@ fn Model.replay(edit self, lines: [Line], has_last_line_ending: Bool) -> Reply {
 
 fn Model.play_on(self, line: Line) -> (Int, SongName)? {
   match line {
-    :pick(index) => (@hour, one_of(@picks, index))
+    :pick(index) => {
+      slot = @one_of(@listed_slots(), index)
+      (slot.hour, slot.song)
+    }
     :play(song, hours_ago) => (@hour - hours_ago, song)
     :blank | :junk => none
   }
 }
 
-fn one_of(songs: [SongName], index: Few) -> SongName {
-  if songs.is_empty() { :a } else { songs[index % songs.size] }
-}
-
-fn Model.outcome(self, pick: SongName) -> Text {
-  if @unaired.has(pick) { return "scheduled" }
-  if @pulled.has(pick) { return "pulled" }
-  if @plays.has((@hour, pick)) { "aired" } else { "returned" }
+fn Model.one_of(self, slots: [Slot], index: Few) -> Slot {
+  if slots.is_empty() { Slot { hour: @hour, song: :a } } else { slots[index % slots.size] }
 }
 
 fn Model.explanation(self, song: SongName) -> Text? {
@@ -177,18 +213,19 @@ fn Model.choice(self, song: SongName) -> Text {
     else return "{not_picked}: it wasn't in rotation when the hour was scheduled."
   index = then.order(category).find(song) else panic("a song is in its category")
   place = "it was number {index + 1} in {category.name}"
-  if @picks.find(song) is some(slot) {
-    fate = match @outcome(song) {
-      "scheduled" => "Its play hasn't been confirmed, so it keeps its place at the front."
-      "aired" => "Its play was confirmed, which moved it to the back."
-      "pulled" => "It was retired before it aired, which pulled it from the hour."
-      else => "The hour ended before it aired, which returned it to the front."
+  picks = @latest_slots()
+  if picks.find_where(pick => pick.song == song) is some(slot) {
+    fate = match picks[slot].fate {
+      :scheduled => "Its play hasn't been confirmed, so it keeps its place at the front."
+      :aired => "Its play was confirmed, which moved it to the back."
+      :pulled => "It was retired before it aired, which pulled it from the hour."
+      :returned => "The hour ended before it aired, which returned it to the front."
     }
 
     return "was picked for slot {slot + 1} of hour {@hour}: {place}.\n{fate}"
   }
 
-  slots = @picks.count(pick => then.category_of(pick) == category)
+  slots = picks.count(pick => then.category_of(pick.song) == category)
   if slots == 0 {
     return "{not_picked}: the hour had no slot for {category.name}."
   }
@@ -199,8 +236,14 @@ fn Model.choice(self, song: SongName) -> Text {
 pub fn Model.hour_listing(self) -> Text {
   if @hour == 0 { return "no hour has been scheduled\n" }
 
-  var text = "hour {@hour}\n"
-  for index, song in @picks { text.add("  {index + 1}. {song.name} ({@outcome(song)})\n") }
+  var text = ""
+  for hour, slots in @listed_slots().group_by(slot => slot.hour) {
+    text.add("hour {hour}\n")
+    for index, slot in slots {
+      text.add("  {index + 1}. {slot.song.name} ({slot.fate.name})\n")
+    }
+  }
+
   text
 }
 
@@ -209,7 +252,7 @@ pub fn Model.listing(self) -> Text {
   for category in CategoryName.all {
     for index, song in @order(category) {
       if index == 0 { text.add("{category.name}\n") }
-      mark = if @unaired.has(song) { " (scheduled)" } else { "" }
+      mark = if @is_waiting(song) { " (scheduled)" } else { "" }
       text.add("  {index + 1}. {song.name}{mark}\n")
     }
   }
@@ -228,8 +271,12 @@ pub fn Model.command_for(self, step: Step) -> Text? {
     :move(song, position) => "move {song.name} {position}"
     :schedule(first, more) =>
       "schedule {clock_of(first, more).map(category => category.name).join(" ")}"
-    :confirm(song, is_for_last_hour) => "confirm {@hour - Int(is_for_last_hour)} {song.name}"
-    :air(index) => "confirm {@hour} {one_of(@unaired, index).name}"
+    :queue(first, more) => "queue {clock_of(first, more).map(category => category.name).join(" ")}"
+    :confirm(song, hours_ago) => "confirm {@hour - hours_ago} {song.name}"
+    :air(index) => {
+      slot = @one_of(@waiting(), index)
+      "confirm {slot.hour} {slot.song.name}"
+    }
     :replay(_, _) => "replay -"
     :why(song) => "why {song.name}"
     :end_hour => "end-hour"

@@ -16,11 +16,12 @@ pub type Command =
   | add(category: Category, songs: Songs)  // add songs at the back of a category
   | retire(songs: Songs)  // take songs out of rotation, and out of any hour that they wait for
   | move(song: Song, position: Int)  // move a song within its category, where 1 is the front
-  | schedule(categories: Categories)  // schedule the next hour, with a category for each slot
+  | schedule(categories: Categories)  // end every open hour, and schedule the next one afresh
+  | queue(categories: Categories)  // schedule another hour, with a category for each slot
   | confirm(hour: Int, song: Song)  // record that a song has aired
   | replay(file: cli.FileOrDash)  // confirm each line HOUR SONG of the deck's file
-  | end_hour  // return the unaired songs to the front
-  | hour  // print the latest hour, and what has aired
+  | end_hour  // end the oldest open hour, and return its unaired songs to the front
+  | hour  // print the open hours or the latest, and what has aired
   | show(category: Category?)  // print each category's order
   | why(song: Song)  // explain why the latest hour did or didn't pick a song
 
@@ -43,10 +44,11 @@ pub fn run(journal: Journal, command: Command) -> Output {
     :retire(songs) => save(journal, songs.map(song => Change.retire(song)))
     :move(song, position) => save(journal, [:move_to(song, position)])
     :schedule(clock) => schedule(journal, clock)
+    :queue(clock) => queue(journal, clock)
     :confirm(hour, song) => confirm(journal, hour, song)
     :replay(file) => replay(journal, io.reader_or_stdin(file.path()).read_all())
     :end_hour => save(journal, [:end_hour])
-    :hour => Output { text: listings.latest_hour(journal.read()) }
+    :hour => Output { text: listings.hours(journal.read()) }
     :show(category) => Output { text: listings.orders(journal.read(), category) }
     :why(song) => Output { text: why.explain(journal.read(), song) }
   }
@@ -63,6 +65,13 @@ fn save(journal: Journal, changes: [Change]) -> Output {
 fn schedule(journal: Journal, clock: [Category]) -> Output {
   journal.update((edit transaction) => {
     planner.schedule(edit transaction, clock)
+    Output { text: listings.playlist(transaction.station.hour) }
+  })
+}
+
+fn queue(journal: Journal, clock: [Category]) -> Output {
+  journal.update((edit transaction) => {
+    planner.queue(edit transaction, clock)
     Output { text: listings.playlist(transaction.station.hour) }
   })
 }

@@ -2,6 +2,7 @@
 import store/journal { Transaction }
 import store/names { Song }
 import store/refusal { Refusal }
+import store/station { Station }
 
 const byte_order_mark = "\u{feff}"
 
@@ -59,13 +60,15 @@ table BadLine | message: Str {
 fn replay_line(edit transaction: Transaction, line: [u8], is_whole: Bool) -> Bool {
   (hour, song) = parse(line) else fail BadLine.malformed
 
-  // A power cut can leave "Call" of "Call Me", which mustn't confirm a song that's called "Call".
-  picks = transaction.station.hour.picks
-  if not is_whole and picks.any(pick => pick != song and pick.starts_with(song)) {
-    fail BadLine.cut_short
-  }
+  if not is_whole and may_be_torn(transaction.station, song) { fail BadLine.cut_short }
 
   confirm(edit transaction, hour, song)
+}
+
+// A power cut can leave "Call" of "Call Me", which mustn't confirm a song that's called "Call".
+fn may_be_torn(station: Station, song: Song) -> Bool {
+  hours = station.rotation.open_hours() + [station.hour.number]
+  hours.any(hour => station.picks_of(hour).any(pick => pick != song and pick.starts_with(song)))
 }
 
 fn parse(line: [u8]) -> (Int, Song)? {

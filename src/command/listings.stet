@@ -26,12 +26,19 @@ fn order(station: Station, category: Category) -> Text {
 // The deck confirms a song by repeating its line.
 pub fn playlist(hour: Hour) -> Text { hour.picks.map(song => "{hour.number} {song}\n").join("") }
 
-pub fn latest_hour(station: Station) -> Text {
+// Lists each open hour, or the latest if none is open.
+pub fn hours(station: Station) -> Text {
   if station.hour.number == 0 { return "no hour has been scheduled\n" }
 
-  var text = "hour {station.hour.number}\n"
-  for index, song in station.hour.picks {
-    text.add("  {index + 1}. {song} ({station.outcome(song, station.hour.number).name})\n")
+  open = station.rotation.open_hours()
+  if open.is_empty() { return hour_slots(station, station.hour.number) }
+  open.map(number => hour_slots(station, number)).join("")
+}
+
+fn hour_slots(station: Station, number: Int) -> Text {
+  var text = "hour {number}\n"
+  for index, song in station.picks_of(number) {
+    text.add("  {index + 1}. {song} ({station.outcome(song, number).name})\n")
   }
 
   text

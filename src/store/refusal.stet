@@ -12,6 +12,7 @@ pub type Refusal =
   | still_to_air(Song, hour: Int)
   | ahead_of(Song, hour: Int)
   | too_few_songs(Category, size: Int)
+  | too_few_to_queue(Category, left: Int)
   | not_from_the_front
   | not_scheduled(Song)
   | no_such_hour(Int)
@@ -31,6 +32,7 @@ pub fn Refusal.message(self) -> Text {
       "that would be ahead of \"{song}\", which is still to air in hour {hour}"
     :too_few_songs(category, size) =>
       "{category} has only {size.with_noun("song", "songs")}, and that hour needs more"
+    :too_few_to_queue(category, left) => "{category} has only {left.with_noun("song", "songs")} left to queue, and that hour needs more"
     :not_from_the_front => "an hour has to take its songs from the front of each category"
     :not_scheduled(song) => "\"{song}\" wasn't scheduled in that hour"
     :no_such_hour(hour) => "hour {hour} hasn't been scheduled"
