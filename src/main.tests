@@ -217,6 +217,28 @@ test "a refused hour ends none, and a scheduled one ends them all" with scenario
   })
 }
 
+test "a queued hour can be cancelled, and the others stay open" with scenarios {
+  with_station(() => {
+    for _ in 1..=3 { expect rotation("queue hits").exit_code == 0 }
+    for hour in [Int.min_value(), 0, 4] {
+      expect rotation("end-hour {hour}") == refused("hour {hour} hasn't been scheduled")
+    }
+
+    for _ in 1..=2 {
+      expect rotation("end-hour 2") == printed("")
+      expect rotation("hour")
+        == lines(["hour 1", "  1. a (scheduled)", "hour 3", "  1. c (scheduled)"])
+    }
+
+    expect rotation("confirm 2 b") == refused(`hour 2 is over, with no play of "b"`)
+    expect rotation("end-hour 3") == printed("")
+    expect rotation("hour") == printed("hour 1\n  1. a (scheduled)\n")
+    expect rotation("end-hour") == printed("")
+    expect rotation("hour") == printed("hour 3\n  1. c (returned)\n")
+    expect rotation("queue hits hits hits") == printed("4 a\n4 b\n4 c\n")
+  })
+}
+
 test "a returned song keeps its place ahead of waiting ones, and can only move behind them"
     with scenarios {
   with_station(() => {

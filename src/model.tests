@@ -14,6 +14,7 @@ pub type Step =
   | air(Few)  // confirms one of the songs that are still to air, so that hours often get somewhere
   | replay([Line; 3], has_last_line_ending: Bool)
   | end_hour
+  | cancel(hours_ago: Few)
   | why(SongName)
   | power_cut
 
@@ -118,6 +119,11 @@ pub fn Model.perform(edit self, step: Step) -> Reply? {
     :replay(lines, has_last_line_ending) => return @replay(lines, has_last_line_ending)
     :end_hour => if @waiting().first() is some(oldest) {
       @settle(:returned, slot => slot.hour == oldest.hour)
+    }
+    :cancel(hours_ago) => {
+      hour = @hour - hours_ago
+      if hour < 1 { return none }
+      @settle(:returned, slot => slot.hour == hour)
     }
     :why(song) => return Reply { stdout: try @explanation(song) }
     :power_cut => {}
@@ -280,6 +286,7 @@ pub fn Model.command_for(self, step: Step) -> Text? {
     :replay(_, _) => "replay -"
     :why(song) => "why {song.name}"
     :end_hour => "end-hour"
+    :cancel(hours_ago) => "end-hour {@hour - hours_ago}"
     :power_cut => none
   }
 }

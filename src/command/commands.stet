@@ -20,7 +20,7 @@ pub type Command =
   | queue(categories: Categories)  // schedule another hour, with a category for each slot
   | confirm(hour: Int, song: Song)  // record that a song has aired
   | replay(file: cli.FileOrDash)  // confirm each line HOUR SONG of the deck's file
-  | end_hour  // end the oldest open hour, and return its unaired songs to the front
+  | end_hour(hour: Int?)  // end an hour, or the oldest open one, and return its unaired songs
   | hour  // print the open hours or the latest, and what has aired
   | show(category: Category?)  // print each category's order
   | why(song: Song)  // explain why the latest hour did or didn't pick a song
@@ -47,7 +47,8 @@ pub fn run(journal: Journal, command: Command) -> Output {
     :queue(clock) => queue(journal, clock)
     :confirm(hour, song) => confirm(journal, hour, song)
     :replay(file) => replay(journal, io.reader_or_stdin(file.path()).read_all())
-    :end_hour => save(journal, [:end_hour])
+    :end_hour(none) => save(journal, [:end_hour])
+    :end_hour(some(hour)) => save(journal, [:cancel(hour)])
     :hour => Output { text: listings.hours(journal.read()) }
     :show(category) => Output { text: listings.orders(journal.read(), category) }
     :why(song) => Output { text: why.explain(journal.read(), song) }

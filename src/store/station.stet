@@ -16,6 +16,7 @@ pub type Change =
   | confirm(hour: Int, Song)
   | end_hour  // the oldest one that's open
   | queue(picks: List<Song>)
+  | cancel(hour: Int)
 
 // Hours count from 1, so the number is 0 until one has been scheduled. `orders` are the orders
 // that the picks were taken from, which explain them after the rotation has moved on.
@@ -114,6 +115,7 @@ pub spec fn Station.allows(self, change: Change) -> Bool {
     :queue(picks) => @rotation.has_at_the_front(picks, @rotation.waiting)
     :confirm(hour, song) => @rotation.waiting.get(song) == hour
     :end_hour => true
+    :cancel(hour) => 1 <= hour <= @hour.number
   }
 }
 
@@ -140,7 +142,7 @@ pub spec fn is_right_order(
     } else {
       now == was
     }
-    :schedule(_) | :queue(_) | :end_hour => now == was
+    :schedule(_) | :queue(_) | :end_hour | :cancel(_) => now == was
   }
 }
 
@@ -157,6 +159,7 @@ pub spec fn is_right_wait(before: Station, change: Change, after: Rotation, song
     :retire(retired) => now == if song == retired { none } else { was }
     :end_hour => now
       == if was is some(hour) and is_oldest(hour, before.rotation) { none } else { was }
+    :cancel(hour) => now == if was == hour { none } else { was }
     :add(_, _) | :move_to(_, _) | :queue(_) => now == was
   }
 }
@@ -212,6 +215,7 @@ pub fn Station.apply(edit self, change: Change) {
     :queue(picks) => @queue(picks)
     :confirm(hour, song) => @confirm(hour, song)
     :end_hour => @end_hour()
+    :cancel(hour) => @cancel(hour)
   }
 }
 
@@ -230,6 +234,11 @@ fn Station.move_to(edit self, song: Song, position: Int) { @rotation.move_to(son
 
 fn Station.end_hour(edit self) {
   if @rotation.open_hours().first() is some(oldest) { @rotation.end_hour(oldest) }
+}
+
+fn Station.cancel(edit self, hour: Int) {
+  if not 1 <= hour <= @hour.number { fail Refusal.no_such_hour(hour) }
+  @rotation.end_hour(hour)
 }
 
 fn Station.schedule(edit self, picks: List<Song>) {
