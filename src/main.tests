@@ -315,6 +315,28 @@ test "why explains a song that wasn't picked, even after later edits" with scena
   })
 }
 
+test "why says what was waiting when the latest hour was queued, even once it has aired"
+    with scenarios {
+  with_station(() => {
+    for command in ["queue hits gold", "queue hits", "confirm 1 a", "retire x"] {
+      expect rotation(command).exit_code == 0
+    }
+
+    expect rotation("why a") == lines([
+      `"a" wasn't picked for hour 2: it was already scheduled for hour 1.`,
+      "It's now number 3 in hits.",
+      "It has aired 1 time, most recently in hour 1.",
+    ])
+    expect rotation("why x").stdout.lines()[0]
+      == `"x" wasn't picked for hour 2: it was already scheduled for hour 1.`
+    expect rotation("why b").stdout.lines()[0]
+      == `"b" was picked for slot 1 of hour 2: it was number 2 in hits.`
+    expect rotation("why c").stdout.lines()[0]
+      == `"c" wasn't picked for hour 2: it was number 3 in hits, `
+        + "and the hour took the first 1 that weren't already scheduled."
+  })
+}
+
 test "a wrong command line or folder exits with 2" with scenarios {
   with_station(() => {
     for command in ["add hits", "add hits ''", "add hits ' a'", "add 'a\tb' d", "move a b", "x"] {

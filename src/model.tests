@@ -41,6 +41,7 @@ pub data Model {
   slots: List<Slot> = [],  // of every hour so far
   plays: List<(Int, SongName)> = [],
   songs_when_picked: List<(SongName, CategoryName)> = [],
+  waiting_when_picked: List<Slot> = [],
   retired: List<SongName> = [],
 }
 
@@ -142,6 +143,7 @@ fn Model.queue(edit self, clock: [CategoryName]) -> Reply? {
 
   @hour += 1
   @songs_when_picked = @songs
+  @waiting_when_picked = @waiting()
   for song in picks { @slots.push(Slot { hour: @hour, song }) }
   Reply { stdout: picks.map(song => "{@hour} {song.name}\n").join("") }
 }
@@ -215,6 +217,10 @@ fn Model.choice(self, song: SongName) -> Text {
 
   then = Model { songs: @songs_when_picked }
   not_picked = "wasn't picked for hour {@hour}"
+  if @waiting_when_picked.first_where(slot => slot.song == song) is some(slot) {
+    return "{not_picked}: it was already scheduled for hour {slot.hour}."
+  }
+
   category = then.category_of(song)
     else return "{not_picked}: it wasn't in rotation when the hour was scheduled."
   index = then.order(category).find(song) else panic("a song is in its category")
@@ -234,6 +240,10 @@ fn Model.choice(self, song: SongName) -> Text {
   slots = picks.count(pick => then.category_of(pick.song) == category)
   if slots == 0 {
     return "{not_picked}: the hour had no slot for {category.name}."
+  }
+
+  if @waiting_when_picked.any(slot => then.category_of(slot.song) == category) {
+    return "{not_picked}: {place}, and the hour took the first {slots} that weren't already scheduled."
   }
 
   "{not_picked}: {place}, and the hour took the first {slots}."

@@ -21,8 +21,12 @@ fn choice(station: Station, song: Song) -> Text {
       picked = "\"{song}\" was picked for slot {slot} of hour {number}"
       "{picked}: it was number {position} in {category}.\n{fate(station.outcome(song, number))}"
     }
-    :too_far_back(category, position, taken) =>
-      "{not_picked}: it was number {position} in {category}, and the hour took the first {taken}."
+    :already_scheduled(hour) => "{not_picked}: it was already scheduled for hour {hour}."
+    :too_far_back(category, position, taken, has_skipped) => {
+      which = if has_skipped { " that weren't already scheduled" } else { "" }
+      took = "the hour took the first {taken}{which}"
+      "{not_picked}: it was number {position} in {category}, and {took}."
+    }
     :category_unused(category) => "{not_picked}: the hour had no slot for {category}."
     :not_in_rotation => "{not_picked}: it wasn't in rotation when the hour was scheduled."
   }

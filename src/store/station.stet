@@ -19,8 +19,14 @@ pub type Change =
   | cancel(hour: Int)
 
 // Hours count from 1, so the number is 0 until one has been scheduled. `orders` are the orders
-// that the picks were taken from, which explain them after the rotation has moved on.
-pub data Hour { number: Int = 0, picks: List<Song> = [], orders: Map<Category, List<Song>> = Map() }
+// that the picks were taken from, and `skipped` the songs that were waiting then, with their hours.
+// They explain the picks after the rotation has moved on.
+pub data Hour {
+  number: Int = 0,
+  picks: List<Song> = [],
+  orders: Map<Category, List<Song>> = Map(),
+  skipped: Map<Song, Int> = Map(),
+}
 
 pub type Outcome = scheduled | aired | returned | pulled
 
@@ -248,10 +254,11 @@ fn Station.schedule(edit self, picks: List<Song>) {
 }
 
 fn Station.queue(edit self, picks: List<Song>) {
+  skipped = @rotation.waiting
   @rotation.queue(picks, @hour.number + 1)
   @earlier[@hour.number] = @hour.picks
   @earlier.retain((number, its_picks) => is_open(@rotation, number, its_picks))
-  @hour = Hour { number: @hour.number + 1, picks, orders: @rotation.songs_by_category() }
+  @hour = Hour { number: @hour.number + 1, picks, orders: @rotation.songs_by_category(), skipped }
 }
 
 fn Station.confirm(edit self, hour: Int, song: Song) {
