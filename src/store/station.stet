@@ -250,7 +250,12 @@ fn Station.cancel(edit self, hour: Int) {
 fn Station.schedule(edit self, picks: List<Song>) {
   @rotation.schedule(picks, @hour.number + 1)
   @earlier.clear()
-  @hour = Hour { number: @hour.number + 1, picks, orders: @rotation.songs_by_category() }
+  @hour = Hour {
+    number: @hour.number + 1,
+    picks,
+    orders: @rotation.songs_by_category(),
+    skipped: Map(),
+  }
 }
 
 fn Station.queue(edit self, picks: List<Song>) {
