@@ -372,17 +372,25 @@ test "after a power cut mid-hour, the unaired songs are first in line" with scen
   })
 }
 
-// Every command that writes, and whether it's run with an hour on air.
-table Write  | arguments: Str            | is_mid_hour: Bool {
-  add        | "data add hits d e"       | false
-  retire     | "data retire a x"         | false
-  pull       | "data retire a x"         | true
-  move       | "data move c 1"           | false
-  first_hour | "data schedule hits gold" | false
-  next_hour  | "data schedule hits hits" | true
-  confirm    | "data confirm 1 b"        | true
-  replay     | "data replay deck"        | true
-  end_hour   | "data end-hour"           | true
+// Every command that writes, and how many hours are open when it's run.
+table Write  | arguments: Str            | open_hours: Int {
+  add        | "data add hits d e"       | 0
+  retire     | "data retire a x"         | 0
+  pull       | "data retire a x"         | 1
+  move       | "data move c 1"           | 0
+  first_hour | "data schedule hits gold" | 0
+  next_hour  | "data schedule hits hits" | 2
+  queue      | "data queue hits gold"    | 1
+  confirm    | "data confirm 1 b"        | 1
+  move_on    | "data confirm 2 c"        | 2
+  replay     | "data replay deck"        | 1
+  end_hour   | "data end-hour"           | 1
+  cancel     | "data end-hour 2"         | 2
+}
+
+fn Write.prepare(self) {
+  if @open_hours > 0 { start_hour() }
+  if @open_hours > 1 { expect rotation("queue hits gold") == printed("2 c\n2 y\n") }
 }
 
 const reads: List<Text> = ["data show", "data hour"]
@@ -398,7 +406,7 @@ test "whatever fails, a command is done completely or not at all" with scenarios
   set_time_limit(120s)
   write = each(Write.all)
   with_station(() => {
-    if write.is_mid_hour { start_hour() }
+    write.prepare()
     check_whole(write.arguments)
   })
 }
@@ -422,7 +430,7 @@ test "whatever failed before it, a power cut doesn't take back what a command sh
   write = each(Write.all)
   look = each("show", "hour", "why a")
   with_station(() => {
-    if write.is_mid_hour { start_hour() }
+    write.prepare()
     simulate(() => { _ = run_command(write.arguments) })
     shown = rotation(look)
     expect shown.exit_code == 0
@@ -486,8 +494,16 @@ test "two commands at once act as if one ran after the other" with scenarios {
   write = each(Write.all)
   other = each("data show", "data add hits f", "data schedule gold", "data confirm 1 a")
   with_station(() => {
-    if write.is_mid_hour { start_hour() }
+    write.prepare()
     check_concurrent(write.arguments, other, reads: reads)
+  })
+}
+
+test "so does an hour that's queued during another queue, a play or an edit" with scenarios {
+  other = each("data queue hits gold", "data confirm 1 a", "data retire c", "data end-hour")
+  with_station(() => {
+    start_hour()
+    check_concurrent("data queue hits", other, reads: reads)
   })
 }
 
@@ -610,7 +626,7 @@ test "whatever fails, a change that's been reported or shown isn't lost unnotice
   set_time_limit(120s)
   write = each(Write.all)
   with_station(() => {
-    if write.is_mid_hour { start_hour() }
+    write.prepare()
     before = shown_state()
     logs = log_names.map(name => read_file_bytes(name) else [])
     result = simulate(() => run_command(write.arguments))
@@ -715,6 +731,24 @@ test "checkpoints in the middle of hours match the model" with scenarios {
     :confirm(:b, hours_ago: 0),
     :confirm(:x, hours_ago: 0),
     :power_cut,
+  ]
+
+  with_checkpoints(() => {
+    expect compare_with_model(List.filled(8, hour).flat_map(steps => steps)) >= 3
+  })
+}
+
+test "so do checkpoints with several hours open" with scenarios {
+  hour: List<Step> = [
+    :queue(:hits, [:gold]),
+    :queue(:hits, [none]),
+    :queue(:gold, [:hits]),
+    :power_cut,
+    :retire(:y),
+    :add(:y, :gold),
+    :air(2),
+    :why(:a),
+    :end_hour,
   ]
 
   with_checkpoints(() => {
