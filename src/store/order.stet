@@ -41,9 +41,35 @@ pub fn Order.remove(edit self, song: Song) {
 // Returns the songs that would be behind `song` if it were moved to `index`. If that's toward the
 // front, the song itself is among them.
 pub fn Order.behind(self, song: Song, index: Size) -> [Song] {
-  require index < @songs.size
+  proved require @songs.has(song) and index < @songs.size
+  claim every other: Song {
+    other == song or result.has(other) == @songs.filter(rest => rest != song)[index..].has(other)
+  }
 
-  if @songs[..index].has(song) { @songs[index + 1..] } else { @songs[index..] }
+  at = @songs.find(song) else panic("the song is in this order")
+  proof filter_one(@songs, at, rest => rest != song)
+  spec others = @songs.filter(rest => rest != song)
+  prove if at < index { others[index..] == @songs[index + 1..] }
+  prove if at >= index { others[index..] == @songs[index..at] + @songs[at + 1..] }
+  prove if at >= index {
+    @songs[index..] == @songs[index..at] + [song] + @songs[at + 1..]
+  }
+
+  if at < index { @songs[index + 1..] } else { @songs[index..] }
+}
+
+proof fn filter_one(songs: [Song], at: Size, is_other: fn(Song) -> Bool) {
+  require at < songs.size and songs.count_of(songs[at]) == 1
+  require every song in songs { is_other(song) == (song != songs[at]) }
+  claim songs.filter(is_other) == songs[..at] + songs[at + 1..]
+
+  prove songs == songs[..at] + [songs[at]] + songs[at + 1..]
+  prove not songs[..at].has(songs[at]) and not songs[at + 1..].has(songs[at])
+
+  filter_join(songs[..at] + [songs[at]], songs[at + 1..], is_other)
+  filter_join(songs[..at], [songs[at]], is_other)
+  filter_all(songs[..at], is_other)
+  filter_all(songs[at + 1..], is_other)
 }
 
 pub fn Order.move_to(edit self, song: Song, index: Size) {

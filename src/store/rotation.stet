@@ -116,7 +116,16 @@ pub fn Rotation.songs_by_category(self) -> Map<Category, List<Song>> {
 pub fn Rotation.is_scheduled(self, song: Song) -> Bool { @waiting.has(song) }
 
 // An hour is open for as long as a song is waiting for it. The oldest comes first.
-pub fn Rotation.open_hours(self) -> List<Int> { Set.of(@waiting.values()).keys().sorted() }
+pub fn Rotation.open_hours(self) -> List<Int> {
+  claim every _, hour in @waiting { result.has(hour) }
+  claim every hour in result {
+    any _, its_hour in @waiting { its_hour == hour }
+  }
+
+  claim result.is_sorted()
+
+  Set.of(@waiting.values()).keys().sorted()
+}
 
 pub fn Rotation.add(edit self, song: Song, category: Category) {
   claim fails == (old @homes).has(song)
@@ -207,8 +216,8 @@ pub spec fn Rotation.can_move(self, song: Song, position: Int) -> Bool {
   @homes.get(song) is some(category)
     and 1 <= position <= @order_of(category).size
     and not @waiting.has(song)
-    and every at, other in @order_of(category).filter(other => other != song) {
-      at < position - 1 or not @waiting.has(other)
+    and every other in @order_of(category).filter(other => other != song)[position - 1..] {
+      not @waiting.has(other)
     }
 }
 
@@ -241,8 +250,14 @@ pub fn Rotation.queue(edit self, picks: [Song], hour: Int) {
     }
   }
 
+  // No song is taken from the hour that it's waiting for.
+  claim if succeeds {
+    every song in picks { not (old @waiting).has(song) }
+  }
+
   if not @are_at_the_front(picks, @waiting) { fail Refusal.not_from_the_front }
 
+  proof picks_are_not_skipped(self, picks, @waiting)
   for song in picks { @waiting[song] = hour }
 }
 
@@ -265,6 +280,16 @@ pub spec fn Rotation.has_at_the_front(self, picks: [Song], skipped: Map<Song, In
 
 pub spec fn Rotation.order_without(self, category: Category, skipped: Map<Song, Int>) -> [Song] {
   @order_of(category).filter(song => not skipped.has(song))
+}
+
+pub proof fn picks_are_not_skipped(rotation: Rotation, picks: [Song], skipped: Map<Song, Int>) {
+  require rotation.has_at_the_front(picks, skipped)
+  claim every song in picks { not skipped.has(song) } by {
+    if rotation.homes.get(song) is some(category) {
+      prove picks_in(category, picks, rotation.homes).has(song)
+      prove rotation.order_without(category, skipped).has(song)
+    }
+  }
 }
 
 pub spec fn begins_with(songs: [Song], front: [Song]) -> Bool {

@@ -71,6 +71,7 @@ pub fn Station.restore(take snapshot: Snapshot) -> Station {
 
   Snapshot { orders, waiting, hour, earlier, plays, pulls } = take snapshot
   rotation = Rotation.from_orders(orders, waiting)
+  proof rotation_is_restored(old snapshot, rotation)
   if not are_in_picked_order(rotation, hour, earlier) { fail BadSnapshot {} }
   if not plays.all((_, hours) => is_history(hours, hour.number)) { fail BadSnapshot {} }
   for song, hours in pulls {
@@ -86,12 +87,7 @@ pub fn Station.restore(take snapshot: Snapshot) -> Station {
     }
   }
 
-  for number in rotation.open_hours() {
-    for pick in picks_for(number, hour, earlier) {
-      is_gone = has_hour(plays, pick, number) or has_hour(pulls, pick, number)
-      if (waiting.get(pick) == number) == is_gone { fail BadSnapshot {} }
-    }
-  }
+  if not are_picks_accounted_for(rotation, hour, earlier, plays, pulls) { fail BadSnapshot {} }
 
   Station { rotation, hour, earlier, plays, pulls }
 }
@@ -106,17 +102,65 @@ fn are_in_picked_order(rotation: Rotation, latest: Hour, earlier: Map<Int, List<
     follows_picks(rotation, number, picks_for(number, latest, earlier))
   }
 
-  for category, order in rotation.orders {
-    waiting = order.songs.filter(song => rotation.is_scheduled(song))
-    for hour, songs in waiting.group_by(song => rotation.waiting[song]) {
-      picks = picks_for(hour, latest, earlier)
-        .filter(song => rotation.waiting.get(song) == hour and rotation.homes.get(song) == category)
+  rotation.orders.keys().all(category => is_in_picked_order(category, rotation, latest, earlier))
+}
 
-      if songs != picks { return false }
+fn is_in_picked_order(
+  category: Category,
+  rotation: Rotation,
+  latest: Hour,
+  earlier: Map<Int, List<Song>>,
+) -> Bool {
+  claim result == every number: Int {
+    category_follows(category, rotation, number, picks_for(number, latest, earlier))
+  }
+
+  order = rotation.songs(category)
+  by_hour = order.group_by(song => rotation.waiting.get(song))
+  for waited_for, songs in by_hour {
+    invariant every number: Int {
+      if by_hour.has(number) and not _rest.has(number) {
+        category_follows(category, rotation, number, picks_for(number, latest, earlier))
+      }
     }
+
+    hour = waited_for else continue
+    picks = picks_for(hour, latest, earlier)
+      .filter(song => rotation.waiting.get(song) == hour and rotation.homes.get(song) == category)
+    prove songs == rotation.order_of(category).filter(song => rotation.waiting.get(song) == hour)
+    prove (songs == picks)
+      == category_follows(category, rotation, hour, picks_for(hour, latest, earlier))
+    if songs != picks { return false }
+  }
+
+  prove every number: Int {
+    category_follows(category, rotation, number, picks_for(number, latest, earlier))
+  } by {
+    none_in_category(category, rotation, number, picks_for(number, latest, earlier))
+    cases by_hour.has(number)
   }
 
   true
+}
+
+fn are_picks_accounted_for(
+  rotation: Rotation,
+  latest: Hour,
+  earlier: Map<Int, List<Song>>,
+  plays: Map<Song, List<Int>>,
+  pulls: Map<Song, List<Int>>,
+) -> Bool {
+  claim result == every _, number in rotation.waiting {
+    every pick in picks_for(number, latest, earlier) {
+      (rotation.waiting.get(pick) == number)
+        != (hours_of(pick, plays).has(number) or hours_of(pick, pulls).has(number))
+    }
+  }
+
+  rotation.open_hours().all(number => picks_for(number, latest, earlier).all(pick => {
+    is_gone = has_hour(plays, pick, number) or has_hour(pulls, pick, number)
+    (rotation.waiting.get(pick) == number) != is_gone
+  }))
 }
 
 // Each hour has to be later than the one before it, and none after `latest`.

@@ -1,12 +1,12 @@
 // All that the station keeps: the rotation, its hours, and when each song was played.
 pub module
 
-part snapshot
+part snapshot, station_lemmas
 
 import bytes { Bytes }
 import ./names { Category, Song }
 import ./refusal { Refusal }
-import ./rotation { Rotation }
+import ./rotation { Rotation, begins_with, picks_are_not_skipped, picks_in }
 
 pub type Change =
   | add(Song, Category)
@@ -73,11 +73,18 @@ pub type Station {
 // An hour's waiting songs are among its picks, and each category has them in the order in which
 // they were picked.
 pub spec fn follows_picks(rotation: Rotation, hour: Int, picks: [Song]) -> Bool {
-  every category: Category {
-    rotation.order_of(category).filter(song => rotation.waiting.get(song) == hour) == picks.filter(
-      song => rotation.waiting.get(song) == hour and rotation.homes.get(song) == category
-    )
-  }
+  every category: Category { category_follows(category, rotation, hour, picks) }
+}
+
+pub spec fn category_follows(
+  category: Category,
+  rotation: Rotation,
+  hour: Int,
+  picks: [Song],
+) -> Bool {
+  rotation.order_of(category).filter(song => rotation.waiting.get(song) == hour) == picks.filter(
+    song => rotation.waiting.get(song) == hour and rotation.homes.get(song) == category
+  )
 }
 
 fn picks_for(number: Int, latest: Hour, earlier: Map<Int, List<Song>>) -> [Song] {
@@ -227,24 +234,41 @@ pub fn Station.apply(edit self, change: Change) {
 
 fn Station.add(edit self, song: Song, category: Category) {
   @rotation.add(song, category)
+  proof all_follow_picks(old self, @rotation, song)
   if not @plays.has(song) { @plays[song] = [] }
 }
 
 fn Station.retire(edit self, song: Song) {
   waited_for = @rotation.waiting.get(song)
   @rotation.retire(song)
+  proof all_follow_picks(old self, @rotation, song)
   if waited_for is some(hour) { @pulls.get_or_insert(song, []).push(hour) }
+  prove every other: Song {
+    other == song or hours_of(other, @pulls) == hours_of(other, old @pulls)
+  }
+
+  prove every number: Int {
+    hours_of(song, @pulls).has(number)
+      == (hours_of(song, old @pulls).has(number) or waited_for == number)
+  }
+
+  prove every other, number in @rotation.waiting { (old @rotation).waiting.get(other) == number }
 }
 
-fn Station.move_to(edit self, song: Song, position: Int) { @rotation.move_to(song, position) }
+fn Station.move_to(edit self, song: Song, position: Int) {
+  @rotation.move_to(song, position)
+  proof all_follow_picks(old self, @rotation, song)
+}
 
 fn Station.end_hour(edit self) {
   if @rotation.open_hours().first() is some(oldest) { @rotation.end_hour(oldest) }
+  proof all_follow_picks(old self, @rotation, none)
 }
 
 fn Station.cancel(edit self, hour: Int) {
   if not 1 <= hour <= @hour.number { fail Refusal.no_such_hour(hour) }
   @rotation.end_hour(hour)
+  proof all_follow_picks(old self, @rotation, none)
 }
 
 fn Station.schedule(edit self, picks: List<Song>) {
@@ -256,6 +280,17 @@ fn Station.schedule(edit self, picks: List<Song>) {
     orders: @rotation.songs_by_category(),
     skipped: Map(),
   }
+
+  proof new_hour_follows_picks(@rotation, @hour.number, picks, Map())
+  prove every number: Int {
+    if number != @hour.number {
+      follows_picks(@rotation, number, picks_for(number, @hour, @earlier))
+    }
+  } by {
+    if number != @hour.number {
+      none_waiting(@rotation, number, picks_for(number, @hour, @earlier))
+    }
+  }
 }
 
 fn Station.queue(edit self, picks: List<Song>) {
@@ -264,13 +299,56 @@ fn Station.queue(edit self, picks: List<Song>) {
   @earlier[@hour.number] = @hour.picks
   @earlier.retain((number, its_picks) => is_open(@rotation, number, its_picks))
   @hour = Hour { number: @hour.number + 1, picks, orders: @rotation.songs_by_category(), skipped }
+  proof new_hour_follows_picks(@rotation, @hour.number, picks, skipped)
+  prove every song in picks { not skipped.has(song) }
+  prove every song: Song {
+    not hours_of(song, @plays).has(@hour.number) and not hours_of(song, @pulls).has(@hour.number)
+  }
+
+  prove every number: Int {
+    number == @hour.number
+      or picks_for(number, @hour, @earlier).size == 0
+      or picks_for(number, @hour, @earlier) == picks_for(number, old @hour, old @earlier)
+  }
+
+  prove every song, number in @rotation.waiting {
+    number == @hour.number or skipped.get(song) == number
+  }
+
+  prove every number: Int {
+    if number != @hour.number {
+      follows_picks(@rotation, number, picks_for(number, @hour, @earlier))
+    }
+  } by {
+    if number != @hour.number {
+      earlier_hour_follows_picks(old self, @rotation, number, picks_for(number, @hour, @earlier))
+    }
+  }
 }
 
 fn Station.confirm(edit self, hour: Int, song: Song) {
   if @rotation.waiting.get(song) != hour { fail @why_unconfirmable(hour, song) }
 
+  prove picks_for(hour, @hour, @earlier).has(song) by {
+    waiting_songs_are_picks(@rotation, hour, picks_for(hour, @hour, @earlier))
+  }
+
+  prove not hours_of(song, @pulls).has(hour)
   @rotation.confirm(song)
+  proof only_aired_song_moved(old @rotation, @rotation, song)
+  proof all_follow_picks(old self, @rotation, song)
   @plays.get_or_insert(song, []).push(hour)
+  prove every other: Song {
+    other == song or hours_of(other, @plays) == hours_of(other, old @plays)
+  }
+
+  prove every number: Int {
+    hours_of(song, @plays).has(number) == (hours_of(song, old @plays).has(number) or number == hour)
+  }
+
+  prove every other, number in @rotation.waiting {
+    number >= hour and (old @rotation).waiting.get(other) == number
+  }
 }
 
 fn Station.why_unconfirmable(self, hour: Int, song: Song) -> Refusal {

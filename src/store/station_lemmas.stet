@@ -1,0 +1,259 @@
+// Lemmas for the proofs in station.stet and snapshot.stet.
+part of station
+
+proof fn filter_twice(
+  songs: [Song],
+  first: fn(Song) -> Bool,
+  second: fn(Song) -> Bool,
+  both: fn(Song) -> Bool,
+) {
+  require every song in songs { both(song) == (first(song) and second(song)) }
+  claim songs.filter(first).filter(second) == songs.filter(both)
+}
+
+// The orders differ only in one song, if any.
+spec fn differ_only_in(moved: Song?, before: Rotation, after: Rotation) -> Bool {
+  every category: Category {
+    after.order_of(category).filter(song => song != moved)
+      == before.order_of(category).filter(song => song != moved)
+  }
+}
+
+proof fn only_aired_song_moved(before: Rotation, after: Rotation, aired: Song) {
+  require every category: Category {
+    after.order_of(category)
+      == before.order_of(category).filter(song => song != aired)
+        + if after.homes.get(aired) == category { [aired] } else { [] }
+  }
+
+  claim differ_only_in(aired, before, after)
+
+  spec moved: Song? = aired
+  prove every category: Category {
+    after.order_of(category).filter(song => song != moved)
+      == before.order_of(category).filter(song => song != moved)
+  } by {
+    filter_join(
+      before.order_of(category).filter(song => song != aired),
+      [aired],
+      song => song != moved,
+    )
+    filter_twice(
+      before.order_of(category),
+      song => song != aired,
+      song => song != moved,
+      song => song != moved,
+    )
+  }
+}
+
+// An hour gains no songs, and those that still wait for it haven't moved.
+proof fn hour_follows_picks(
+  before: Rotation,
+  after: Rotation,
+  moved: Song?,
+  hour: Int,
+  picks: [Song],
+) {
+  require follows_picks(before, hour, picks) and differ_only_in(moved, before, after)
+  require every song: Song {
+    if after.waiting.get(song) == hour {
+      song != moved
+        and before.waiting.get(song) == hour
+        and after.homes.get(song) == before.homes.get(song)
+    }
+  }
+
+  claim follows_picks(after, hour, picks)
+
+  prove every category: Category {
+    after.order_of(category).filter(song => after.waiting.get(song) == hour)
+      == picks.filter(song => after.waiting.get(song) == hour and after.homes.get(song) == category)
+  } by {
+    filter_twice(
+      after.order_of(category),
+      song => song != moved,
+      song => after.waiting.get(song) == hour,
+      song => after.waiting.get(song) == hour,
+    )
+    filter_twice(
+      before.order_of(category),
+      song => song != moved,
+      song => after.waiting.get(song) == hour,
+      song => after.waiting.get(song) == hour,
+    )
+    filter_twice(
+      before.order_of(category),
+      song => before.waiting.get(song) == hour,
+      song => after.waiting.get(song) == hour,
+      song => after.waiting.get(song) == hour,
+    )
+    filter_twice(
+      picks,
+      song => before.waiting.get(song) == hour and before.homes.get(song) == category,
+      song => after.waiting.get(song) == hour,
+      song => after.waiting.get(song) == hour and after.homes.get(song) == category,
+    )
+  }
+}
+
+// The same, for every hour.
+proof fn all_follow_picks(before: Station, after: Rotation, moved: Song?) {
+  require differ_only_in(moved, before.rotation, after)
+  require every song, hour in after.waiting {
+    song != moved
+      and before.rotation.waiting.get(song) == hour
+      and after.homes.get(song) == before.rotation.homes.get(song)
+  }
+
+  claim every number: Int {
+    follows_picks(after, number, picks_for(number, before.hour, before.earlier))
+  } by {
+    hour_follows_picks(
+      before.rotation,
+      after,
+      moved,
+      number,
+      picks_for(number, before.hour, before.earlier),
+    )
+  }
+}
+
+proof fn none_waiting(rotation: Rotation, hour: Int, picks: [Song]) {
+  require every _, number in rotation.waiting { number != hour }
+  claim follows_picks(rotation, hour, picks)
+}
+
+proof fn none_in_category(category: Category, rotation: Rotation, hour: Int, picks: [Song]) {
+  claim if every song in rotation.order_of(category) { rotation.waiting.get(song) != hour } {
+    category_follows(category, rotation, hour, picks)
+  }
+}
+
+// A list without repeats begins with `front`.
+proof fn filter_front(songs: [Song], front: [Song], is_in_front: fn(Song) -> Bool) {
+  require begins_with(songs, front)
+  require every song in songs {
+    songs.count_of(song) == 1 and is_in_front(song) == front.has(song)
+  }
+
+  claim songs.filter(is_in_front) == front
+
+  prove songs == front + songs[front.size..]
+  prove every song in songs[front.size..] { not front.has(song) } by {
+    count_of_concat(front, songs[front.size..], song)
+  }
+
+  filter_join(front, songs[front.size..], is_in_front)
+  filter_all(front, is_in_front)
+  filter_none(songs[front.size..], is_in_front)
+}
+
+// An hour has just been scheduled or queued.
+proof fn new_hour_follows_picks(
+  rotation: Rotation,
+  hour: Int,
+  picks: [Song],
+  skipped: Map<Song, Int>,
+) {
+  require rotation.has_at_the_front(picks, skipped)
+  require every song: Song { (rotation.waiting.get(song) == hour) == picks.has(song) }
+  claim follows_picks(rotation, hour, picks)
+
+  picks_are_not_skipped(rotation, picks, skipped)
+  prove every category: Category {
+    rotation.order_of(category).filter(song => rotation.waiting.get(song) == hour) == picks.filter(
+      song => rotation.waiting.get(song) == hour and rotation.homes.get(song) == category
+    )
+  } by {
+    filter_same(
+      picks,
+      song => rotation.homes.get(song) == category,
+      song => rotation.waiting.get(song) == hour and rotation.homes.get(song) == category,
+    )
+    filter_twice(
+      rotation.order_of(category),
+      song => not skipped.has(song),
+      song => rotation.waiting.get(song) == hour,
+      song => rotation.waiting.get(song) == hour,
+    )
+    filter_front(
+      rotation.order_without(category, skipped),
+      picks_in(category, picks, rotation.homes),
+      song => rotation.waiting.get(song) == hour,
+    )
+  }
+}
+
+// Another hour has just been queued. This one keeps its picks, unless it's over.
+proof fn earlier_hour_follows_picks(before: Station, after: Rotation, hour: Int, kept: [Song]) {
+  spec picks = picks_for(hour, before.hour, before.earlier)
+
+  require every category: Category {
+    after.order_of(category) == before.rotation.order_of(category)
+  }
+
+  require every song: Song {
+    if after.waiting.get(song) == hour { before.rotation.waiting.get(song) == hour }
+  }
+
+  require kept == picks or not is_open(after, hour, picks)
+
+  claim follows_picks(after, hour, kept)
+
+  same_homes(before.rotation, after)
+  hour_follows_picks(before.rotation, after, none, hour, picks)
+  if kept != picks {
+    waiting_songs_are_picks(after, hour, picks)
+    none_waiting(after, hour, kept)
+  }
+}
+
+proof fn waiting_songs_are_picks(rotation: Rotation, hour: Int, picks: [Song]) {
+  require follows_picks(rotation, hour, picks)
+  claim every song, number in rotation.waiting {
+    if number == hour { picks.count_of(song) == 1 }
+  } by {
+    if number == hour and rotation.homes.get(song) is some(category) {
+      spec waiting =
+        rotation.order_of(category).filter(other => rotation.waiting.get(other) == hour)
+      prove waiting.count_of(song) == 1
+      prove waiting == picks.filter(
+        other => rotation.waiting.get(other) == hour and rotation.homes.get(other) == category
+      )
+    }
+  }
+}
+
+proof fn same_homes(a: Rotation, b: Rotation) {
+  require every category: Category { a.order_of(category) == b.order_of(category) }
+  claim every song: Song { a.homes.get(song) == b.homes.get(song) }
+}
+
+// A rotation is no more than its orders and its waiting songs.
+proof fn same_rotations(a: Rotation, b: Rotation) {
+  require every category: Category { a.order_of(category) == b.order_of(category) }
+  require identical(a.waiting, b.waiting)
+  claim a == b
+
+  same_homes(a, b)
+  prove every category: Category { a.orders.get(category) == b.orders.get(category) } by {
+    prove a.order_of(category) == b.order_of(category)
+  }
+}
+
+// The rebuilt rotation is the one that the snapshot was taken of.
+proof fn rotation_is_restored(snapshot: Snapshot, restored: Rotation) {
+  require restored.has_orders(snapshot.orders) and identical(restored.waiting, snapshot.waiting)
+  claim every original: Station {
+    if snapshot.is_of(original) {
+      restored == original.rotation and every number: Int {
+        follows_picks(restored, number, picks_for(number, snapshot.hour, snapshot.earlier))
+      }
+    }
+  } by {
+    same_homes(restored, original.rotation)
+    same_rotations(restored, original.rotation)
+    all_follow_picks(original, restored, none)
+  }
+}
