@@ -1,7 +1,7 @@
 // All that the station keeps: the rotation, its hours, and when each song was played.
 pub module
 
-part snapshot, station_lemmas
+part snapshot, station_lemmas, station_promises
 
 import bytes { Bytes }
 import ./names { Category, Song }
@@ -294,6 +294,13 @@ fn Station.schedule(edit self, picks: List<Song>) {
 }
 
 fn Station.queue(edit self, picks: List<Song>) {
+  // The hours that are open keep their picks.
+  claim every _, number in old @rotation.waiting {
+    @picks_of(number) == (old self).picks_of(number)
+  } by {
+    waiting_songs_are_picks(old @rotation, number, (old self).picks_of(number))
+  }
+
   skipped = @rotation.waiting
   @rotation.queue(picks, @hour.number + 1)
   @earlier[@hour.number] = @hour.picks

@@ -1,4 +1,4 @@
-// Lemmas for the proofs in station.stet and snapshot.stet.
+// Lemmas for the proofs in this module's other parts.
 part of station
 
 proof fn filter_twice(
@@ -256,4 +256,55 @@ proof fn rotation_is_restored(snapshot: Snapshot, restored: Rotation) {
     same_rotations(restored, original.rotation)
     all_follow_picks(original, restored, none)
   }
+}
+
+proof fn front_without(songs: [Song], front: [Song], gone: Song) {
+  require begins_with(songs, front)
+  claim begins_with(songs.filter(song => song != gone), front.filter(song => song != gone))
+
+  prove songs == front + songs[front.size..]
+
+  filter_join(front, songs[front.size..], song => song != gone)
+}
+
+proof fn move_keeps_front(was: [Song], now: [Song], front: [Song], moved: Song, index: Int) {
+  require begins_with(was, front) and not front.has(moved) and index >= front.size
+  require now.get(index) == moved and now.count_of(moved) == 1
+  require now.filter(song => song != moved) == was.filter(song => song != moved)
+  claim begins_with(now, front)
+
+  front_without(was, front, moved)
+  filter_all(front, song => song != moved)
+  prove now == now[..index] + now[index..]
+  prove not now[..index].has(moved) by { count_of_concat(now[..index], now[index..], moved) }
+  filter_join(now[..index], now[index..], song => song != moved)
+  filter_all(now[..index], song => song != moved)
+}
+
+// The picks that aren't in `front` come right after it.
+proof fn picks_extend_front(songs: [Song], front: [Song], picks: [Song], skipped: Map<Song, Int>) {
+  require begins_with(songs, front)
+    and begins_with(songs.filter(song => not skipped.has(song)), picks)
+  require every song in songs {
+    songs.count_of(song) == 1 and if skipped.has(song) { front.has(song) }
+  }
+
+  claim begins_with(songs, front + picks.filter(song => not front.has(song)))
+
+  spec rest = songs[front.size..]
+  spec choices = songs.filter(song => not skipped.has(song))
+  prove songs == front + rest
+  prove every song in rest { not front.has(song) } by { count_of_concat(front, rest, song) }
+  filter_twice(
+    songs,
+    song => not skipped.has(song),
+    song => not front.has(song),
+    song => not front.has(song),
+  )
+  filter_join(front, rest, song => not front.has(song))
+  filter_none(front, song => not front.has(song))
+  filter_all(rest, song => not front.has(song))
+  prove choices.filter(song => not front.has(song)) == rest
+  prove choices == picks + choices[picks.size..]
+  filter_join(picks, choices[picks.size..], song => not front.has(song))
 }
