@@ -48,12 +48,6 @@ pub fn Order.behind(self, song: Song, index: Size) -> [Song] {
 
   at = @songs.find(song) else panic("the song is in this order")
   proof filter_one(@songs, at, rest => rest != song)
-  spec others = @songs.filter(rest => rest != song)
-  prove if at < index { others[index..] == @songs[index + 1..] }
-  prove if at >= index { others[index..] == @songs[index..at] + @songs[at + 1..] }
-  prove if at >= index {
-    @songs[index..] == @songs[index..at] + [song] + @songs[at + 1..]
-  }
 
   if at < index { @songs[index + 1..] } else { @songs[index..] }
 }
@@ -63,7 +57,6 @@ proof fn filter_one(songs: [Song], at: Size, is_other: fn(Song) -> Bool) {
   require every song in songs { is_other(song) == (song != songs[at]) }
   claim songs.filter(is_other) == songs[..at] + songs[at + 1..]
 
-  prove songs == songs[..at] + [songs[at]] + songs[at + 1..]
   prove not songs[..at].has(songs[at]) and not songs[at + 1..].has(songs[at])
 
   filter_join(songs[..at] + [songs[at]], songs[at + 1..], is_other)

@@ -76,12 +76,6 @@ fn Rotation.add_all(edit self, songs: [Song], category: Category) {
   }
 
   for at, song in songs {
-    invariant identical(@waiting, old @waiting)
-    invariant @order_of(category) == (old self).order_of(category) + songs[..at]
-    invariant every other: Category {
-      other == category or @order_of(other) == (old self).order_of(other)
-    }
-
     invariant every other: Song {
       @homes.has(other) == ((old @homes).has(other) or songs[..at].has(other))
     }
@@ -282,7 +276,7 @@ pub spec fn Rotation.order_without(self, category: Category, skipped: Map<Song, 
   @order_of(category).filter(song => not skipped.has(song))
 }
 
-pub proof fn picks_are_not_skipped(rotation: Rotation, picks: [Song], skipped: Map<Song, Int>) {
+proof fn picks_are_not_skipped(rotation: Rotation, picks: [Song], skipped: Map<Song, Int>) {
   require rotation.has_at_the_front(picks, skipped)
   claim every song in picks { not skipped.has(song) } by {
     if rotation.homes.get(song) is some(category) {

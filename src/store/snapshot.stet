@@ -128,8 +128,6 @@ fn is_in_picked_order(
     picks = picks_for(hour, latest, earlier)
       .filter(song => rotation.waiting.get(song) == hour and rotation.homes.get(song) == category)
     prove songs == rotation.order_of(category).filter(song => rotation.waiting.get(song) == hour)
-    prove (songs == picks)
-      == category_follows(category, rotation, hour, picks_for(hour, latest, earlier))
     if songs != picks { return false }
   }
 
@@ -137,7 +135,6 @@ fn is_in_picked_order(
     category_follows(category, rotation, number, picks_for(number, latest, earlier))
   } by {
     none_in_category(category, rotation, number, picks_for(number, latest, earlier))
-    cases by_hour.has(number)
   }
 
   true

@@ -6,7 +6,7 @@ part snapshot, station_lemmas, station_promises
 import bytes { Bytes }
 import ./names { Category, Song }
 import ./refusal { Refusal }
-import ./rotation { Rotation, begins_with, picks_are_not_skipped, picks_in }
+import ./rotation { Rotation, begins_with, picks_in }
 
 pub type Change =
   | add(Song, Category)
@@ -285,10 +285,6 @@ fn Station.schedule(edit self, picks: List<Song>) {
   prove every number: Int {
     if number != @hour.number {
       follows_picks(@rotation, number, picks_for(number, @hour, @earlier))
-    }
-  } by {
-    if number != @hour.number {
-      none_waiting(@rotation, number, picks_for(number, @hour, @earlier))
     }
   }
 }

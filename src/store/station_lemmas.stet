@@ -27,24 +27,6 @@ proof fn only_aired_song_moved(before: Rotation, after: Rotation, aired: Song) {
   }
 
   claim differ_only_in(aired, before, after)
-
-  spec moved: Song? = aired
-  prove every category: Category {
-    after.order_of(category).filter(song => song != moved)
-      == before.order_of(category).filter(song => song != moved)
-  } by {
-    filter_join(
-      before.order_of(category).filter(song => song != aired),
-      [aired],
-      song => song != moved,
-    )
-    filter_twice(
-      before.order_of(category),
-      song => song != aired,
-      song => song != moved,
-      song => song != moved,
-    )
-  }
 }
 
 // An hour gains no songs, and those that still wait for it haven't moved.
@@ -139,14 +121,7 @@ proof fn filter_front(songs: [Song], front: [Song], is_in_front: fn(Song) -> Boo
 
   claim songs.filter(is_in_front) == front
 
-  prove songs == front + songs[front.size..]
-  prove every song in songs[front.size..] { not front.has(song) } by {
-    count_of_concat(front, songs[front.size..], song)
-  }
-
-  filter_join(front, songs[front.size..], is_in_front)
-  filter_all(front, is_in_front)
-  filter_none(songs[front.size..], is_in_front)
+  prove every song in songs[front.size..] { not front.has(song) }
 }
 
 // An hour has just been scheduled or queued.
@@ -160,7 +135,6 @@ proof fn new_hour_follows_picks(
   require every song: Song { (rotation.waiting.get(song) == hour) == picks.has(song) }
   claim follows_picks(rotation, hour, picks)
 
-  picks_are_not_skipped(rotation, picks, skipped)
   prove every category: Category {
     rotation.order_of(category).filter(song => rotation.waiting.get(song) == hour) == picks.filter(
       song => rotation.waiting.get(song) == hour and rotation.homes.get(song) == category
@@ -213,33 +187,12 @@ proof fn waiting_songs_are_picks(rotation: Rotation, hour: Int, picks: [Song]) {
   require follows_picks(rotation, hour, picks)
   claim every song, number in rotation.waiting {
     if number == hour { picks.count_of(song) == 1 }
-  } by {
-    if number == hour and rotation.homes.get(song) is some(category) {
-      spec waiting =
-        rotation.order_of(category).filter(other => rotation.waiting.get(other) == hour)
-      prove waiting.count_of(song) == 1
-      prove waiting == picks.filter(
-        other => rotation.waiting.get(other) == hour and rotation.homes.get(other) == category
-      )
-    }
   }
 }
 
 proof fn same_homes(a: Rotation, b: Rotation) {
   require every category: Category { a.order_of(category) == b.order_of(category) }
   claim every song: Song { a.homes.get(song) == b.homes.get(song) }
-}
-
-// A rotation is no more than its orders and its waiting songs.
-proof fn same_rotations(a: Rotation, b: Rotation) {
-  require every category: Category { a.order_of(category) == b.order_of(category) }
-  require identical(a.waiting, b.waiting)
-  claim a == b
-
-  same_homes(a, b)
-  prove every category: Category { a.orders.get(category) == b.orders.get(category) } by {
-    prove a.order_of(category) == b.order_of(category)
-  }
 }
 
 // The rebuilt rotation is the one that the snapshot was taken of.
@@ -253,7 +206,6 @@ proof fn rotation_is_restored(snapshot: Snapshot, restored: Rotation) {
     }
   } by {
     same_homes(restored, original.rotation)
-    same_rotations(restored, original.rotation)
     all_follow_picks(original, restored, none)
   }
 }
@@ -261,10 +213,6 @@ proof fn rotation_is_restored(snapshot: Snapshot, restored: Rotation) {
 proof fn front_without(songs: [Song], front: [Song], gone: Song) {
   require begins_with(songs, front)
   claim begins_with(songs.filter(song => song != gone), front.filter(song => song != gone))
-
-  prove songs == front + songs[front.size..]
-
-  filter_join(front, songs[front.size..], song => song != gone)
 }
 
 proof fn move_keeps_front(was: [Song], now: [Song], front: [Song], moved: Song, index: Int) {
@@ -276,9 +224,7 @@ proof fn move_keeps_front(was: [Song], now: [Song], front: [Song], moved: Song, 
   front_without(was, front, moved)
   filter_all(front, song => song != moved)
   prove now == now[..index] + now[index..]
-  prove not now[..index].has(moved) by { count_of_concat(now[..index], now[index..], moved) }
-  filter_join(now[..index], now[index..], song => song != moved)
-  filter_all(now[..index], song => song != moved)
+  prove not now[..index].has(moved)
 }
 
 // The picks that aren't in `front` come right after it.
@@ -293,18 +239,13 @@ proof fn picks_extend_front(songs: [Song], front: [Song], picks: [Song], skipped
 
   spec rest = songs[front.size..]
   spec choices = songs.filter(song => not skipped.has(song))
-  prove songs == front + rest
-  prove every song in rest { not front.has(song) } by { count_of_concat(front, rest, song) }
   filter_twice(
     songs,
     song => not skipped.has(song),
     song => not front.has(song),
     song => not front.has(song),
   )
-  filter_join(front, rest, song => not front.has(song))
   filter_none(front, song => not front.has(song))
   filter_all(rest, song => not front.has(song))
-  prove choices.filter(song => not front.has(song)) == rest
   prove choices == picks + choices[picks.size..]
-  filter_join(picks, choices[picks.size..], song => not front.has(song))
 }
