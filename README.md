@@ -9,31 +9,55 @@ Build it with `stet release -o out/rotation`, and put out/ on your PATH.
     rotation station init
     rotation station add hits "Call Me" Rapture Atomic
     rotation station add gold Respect Superstition
-    rotation station schedule hits gold hits    # prints "1 Call Me", "1 Respect" and "1 Rapture"
+    rotation station queue hits gold            # prints "1 Call Me" and "1 Respect"
+    rotation station queue hits gold            # prints "2 Rapture" and "2 Superstition"
     rotation station confirm 1 "Call Me"
-
-    # The power fails. The deck had aired Respect, but not Rapture.
-    printf '1 Call Me\n1 Respect\n' > deck.log
-    rotation station replay deck.log            # 1 confirmed, 1 already confirmed, 0 refused
-    rotation station schedule hits gold hits    # hour 2 starts with Rapture
+    rotation station hour
     rotation station show
     rotation station why "Call Me"
 
-After a restart, replay the deck's file **before** you schedule. Scheduling ends the hour that was
-on air, and a play can't be confirmed once its hour is over.
+Several hours can be open at once. A song is *waiting* while it's still to air in one of them, and
+an hour ends by itself once none of its songs is waiting.
 
+## The hourly routine
+The deck reports each song as it airs, by `confirm`, and adds the same line to its file. At ten to
+the hour:
+
+    rotation station replay deck.log            # catches up with any report that was missed
+    rotation station queue hits gold hits       # prints the next hour, for the deck
+
+Queueing ends nothing, so the rest of the hour on air can still be confirmed. The first play of the
+next hour ends it. Any songs that the deck dropped are then first in line for the next `queue`.
+
+You can edit at any time. If you retire a waiting song, or cancel an hour with `end-hour HOUR`, take
+it off the deck as well, since its plays will be refused.
+
+## After a restart
+A restart ends no hour. **Replay the deck's file first**, before the deck reports anything new and
+before you schedule. Either can end an hour, and a play can't be confirmed once its hour is over.
+
+    rotation station replay deck.log
+    rotation station hour                       # shows what's still to air
+
+- If the deck can carry on with those hours, let it, and go on with the routine. If the power failed
+  during a `queue`, `hour` shows whether it was saved. Running it again would add another hour.
+- To start afresh, clear the deck's playlists and run `schedule` in place of `queue`, once. It ends
+  every open hour, so the songs that never aired are picked first.
+
+## Commands
 | `rotation DIR …` | What it does |
 |-|-|
 | `init` | Makes an empty station in DIR, or leaves the one that's there |
 | `add CATEGORY SONG...` | Adds songs at the back of a category |
-| `retire SONG...` | Takes songs out of rotation |
-| `move SONG POSITION` | Moves a song within its category, where 1 is the front |
-| `schedule CATEGORY...` | Schedules the next hour, given a category for each slot, and prints a line `HOUR SONG` for each |
-| `confirm HOUR SONG` | Records a play. Repeating a confirmation does no harm |
+| `retire SONG...` | Takes songs out of rotation. A waiting song is pulled from its hour, with no replacement |
+| `move SONG POSITION` | Moves a song within its category, where 1 is the front. It's refused if the song is waiting, or would end up ahead of one that is |
+| `queue CATEGORY...` | Schedules the next hour from the songs that aren't waiting, given a category for each slot, and prints a line `HOUR SONG` for each |
+| `schedule CATEGORY...` | The same, but ends every open hour and picks afresh |
+| `confirm HOUR SONG` | Records a play, and ends every earlier open hour. Repeating a confirmation changes nothing |
 | `replay FILE` | Confirms each line `HOUR SONG` of a file, or of standard input for `-` |
-| `end-hour` | Returns the unaired songs to the front. `add`, `retire` and `move` are refused while any are still to air |
-| `hour` | Prints the latest hour, and what became of each song |
-| `show [CATEGORY]` | Prints each category's order |
+| `end-hour [HOUR]` | Ends that hour, or the oldest open one. Its unaired songs keep their places |
+| `hour` | Prints each open hour, or the latest if none is open, and what became of each song |
+| `show [CATEGORY]` | Prints each category's order, and marks the waiting songs |
 | `why SONG` | Explains why the latest hour did or didn't pick a song |
 
 It exits with 1 if something was refused, with 2 for a wrong command line or a file that can't be
@@ -49,22 +73,29 @@ before you run it again. Put `--` before a name that starts with a dash.
 ## What's proved
 These hold of the station in memory, for every change, whether it comes from a command or the log:
 - Each category's order holds every one of its active songs exactly once, and no other song.
-- Each slot of an hour gets the first song of its category that an earlier slot didn't take.
-  Scheduling is refused only if a category runs out: the store accepts every hour that's planned.
-- A schedule begins the next hour, with just its picks scheduled. Until the hour ends, the picks that
-  haven't aired are at the front of their categories, in the order in which they were scheduled.
-  Scheduling an hour or ending one changes no order.
-- A confirmation counts exactly when its song is still to air in that hour. It moves that song to
-  the back, and leaves the rest in order.
+- Each slot of an hour gets the first song of its category that an earlier slot didn't take, and
+  for `queue`, that isn't waiting. An hour is refused only if a category runs out: the store accepts
+  every hour that's planned.
+- Either command begins the next hour, with its picks waiting for it. `queue` leaves the other
+  waiting songs as they were, and `schedule` leaves none. Ending an hour returns just that hour's
+  songs. None of these changes any order.
+- No song is ever waiting in two slots at once.
+- Songs that were scheduled but haven't aired or been retired stay at the front of their categories,
+  in the order they were first scheduled since they last aired. Every change keeps that so, except a
+  move of a returned song, or to a place ahead of one.
+- A confirmation counts exactly when its song is waiting for that hour. That one change moves the
+  song to the back, leaves the rest in order, and ends every earlier hour and no later one.
 - Only a confirmation records a play. No play counts twice or is forgotten. A confirmation that's
   accepted, as new or as a repeat, is in the record of plays, and a repeat changes nothing.
 - An added song goes to the back, a retired one leaves, and a moved one lands where it was asked to.
-  The rest keep their relative order. These are refused mid-hour, and otherwise only for a song
-  that's already there, or a song or position that isn't.
+  The rest keep their relative order. These are refused only for a song that's already there, a song
+  or position that isn't, or a move of a waiting song or to a place ahead of one.
+- Retiring a waiting song pulls it from its hour, and its play for that hour is never accepted.
+  Edits change nothing else about what's waiting.
 - A change that's refused changes nothing.
 
 And these hold of what's saved:
-- A checkpoint's snapshot restores the very station that it was taken of, even mid-hour.
+- A checkpoint's snapshot restores the very station that it was taken of, even with hours open.
 - A record decodes to what was encoded.
 - Saving a transaction appends one record with exactly its accepted changes, and fails if that does.
 - A count is written to saved-count only after the append, or, to catch up with a log that's ahead
@@ -79,15 +110,16 @@ deck's file into changes, and a station into text. They don't rule out a panic.
 - That the log and its checkpoints give back the records that were saved, and that replaying them
   gives the same station, so that those rules hold across a crash. Each command that writes is
   tried with a simulated kill, power cut and failing disk at its file operations, and is done
-  completely or not at all. So is one that makes a checkpoint. What's shown after such a fault
-  survives a power cut.
+  completely or not at all. So is one that makes a checkpoint, and a play that ends an earlier hour.
+  What's shown after such a fault survives a power cut.
+- That a log from before hours could be queued is still read, even mid-hour.
 - That commands which run at the same time act as if one ran after the other.
 - Reading the deck's file, `why`, and what's printed. Random runs of power cuts and of every command
   but `init` are compared with a plain model, and some cross checkpoints. The wording of refusals is
   tested by examples.
 - That a log is reported if it's damaged, or cut short at any byte that loses a command, and that
   it stays short through power cuts.
-- The built program, over a week of hours with 10,000 songs.
+- The built program, with 10,000 songs, over a week of hours and with a week of them open at once.
 
 ## Damage and backups
 The log is checked against the rules each time it's read, and a damaged one is reported. The file
@@ -96,8 +128,11 @@ To back up a station, copy its whole folder while no command is running. If you 
 empty saved-count to go on with what's left of a log that was cut short, and replay the deck's file.
 
 After you restore a backup or go on with a shortened log, the lost hours' numbers are used again. So
-replay the deck's file once, and **start a new one before you schedule**. Its old lines would
-otherwise confirm songs in the new hours before they air.
+replay the deck's file once, and **start a new one before you schedule or queue**. Its old lines
+would otherwise confirm songs in the new hours before they air, and end the hours before those.
+
+Once this build has written to a station, a build from before `queue` may report it as damaged. So
+take a backup first if you might go back.
 
 If a log is cut short, these losses can't be told from a torn write, so they aren't reported:
 - A command that was interrupted before its count reached the disk, or that warned that the count
