@@ -4,7 +4,7 @@
 None.
 
 ## Rules that must always hold
-A song is *waiting* while it's still to air in an open hour. It's *returned* if that hour ends first.
+A song is *waiting* while it's still to air in an open hour. It's *returned* if the hour ends first.
 
 1. Each category's order holds every one of its active songs exactly once.
 2. A song moves to the back only after its play is confirmed, or when a programmer moves it there.
