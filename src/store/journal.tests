@@ -127,6 +127,30 @@ test "a log from before hours could be queued is read, even mid-hour" {
   replayed.station.apply(:confirm(3, "d"))
 }
 
+// This was written by the last build that didn't keep track of returned songs.
+const checkpoint_without_returned =
+  "c19b528700008722d5970c9aeaa0b2a472e802606c4161404162404163404164410241654041664084766b1971b2a4"
+    + "99cb036141616244686974736641614162416341644165416664416302416402620262416341646244686974736641"
+    + "614162416341654166416462416103"
+
+test "a checkpoint from before returned songs were kept track of is read, and they're found" {
+  var expected = Station.new(), replayed = Replayed.new()
+  for song in ["a", "b", "c", "d", "e", "f"] { expected.apply(:add(song, "hits")) }
+  changes: List<Change> = [
+    :queue(["a", "b"]),
+    :queue(["c", "d"]),
+    :cancel(1),
+    :queue(["a"]),
+    :confirm(2, "d"),
+    :cancel(2),
+  ]
+  for change in changes { expected.apply(change) }
+
+  expect replayed.add(codec.from_hex(checkpoint_without_returned) else panic("it's hex"))
+  expect replayed.station == expected
+  expect replayed.station.rotation.unaired == Set.of(["a", "b", "c"])
+}
+
 test "a count reads back" (count: Size) { expect decode_count(encode_count(count)) == count }
 
 test "a count that's torn as it's written never reads as a third number" {

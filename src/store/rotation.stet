@@ -6,11 +6,13 @@ import ./order { Order }
 import ./refusal { Refusal }
 
 // `homes` has the category of each active song. `waiting` has the songs that are still to air, each
-// with the number of its hour.
+// with the number of its hour. `unaired` has those and the returned songs, which a song's place
+// alone doesn't tell from one that was never scheduled.
 pub type Rotation {
   pub readonly orders: Map<Category, Order> = Map(),
   pub readonly homes: Map<Song, Category> = Map(),
   pub readonly waiting: Map<Song, Int> = Map(),
+  pub readonly unaired: Set<Song> = Set(),
 }
   // Each category's order holds every one of its active songs exactly once, and no other song.
   claim every song, category in @homes {
@@ -23,7 +25,8 @@ pub type Rotation {
   // A category goes with its last song.
   claim every _, order in @orders { order.songs.size > 0 }
 
-  claim every song, _ in @waiting { @homes.has(song) }
+  claim every song, _ in @waiting { @homes.has(song) and @unaired.has(song) }
+  claim every song in @unaired { @homes.has(song) }
 
 pub spec fn Rotation.order_of(self, category: Category) -> [Song] {
   if @orders.get(category) is some(order) { order.songs } else { [] }
@@ -31,19 +34,26 @@ pub spec fn Rotation.order_of(self, category: Category) -> [Song] {
 
 pub fn Rotation.new() -> Rotation { Rotation {} }
 
-// Rebuilds a rotation by its own rules. Fails if a song is listed twice, or is waiting but in no
-// order.
+// Rebuilds a rotation by its own rules. Fails if a song is listed twice, is waiting or unaired but
+// in no order, or is waiting but not unaired.
 pub fn Rotation.from_orders(
   orders: Map<Category, List<Song>>,
   waiting: Map<Song, Int>,
+  unaired: Set<Song>,
 ) -> Rotation {
   claim if succeeds {
-    result.has_orders(orders) and identical(result.waiting, waiting)
+    result.has_orders(orders)
+      and identical(result.waiting, waiting)
+      and identical(result.unaired, unaired)
   }
 
   // Any rotation's orders are accepted.
   claim every original: Rotation {
-    if original.has_orders(orders) and identical(original.waiting, waiting) { succeeds }
+    if original.has_orders(orders)
+        and identical(original.waiting, waiting)
+        and identical(original.unaired, unaired) {
+      succeeds
+    }
   }
 
   var rotation = Rotation.new()
@@ -58,9 +68,15 @@ pub fn Rotation.from_orders(
 
   for song, _ in waiting {
     if not rotation.homes.has(song) { fail Refusal.not_active(song) }
+    if not unaired.has(song) { fail Refusal.not_scheduled(song) }
+  }
+
+  for song in unaired {
+    if not rotation.homes.has(song) { fail Refusal.not_active(song) }
   }
 
   rotation.waiting = waiting
+  rotation.unaired = unaired
   rotation
 }
 
@@ -108,6 +124,17 @@ pub fn Rotation.songs_by_category(self) -> Map<Category, List<Song>> {
 }
 
 pub fn Rotation.is_scheduled(self, song: Song) -> Bool { @waiting.has(song) }
+
+// Counts a category's songs up to the last one that's waiting or returned.
+pub fn Rotation.front_size(self, category: Category) -> Size {
+  spec songs = @order_of(category)
+  claim result <= songs.size and every song in songs[result..] { not @unaired.has(song) }
+  claim result == 0 or @unaired.has(songs[result - 1])
+
+  order = @orders.get(category) else return 0
+  last = order.songs.find_last_where(song => @unaired.has(song)) else return 0
+  last + 1
+}
 
 // An hour is open for as long as a song is waiting for it. The oldest comes first.
 pub fn Rotation.open_hours(self) -> List<Int> {
@@ -175,9 +202,11 @@ pub fn Rotation.retire(edit self, song: Song) {
 
   _ = @homes.swap_remove(song)
   _ = @waiting.swap_remove(song)
+  _ = @unaired.swap_remove(song)
 }
 
-// Moves a song within its category. The front is position 1.
+// Moves a song within its category. The front is position 1. A returned song that's moved out of
+// the front gives up its turn, or new songs would have to follow it there.
 pub fn Rotation.move_to(edit self, song: Song, position: Int) {
   claim succeeds == (old self).can_move(song, position)
   claim if fails { identical(self, old self) }
@@ -194,6 +223,7 @@ pub fn Rotation.move_to(edit self, song: Song, position: Int) {
   claim identical(@waiting, old @waiting)
 
   category = @homes.get(song) else fail Refusal.not_active(song)
+  leaves_front = @unaired.has(song) and position > @front_size(category)
   edit order = @orders.get(category) else panic("an active song's category has an order")
   size = order.songs.size
   if not 1 <= position <= size { fail Refusal.no_such_position(category, size) }
@@ -203,6 +233,7 @@ pub fn Rotation.move_to(edit self, song: Song, position: Int) {
   }
 
   order.move_to(song, position - 1)
+  if leaves_front { _ = @unaired.swap_remove(song) }
 }
 
 // Neither the song nor any that would end up behind it is waiting.
@@ -229,6 +260,7 @@ pub fn Rotation.schedule(edit self, picks: [Song], hour: Int) {
 
   if not @are_at_the_front(picks, Map()) { fail Refusal.not_from_the_front }
 
+  @unaired.extend(picks)
   @waiting.clear()
   for song in picks { @waiting[song] = hour }
 }
@@ -252,6 +284,7 @@ pub fn Rotation.queue(edit self, picks: [Song], hour: Int) {
   if not @are_at_the_front(picks, @waiting) { fail Refusal.not_from_the_front }
 
   proof picks_are_not_skipped(self, picks, @waiting)
+  @unaired.extend(picks)
   for song in picks { @waiting[song] = hour }
 }
 
@@ -322,6 +355,7 @@ pub fn Rotation.confirm(edit self, song: Song) {
   category = @homes.get(song) else panic("a waiting song is active")
   edit order = @orders.get(category) else panic("an active song's category has an order")
   order.send_back(song)
+  _ = @unaired.swap_remove(song)
   _ = @waiting.swap_remove(song)
   @waiting.retain((_, its_hour) => its_hour >= hour)
   prove every name: Category {

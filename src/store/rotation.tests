@@ -103,3 +103,34 @@ test "a queued hour can only take the first songs that aren't waiting" {
   expect rotation.waiting == Map.of_pairs([("a", 3), ("b", 2), ("c", 3)])
   expect rotation.songs("hits") == ["a", "b", "c"]
 }
+
+test "a song stays unaired when its hour ends, until it airs or is retired" {
+  var rotation = sample()
+  expect rotation.front_size(each("hits", "jazz")) == 0
+  rotation.schedule(["a", "b", "x"], 1)
+  match each(1..=3) {
+    1 => rotation.end_hour(1)
+    2 => rotation.schedule(["x"], 2)
+    else => {
+      rotation.queue(["y"], 2)
+      rotation.confirm("y")
+    }
+  }
+
+  expect rotation.unaired == Set.of(["a", "b", "x"]) and rotation.front_size("hits") == 2
+  rotation.queue(["a"], 3)
+  rotation.confirm("a")
+  rotation.retire("x")
+  rotation.add("x", "gold")
+  expect rotation.unaired == Set.of(["b"]) and rotation.front_size("hits") == 1
+}
+
+test "a returned song gives up its turn only if it's moved out of the front" {
+  var rotation = sample()
+  rotation.schedule(["a", "b"], 1)
+  rotation.end_hour(1)
+  (song, position, front_size): (Song, Int, Int) =
+    each(("a", 2, 2), ("b", 1, 2), ("b", 2, 2), ("c", 1, 3), ("a", 3, 1), ("b", 3, 1))
+  rotation.move_to(song, position)
+  expect rotation.front_size("hits") == front_size
+}

@@ -4,6 +4,7 @@ part of station
 pub type Snapshot {
   orders: Map<Category, List<Song>>,
   waiting: Map<Song, Int>,
+  unaired: Set<Song>,
   hour: Hour,
   earlier: Map<Int, List<Song>>,
   plays: Map<Song, List<Int>>,
@@ -12,11 +13,31 @@ pub type Snapshot {
 
 pub Snapshot is Bytes {
   is_saved = true
+  version = 3
+
+  fn upgrade(take old: SnapshotV2) -> Snapshot {
+    unaired = old.known_unaired()
+    SnapshotV2 { orders, waiting, hour, earlier, plays, pulls } = take old
+    Snapshot { orders, waiting, unaired, hour, earlier, plays, pulls }
+  }
+}
+
+// From before returned songs were kept track of.
+type SnapshotV2 {
+  orders: Map<Category, List<Song>>,
+  waiting: Map<Song, Int>,
+  hour: Hour,
+  earlier: Map<Int, List<Song>>,
+  plays: Map<Song, List<Int>>,
+  pulls: Map<Song, List<Int>>,
+}
+
+pub SnapshotV2 is Bytes {
   version = 2
 
-  fn upgrade(take old: SnapshotV1) -> Snapshot {
+  fn upgrade(take old: SnapshotV1) -> SnapshotV2 {
     waiting = Map.of(old.unaired, song => (song, old.hour.number))
-    Snapshot {
+    SnapshotV2 {
       orders: old.orders,
       waiting,
       hour: old.hour,
@@ -25,6 +46,29 @@ pub Snapshot is Bytes {
       pulls: Map(),
     }
   }
+}
+
+// Finds the unaired songs that left a trace. When the latest hour began, each category's were at
+// least those up to its last waiting song. Any that no longer lead it have aired or been edited.
+fn SnapshotV2.known_unaired(self) -> Set<Song> {
+  var waiting_then = @hour.skipped, fronts_then = Set<Song>()
+  for song in @hour.picks { waiting_then[song] = @hour.number }
+  for _, songs in @hour.orders {
+    last = songs.find_last_where(song => waiting_then.has(song)) else continue
+    fronts_then.extend(songs[..last + 1])
+  }
+
+  var unaired = Set.of(@waiting.keys())
+  for _, songs in @orders {
+    for song in songs {
+      is_settled = waiting_then.get(song) is some(hour)
+        and (has_hour(@plays, song, hour) or has_hour(@pulls, song, hour))
+      if is_settled or not fronts_then.has(song) { break }
+      unaired.add(song)
+    }
+  }
+
+  unaired
 }
 
 // From when only the latest hour could be open.
@@ -40,6 +84,7 @@ pub SnapshotV1 is Bytes
 pub spec fn Snapshot.is_of(self, station: Station) -> Bool {
   station.rotation.has_orders(@orders)
     and identical(@waiting, station.rotation.waiting)
+    and identical(@unaired, station.rotation.unaired)
     and identical(@hour, station.hour)
     and identical(@earlier, station.earlier)
     and identical(@plays, station.plays)
@@ -55,6 +100,7 @@ pub fn Station.snapshot(self) -> Snapshot {
   Snapshot {
     orders: @rotation.songs_by_category(),
     waiting: @rotation.waiting,
+    unaired: @rotation.unaired,
     hour: @hour,
     earlier: @earlier,
     plays: @plays,
@@ -69,8 +115,8 @@ pub fn Station.restore(take snapshot: Snapshot) -> Station {
     if (old snapshot).is_of(original) { succeeds and result == original }
   }
 
-  Snapshot { orders, waiting, hour, earlier, plays, pulls } = take snapshot
-  rotation = Rotation.from_orders(orders, waiting)
+  Snapshot { orders, waiting, unaired, hour, earlier, plays, pulls } = take snapshot
+  rotation = Rotation.from_orders(orders, waiting, unaired)
   proof rotation_is_restored(old snapshot, rotation)
   if not are_in_picked_order(rotation, hour, earlier) { fail BadSnapshot {} }
   if not plays.all((_, hours) => is_history(hours, hour.number)) { fail BadSnapshot {} }

@@ -57,7 +57,12 @@ fn in_hour_1(songs: [Song]) -> Map<Song, Int> { Map.of(songs, song => (song, 1))
 
 test "a snapshot that breaks a rule isn't restored" {
   snapshot = mid_hour().snapshot()
-  expect Station.restore(Snapshot { ..snapshot, waiting: in_hour_1(["a"]) }) fails BadSnapshot {}
+  aired = Snapshot { ..snapshot, waiting: in_hour_1(["a"]), unaired: Set.of(["a"]) }
+  expect Station.restore(aired) fails BadSnapshot {}
+  expect Station.restore(Snapshot { ..snapshot, unaired: Set() }) fails :not_scheduled("b")
+  expect Station.restore(Snapshot { ..snapshot, unaired: Set.of(["b", "z"]) }) fails :not_active(
+    "z"
+  )
   expect Station.restore(Snapshot { ..snapshot, waiting: in_hour_1(["z"]) }) fails :not_active("z")
   twice = Snapshot { ..snapshot, orders: Map.of_pairs([("hits", ["b", "a", "b"])]) }
   expect Station.restore(twice) fails :already_active("b", "hits")
@@ -67,7 +72,8 @@ test "a snapshot whose unaired songs aren't its hour's picks, in order, isn't re
   snapshot = mid_hour().snapshot()
   hour = Hour { ..snapshot.hour, picks: each(["a", "b"], ["a", "c", "b"], ["b", "c", "b"]) }
   waiting = in_hour_1(["b", "c"])
-  expect Station.restore(Snapshot { ..snapshot, hour, waiting }) fails BadSnapshot {}
+  unaired = Set.of(waiting.keys())
+  expect Station.restore(Snapshot { ..snapshot, hour, waiting, unaired }) fails BadSnapshot {}
 }
 
 test "a snapshot whose plays contradict its hour isn't restored" {
@@ -136,4 +142,29 @@ test "a snapshot whose open hours contradict each other isn't restored" {
   }
 
   expect Station.restore(snapshot) fails BadSnapshot {}
+}
+
+// Returns the unaired songs that a checkpoint from before they were kept track of would show.
+fn known_after(changes: [Change]) -> List<Song> {
+  var station = Station.new()
+  for song in ["a", "b", "c"] { station.apply(:add(song, "hits")) }
+  for change in changes { station.apply(change) }
+  Snapshot { orders, waiting, hour, earlier, plays, pulls, .. } = station.snapshot()
+  SnapshotV2 { orders, waiting, hour, earlier, plays, pulls }.known_unaired().keys().sorted()
+}
+
+test "an old snapshot shows the returned songs that its latest hour knew of" {
+  all = Change.schedule(["a", "b", "c"])
+  expect known_after([]).is_empty()
+  expect known_after([all, :confirm(1, "a"), :end_hour]) == ["b", "c"]
+  expect known_after([all, :end_hour, :move_to("a", 2)]) == ["a", "b", "c"]
+  expect known_after([all, :retire("a"), :add("a", "hits"), :end_hour]) == ["b", "c"]
+
+  two = Change.schedule(["a", "b"])
+  expect known_after([two, :queue(["c"]), :end_hour, :end_hour]) == ["a", "b", "c"]
+  expect known_after([two, :end_hour, :move_to("a", 3)]) == ["b"]
+  expect known_after([two, :end_hour, :retire("a"), :add("a", "hits")]) == ["b"]
+
+  // Nothing is left to tell that "c" was scheduled (see NOTES.md).
+  expect known_after([all, two]) == ["a", "b"]
 }

@@ -198,6 +198,7 @@ proof fn same_homes(a: Rotation, b: Rotation) {
 // The rebuilt rotation is the one that the snapshot was taken of.
 proof fn rotation_is_restored(snapshot: Snapshot, restored: Rotation) {
   require restored.has_orders(snapshot.orders) and identical(restored.waiting, snapshot.waiting)
+  require identical(restored.unaired, snapshot.unaired)
   claim every original: Station {
     if snapshot.is_of(original) {
       restored == original.rotation and every number: Int {
