@@ -267,6 +267,74 @@ test "a torn line is refused for an open hour that isn't the latest" with scenar
   })
 }
 
+test "new songs are added at the front, in the order given" with scenarios {
+  scenarios.run(main, autostart: false, () => {
+    expect rotation("init").exit_code == 0
+    expect rotation("add hits A B C") == printed("")
+    expect rotation("add --soon hits N M") == printed("")
+    expect rotation("add --soon hits P B") == refused(`"B" is already in hits`)
+    expect rotation("add --soon hits P P") == refused(`"P" is already in hits`)
+    expect rotation("add --soon hits Q") == printed("")
+    expect rotation("add --soon gold H G") == printed("")
+    expect rotation("show")
+      == printed("gold\n  1. H\n  2. G\nhits\n  1. Q\n  2. N\n  3. M\n  4. A\n  5. B\n  6. C\n")
+    expect rotation("queue hits gold hits") == printed("1 Q\n1 H\n1 N\n")
+  })
+}
+
+fn run_all(commands: [Str]) {
+  for command in commands { expect rotation(command).exit_code == 0 }
+}
+
+test "they go behind the waiting songs, and to the back once they air" with scenarios {
+  with_station(() => {
+    run_all(["queue hits", "queue hits gold"])
+    before = rotation("hour")
+    expect rotation("add --soon hits n") == printed("")
+    expect rotation("hour") == before
+    expect rotation("show hits")
+      == lines(["hits", "  1. a (scheduled)", "  2. b (scheduled)", "  3. n", "  4. c"])
+    expect rotation("queue hits") == printed("3 n\n")
+    expect rotation("confirm 3 n") == printed("confirmed\n")
+    expect rotation("show hits") == lines(["hits", "  1. a", "  2. b", "  3. c", "  4. n"])
+  })
+}
+
+test "they go behind returned songs too, however long ago those were scheduled" with scenarios {
+  with_checkpoints(() => {
+    run_all(["schedule hits hits"])
+    first = first_record()
+    for _ in 0..12 { run_all(["schedule gold"]) }
+    expect first_record() != first
+
+    power_loss()
+    expect rotation("add --soon hits n") == printed("")
+    expect rotation("schedule hits hits hits hits") == printed("14 a\n14 b\n14 n\n14 c\n")
+  })
+}
+
+test "they don't follow a returned song that was moved back" with scenarios {
+  with_station(() => {
+    run_all(["schedule hits hits", "end-hour", "move a 3", "add --soon hits n"])
+    expect rotation("show hits") == lines(["hits", "  1. b", "  2. n", "  3. c", "  4. a"])
+  })
+}
+
+test "a retired song can come back at the front, with its plays" with scenarios {
+  with_station(() => {
+    run_all(["schedule hits hits", "confirm 1 a", "retire a b", "add --soon gold a b"])
+    expect rotation("why a").stdout.lines()[2..]
+      == ["It's now number 1 in gold.", "It has aired 1 time, most recently in hour 1."]
+    expect rotation("confirm 1 b") == refused(`"b" was retired, which pulled it from hour 1`)
+  })
+}
+
+test "the help mentions --soon" with scenarios {
+  with_station(() => {
+    expect run_command(each("--help", "data add --help")).stdout.contains("--soon")
+  })
+}
+
 test "why follows a picked song through its hour" with scenarios {
   with_station(() => {
     expect rotation("schedule gold hits hits") == printed("1 x\n1 a\n1 b\n")
@@ -339,7 +407,10 @@ test "why says what was waiting when the latest hour was queued, even once it ha
 
 test "a wrong command line or folder exits with 2" with scenarios {
   with_station(() => {
-    for command in ["add hits", "add hits ''", "add hits ' a'", "add 'a\tb' d", "move a b", "x"] {
+    for command in [
+      "add hits", "add --soon hits", "add hits ''", "add hits ' a'", "add 'a\tb' d", "move a b",
+      "x",
+    ] {
       expect rotation(command).exit_code == 2
     }
 

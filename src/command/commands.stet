@@ -13,7 +13,8 @@ import ./why
 
 pub type Command =
   | init  // make an empty station
-  | add(category: Category, songs: Songs)  // add songs at the back of a category
+  // add songs at the back of a category, or near the front with --soon
+  | add(category: Category, songs: Songs, Add)
   | retire(songs: Songs)  // take songs out of rotation, and out of any hour that they wait for
   | move(song: Song, position: Int)  // move a song within its category, where 1 is the front
   | schedule(categories: Categories)  // end every open hour, and schedule the next one afresh
@@ -26,6 +27,12 @@ pub type Command =
   | why(song: Song)  // explain why the latest hour did or didn't pick a song
 
 pub Command is cli.Cli
+
+pub data Add {
+  soon: Bool,  // add them at the front, behind any songs that were scheduled and haven't aired
+}
+
+pub Add is cli.Cli
 
 pub type Songs = List<Song> where it.size > 0
 pub type Categories = List<Category> where it.size > 0
@@ -40,7 +47,8 @@ pub fn run(journal: Journal, command: Command) -> Output {
       journal.create()
       Output {}
     }
-    :add(category, songs) => save(journal, songs.map(song => Change.add(song, category)))
+    :add(category, songs, options) if options.soon => save(journal, [:add_soon(songs, category)])
+    :add(category, songs, _) => save(journal, songs.map(song => Change.add(song, category)))
     :retire(songs) => save(journal, songs.map(song => Change.retire(song)))
     :move(song, position) => save(journal, [:move_to(song, position)])
     :schedule(clock) => schedule(journal, clock)

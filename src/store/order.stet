@@ -30,6 +30,16 @@ pub fn Order.add(edit self, song: Song) {
   @songs.push(song)
 }
 
+pub fn Order.insert(edit self, songs: [Song], index: Size) {
+  proved require index <= @songs.size
+  proved require every song in songs { songs.count_of(song) == 1 and not @songs.has(song) }
+  claim @songs == (old @songs)[..index] + songs + (old @songs)[index..]
+
+  behind = @songs.split_off(index)
+  @songs.extend(songs)
+  @songs.append(behind)
+}
+
 pub fn Order.remove(edit self, song: Song) {
   proved require @songs.has(song)
   claim @songs == (old @songs).filter(other => other != song)

@@ -167,6 +167,43 @@ pub fn Rotation.add(edit self, song: Song, category: Category) {
   @homes[song] = category
 }
 
+// Adds songs as near the front as they can go, which is behind the waiting and returned ones.
+pub fn Rotation.add_soon(edit self, songs: [Song], category: Category) {
+  claim succeeds == (old self).can_add(songs)
+  claim if fails { identical(self, old self) }
+  claim if succeeds {
+    @order_of(category) == (old self).order_with_soon(songs, category)
+  }
+
+  claim every other: Category {
+    other == category or @order_of(other) == (old self).order_of(other)
+  }
+
+  claim identical(@waiting, old @waiting) and identical(@unaired, old @unaired)
+
+  var seen = Set<Song>()
+  for song in songs {
+    if @homes.get(song) is some(home) { fail Refusal.already_active(song, home) }
+    if not seen.add(song) { fail Refusal.already_active(song, category) }
+  }
+
+  if songs.is_empty() { return }  // A category only comes with its first song.
+
+  index = @front_size(category)
+  @orders.get_or_insert(category, Order.new()).insert(songs, index)
+  for song in songs { @homes[song] = category }
+}
+
+// None of the songs is in rotation, or is given twice.
+pub spec fn Rotation.can_add(self, songs: [Song]) -> Bool {
+  every song in songs { songs.count_of(song) == 1 and not @homes.has(song) }
+}
+
+pub spec fn Rotation.order_with_soon(self, songs: [Song], category: Category) -> [Song] {
+  index = @front_size(category)
+  @order_of(category)[..index] + songs + @order_of(category)[index..]
+}
+
 // A waiting song leaves its hour too.
 pub fn Rotation.retire(edit self, song: Song) {
   claim fails == not (old @homes).has(song)

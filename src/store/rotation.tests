@@ -134,3 +134,11 @@ test "a returned song gives up its turn only if it's moved out of the front" {
   rotation.move_to(song, position)
   expect rotation.front_size("hits") == front_size
 }
+
+test "songs that are refused, or no songs at all, make no category" {
+  var rotation = sample()
+  expect rotation.add_soon(["n", "a", "n"], "jazz") fails :already_active("a", "hits")
+  expect rotation.add_soon(["n", "n", "a"], "jazz") fails :already_active("n", "jazz")
+  rotation.add_soon([], "jazz")
+  expect rotation == sample()
+}

@@ -17,6 +17,7 @@ pub type Change =
   | end_hour  // the oldest one that's open
   | queue(picks: List<Song>)
   | cancel(hour: Int)
+  | add_soon(List<Song>, Category)
 
 // Hours count from 1, so the number is 0 until one has been scheduled. `orders` are the orders
 // that the picks were taken from, and `skipped` the songs that were waiting then, with their hours.
@@ -122,6 +123,7 @@ pub fn Station.outcome(self, pick: Song, hour: Int) -> Outcome {
 pub spec fn Station.allows(self, change: Change) -> Bool {
   match change {
     :add(song, _) => not @rotation.homes.has(song)
+    :add_soon(songs, _) => @rotation.can_add(songs)
     :retire(song) => @rotation.homes.has(song)
     :move_to(song, position) => @rotation.can_move(song, position)
     :schedule(picks) => @rotation.has_at_the_front(picks, Map())
@@ -143,6 +145,8 @@ pub spec fn is_right_order(
   now = after.order_of(category)
   match change {
     :add(song, home) => now == if home == category { was + [song] } else { was }
+    :add_soon(songs, home) => now
+      == if home == category { before.order_with_soon(songs, home) } else { was }
     :retire(song) => now == was.filter(other => other != song)
     :move_to(song, position) => if before.homes.get(song) == category {
       now.get(position - 1) == song
@@ -173,7 +177,7 @@ pub spec fn is_right_wait(before: Station, change: Change, after: Rotation, song
     :end_hour => now
       == if was is some(hour) and is_oldest(hour, before.rotation) { none } else { was }
     :cancel(hour) => now == if was == hour { none } else { was }
-    :add(_, _) | :move_to(_, _) | :queue(_) => now == was
+    :add(_, _) | :add_soon(_, _) | :move_to(_, _) | :queue(_) => now == was
   }
 }
 
@@ -222,6 +226,7 @@ pub fn Station.apply(edit self, change: Change) {
 
   match change {
     :add(song, category) => @add(song, category)
+    :add_soon(songs, category) => @add_soon(songs, category)
     :retire(song) => @retire(song)
     :move_to(song, position) => @move_to(song, position)
     :schedule(picks) => @schedule(picks)
@@ -236,6 +241,13 @@ fn Station.add(edit self, song: Song, category: Category) {
   @rotation.add(song, category)
   proof all_follow_picks(old self, @rotation, song)
   if not @plays.has(song) { @plays[song] = [] }
+}
+
+fn Station.add_soon(edit self, songs: [Song], category: Category) {
+  @rotation.add_soon(songs, category)
+  for song in songs {
+    if not @plays.has(song) { @plays[song] = [] }
+  }
 }
 
 fn Station.retire(edit self, song: Song) {

@@ -51,7 +51,7 @@ pub spec fn unaired_after(
     :schedule(picks) | :queue(picks) =>
       unaired + picks_in(category, picks, before.homes).filter(song => not unaired.has(song))
     :confirm(_, gone) | :retire(gone) => unaired.filter(song => song != gone)
-    :add(_, _) | :move_to(_, _) | :end_hour | :cancel(_) => unaired
+    :add(_, _) | :add_soon(_, _) | :move_to(_, _) | :end_hour | :cancel(_) => unaired
   }
 }
 
@@ -101,7 +101,7 @@ pub proof fn unaired_stay_first(
     :move_to(song, position) => if before.rotation.homes.get(song) == category {
       move_keeps_front(was, now, unaired, song, position - 1)
     }
-    :add(_, _) | :end_hour | :cancel(_) => {}
+    :add(_, _) | :add_soon(_, _) | :end_hour | :cancel(_) => {}
   }
 
   spec next = unaired_after(unaired, change, before.rotation, category)
