@@ -444,19 +444,20 @@ test "after a power cut mid-hour, the unaired songs are first in line" with scen
 }
 
 // Every command that writes, and how many hours are open when it's run.
-table Write  | arguments: Str            | open_hours: Int {
-  add        | "data add hits d e"       | 0
-  retire     | "data retire a x"         | 0
-  pull       | "data retire a x"         | 1
-  move       | "data move c 1"           | 0
-  first_hour | "data schedule hits gold" | 0
-  next_hour  | "data schedule hits hits" | 2
-  queue      | "data queue hits gold"    | 1
-  confirm    | "data confirm 1 b"        | 1
-  move_on    | "data confirm 2 c"        | 2
-  replay     | "data replay deck"        | 1
-  end_hour   | "data end-hour"           | 1
-  cancel     | "data end-hour 2"         | 2
+table Write  | arguments: Str             | open_hours: Int {
+  add        | "data add hits d e"        | 0
+  add_soon   | "data add --soon hits d e" | 1
+  retire     | "data retire a x"          | 0
+  pull       | "data retire a x"          | 1
+  move       | "data move c 1"            | 0
+  first_hour | "data schedule hits gold"  | 0
+  next_hour  | "data schedule hits hits"  | 2
+  queue      | "data queue hits gold"     | 1
+  confirm    | "data confirm 1 b"         | 1
+  move_on    | "data confirm 2 c"         | 2
+  replay     | "data replay deck"         | 1
+  end_hour   | "data end-hour"            | 1
+  cancel     | "data end-hour 2"          | 2
 }
 
 fn Write.prepare(self) {
@@ -825,4 +826,21 @@ test "so do checkpoints with several hours open" with scenarios {
   with_checkpoints(() => {
     expect compare_with_model(List.filled(8, hour).flat_map(steps => steps)) >= 3
   })
+}
+
+// Random runs seldom add a song while others are returned.
+test "so does a song that's added soon after a move among returned ones" with scenarios {
+  steps: List<Step> = [
+    :add(:d, :hits),
+    :queue(:hits, [:hits]),
+    :queue(:hits, [none]),
+    :end_hour,
+    each(Step.end_hour, Step.power_cut, Step.air(0)),
+    :move(each(SongName.a, SongName.c, SongName.d), position: each(1..=4)),
+    :add_soon(:ab, none, :hits),
+    :retire(:a),
+    :add_soon(:a, none, :hits),
+  ]
+
+  with_checkpoints(() => { _ = compare_with_model(steps) })
 }

@@ -6,6 +6,7 @@ pub type CategoryName = gold | hits
 
 pub type Step =
   | add(SongName, CategoryName)
+  | add_soon(SongName, second: SongName?, CategoryName)
   | retire(SongName)
   | move(SongName, position: Few)
   | schedule(CategoryName, more: [CategoryName?; 3])
@@ -43,6 +44,7 @@ pub data Model {
   songs_when_picked: List<(SongName, CategoryName)> = [],
   waiting_when_picked: List<Slot> = [],
   retired: List<SongName> = [],
+  given_up: List<Slot> = [],  // returned slots whose songs were then retired or moved back
 }
 
 fn Model.order(self, category: CategoryName) -> List<SongName> {
@@ -61,6 +63,21 @@ fn Model.send_back(edit self, song: SongName, category: CategoryName) {
 pub fn Model.waiting(self) -> List<Slot> { @slots.filter(slot => slot.fate == :scheduled) }
 
 fn Model.is_waiting(self, song: SongName) -> Bool { @waiting().any(slot => slot.song == song) }
+
+// Counts a category's songs up to the last whose latest slot hasn't aired or been given up.
+fn Model.front_size(self, category: CategoryName) -> Int {
+  var size = 0
+  for index, song in @order(category) {
+    slot = @slots.last_where(slot => slot.song == song) else continue
+    if slot.fate is :scheduled | :returned and not @given_up.has(slot) { size = index + 1 }
+  }
+
+  size
+}
+
+fn Model.give_up(edit self, song: SongName) {
+  @given_up.extend(@slots.filter(slot => slot.song == song and slot.fate == :returned))
+}
 
 fn Model.is_open(self, hour: Int) -> Bool { @waiting().any(slot => slot.hour == hour) }
 
@@ -88,10 +105,17 @@ pub fn Model.perform(edit self, step: Step) -> Reply? {
       if @category_of(song) is not none { return none }
       @songs.push((song, category))
     }
+    :add_soon(first, second, category) => {
+      songs = songs_of(first, second)
+      if second == first or songs.any(song => @category_of(song) is not none) { return none }
+      behind = copy @order(category)[@front_size(category)..]
+      for song in songs + behind { @send_back(song, category) }
+    }
     :retire(song) => {
       _ = try @category_of(song)
       @songs.retain(entry => entry.0 != song)
       @retired.push(song)
+      @give_up(song)
       @settle(:pulled, slot => slot.song == song)
     }
     :move(song, position) => {
@@ -100,6 +124,7 @@ pub fn Model.perform(edit self, step: Step) -> Reply? {
       if position < 1 or position > order.size + 1 { return none }
       order.insert(position - 1, song)
       if order[position - 1..].any(other => @is_waiting(other)) { return none }
+      if position > @front_size(category) { @give_up(song) }
       for other in order { @send_back(other, category) }
     }
     :schedule(first, more) => {
@@ -280,9 +305,15 @@ fn clock_of(first: CategoryName, more: [CategoryName?]) -> List<CategoryName> {
   [first] + more.filter_map(category => category)
 }
 
+fn songs_of(first: SongName, second: SongName?) -> List<SongName> {
+  if second is some(song) { [first, song] } else { [first] }
+}
+
 pub fn Model.command_for(self, step: Step) -> Text? {
   match step {
     :add(song, category) => "add {category.name} {song.name}"
+    :add_soon(first, second, category) =>
+      "add --soon {category.name} {songs_of(first, second).map(song => song.name).join(" ")}"
     :retire(song) => "retire {song.name}"
     :move(song, position) => "move {song.name} {position}"
     :schedule(first, more) =>

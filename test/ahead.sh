@@ -27,3 +27,12 @@ test "$(rotation replay deck)" = '9851 confirmed, 0 already confirmed, 0 refused
 # Those that never aired are first in line, in the order in which they were scheduled.
 rotation queue $clock gold gold | awk '{ print $2 }' > got
 { echo gold-60; seq -f 'gold-%g' 5842 5900; echo new; } | diff - got
+
+# As many songs again go in near the front: behind hour 169's, even once it's cancelled.
+rotation end-hour 169
+rotation add --soon gold $(seq -f 'soon-%g' 10000)
+rotation show gold | awk 'NR > 1 { print $2 }' > order
+head -n 10062 order > got
+{ echo gold-60; seq -f 'gold-%g' 5842 5900; echo new; seq -f 'soon-%g' 10000; echo gold-9913; } |
+  diff - got
+test "$(wc -l < order)" = 20000
