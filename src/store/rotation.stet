@@ -58,7 +58,7 @@ pub fn Rotation.from_orders(
 
   var rotation = Rotation.new()
   for category, songs in orders {
-    invariant rotation.waiting.is_empty()
+    invariant rotation.waiting.is_empty() and rotation.unaired.is_empty()
     invariant every name: Category {
       rotation.order_of(name) == if _rest.has(name) { [] } else { songs_in(name, orders) }
     }
@@ -81,7 +81,7 @@ pub fn Rotation.from_orders(
 }
 
 fn Rotation.add_all(edit self, songs: [Song], category: Category) {
-  claim identical(@waiting, old @waiting)
+  claim identical(@waiting, old @waiting) and identical(@unaired, old @unaired)
   claim if succeeds { @order_of(category) == (old self).order_of(category) + songs }
   claim every other: Category {
     other == category or @order_of(other) == (old self).order_of(other)
@@ -159,7 +159,7 @@ pub fn Rotation.add(edit self, song: Song, category: Category) {
     other == category or @order_of(other) == (old self).order_of(other)
   }
 
-  claim identical(@waiting, old @waiting)
+  claim identical(@waiting, old @waiting) and identical(@unaired, old @unaired)
 
   if @homes.get(song) is some(home) { fail Refusal.already_active(song, home) }
 
@@ -182,7 +182,10 @@ pub fn Rotation.add_soon(edit self, songs: [Song], category: Category) {
   claim identical(@waiting, old @waiting) and identical(@unaired, old @unaired)
 
   var seen = Set<Song>()
-  for song in songs {
+  for at, song in songs {
+    invariant every other: Song { seen.has(other) == songs[..at].has(other) }
+    invariant @can_add(songs[..at])
+
     if @homes.get(song) is some(home) { fail Refusal.already_active(song, home) }
     if not seen.add(song) { fail Refusal.already_active(song, category) }
   }
@@ -190,8 +193,21 @@ pub fn Rotation.add_soon(edit self, songs: [Song], category: Category) {
   if songs.is_empty() { return }  // A category only comes with its first song.
 
   index = @front_size(category)
-  @orders.get_or_insert(category, Order.new()).insert(songs, index)
-  for song in songs { @homes[song] = category }
+  prove every song in songs { not @order_of(category).has(song) }
+  edit order = @orders.get_or_insert(category, Order.new())
+  order.insert(songs, index)
+  prove every song: Song {
+    order.songs.has(song) == (songs.has(song) or (old self).order_of(category).has(song))
+  }
+
+  for at, song in songs {
+    invariant every other: Song {
+      @homes.get(other)
+        == if songs[..at].has(other) { some(category) } else { (old @homes).get(other) }
+    }
+
+    @homes[song] = category
+  }
 }
 
 // None of the songs is in rotation, or is given twice.
@@ -216,6 +232,10 @@ pub fn Rotation.retire(edit self, song: Song) {
 
   claim every other: Song {
     @waiting.get(other) == if other == song { none } else { (old @waiting).get(other) }
+  }
+
+  claim every other: Song {
+    @unaired.has(other) == (other != song and (old @unaired).has(other))
   }
 
   category = @homes.get(song) else fail Refusal.not_active(song)
@@ -258,6 +278,13 @@ pub fn Rotation.move_to(edit self, song: Song, position: Int) {
 
   claim identical(@homes, old @homes)
   claim identical(@waiting, old @waiting)
+  claim every other: Song {
+    other == song or @unaired.has(other) == (old @unaired).has(other)
+  }
+
+  claim if succeeds and @homes.get(song) is some(category) {
+    @unaired.has(song) == ((old @unaired).has(song) and position <= (old self).front_size(category))
+  }
 
   category = @homes.get(song) else fail Refusal.not_active(song)
   leaves_front = @unaired.has(song) and position > @front_size(category)
@@ -295,6 +322,12 @@ pub fn Rotation.schedule(edit self, picks: [Song], hour: Int) {
     }
   }
 
+  claim if succeeds {
+    every song: Song {
+      @unaired.has(song) == ((old @unaired).has(song) or picks.has(song))
+    }
+  }
+
   if not @are_at_the_front(picks, Map()) { fail Refusal.not_from_the_front }
 
   @unaired.extend(picks)
@@ -310,6 +343,12 @@ pub fn Rotation.queue(edit self, picks: [Song], hour: Int) {
   claim if succeeds {
     every song: Song {
       @waiting.get(song) == if picks.has(song) { some(hour) } else { (old @waiting).get(song) }
+    }
+  }
+
+  claim if succeeds {
+    every song: Song {
+      @unaired.has(song) == ((old @unaired).has(song) or picks.has(song))
     }
   }
 
@@ -388,6 +427,12 @@ pub fn Rotation.confirm(edit self, song: Song) {
     }
   }
 
+  claim if succeeds {
+    every other: Song {
+      @unaired.has(other) == (other != song and (old @unaired).has(other))
+    }
+  }
+
   hour = @waiting.get(song) else fail Refusal.not_scheduled(song)
   category = @homes.get(song) else panic("a waiting song is active")
   edit order = @orders.get(category) else panic("an active song's category has an order")
@@ -407,6 +452,8 @@ pub fn Rotation.end_hour(edit self, hour: Int) {
     @waiting.get(song)
       == if (old @waiting).get(song) == hour { none } else { (old @waiting).get(song) }
   }
+
+  claim identical(@unaired, old @unaired)
 
   @waiting.retain((_, its_hour) => its_hour != hour)
 }

@@ -181,48 +181,79 @@ pub spec fn is_right_wait(before: Station, change: Change, after: Rotation, song
   }
 }
 
+// Says whether a song is waiting or returned after a change.
+pub spec fn is_right_unaired(
+  before: Rotation,
+  change: Change,
+  after: Rotation,
+  song: Song,
+) -> Bool {
+  was = before.unaired.has(song)
+  now = after.unaired.has(song)
+  match change {
+    :schedule(picks) | :queue(picks) => now == (was or picks.has(song))
+    :confirm(_, gone) | :retire(gone) => now == (was and song != gone)
+    :move_to(moved, position) => if moved == song and before.homes.get(song) is some(category) {
+      now == (was and position <= before.front_size(category))
+    } else {
+      now == was
+    }
+    :add(_, _) | :add_soon(_, _) | :end_hour | :cancel(_) => now == was
+  }
+}
+
 spec fn is_oldest(hour: Int, rotation: Rotation) -> Bool {
   every _, other in rotation.waiting { hour <= other }
+}
+
+// Says all that an accepted change does.
+pub spec fn is_right_step(before: Station, change: Change, after: Station) -> Bool {
+  opaque
+  (every category: Category {
+    is_right_order(before.rotation, change, after.rotation, category)
+  })
+    and (every song: Song { is_right_wait(before, change, after.rotation, song) })
+    and (every song: Song {
+      is_right_unaired(before.rotation, change, after.rotation, song)
+    })
+    and (every song: Song { are_right_plays(before, change, after, song) })
+    and (every song: Song { are_right_pulls(before, change, after, song) })
+    and is_right_hour(before.hour, change, after.hour)
+}
+
+// Only a confirmation records a play, and no play is ever forgotten.
+spec fn are_right_plays(before: Station, change: Change, after: Station, song: Song) -> Bool {
+  hours_of(song, after.plays)
+    == hours_of(song, before.plays)
+      + if change is :confirm(hour, aired) and aired == song { [hour] } else { [] }
+}
+
+// Only retiring a waiting song pulls it, and that's never forgotten either.
+spec fn are_right_pulls(before: Station, change: Change, after: Station, song: Song) -> Bool {
+  hours_of(song, after.pulls)
+    == hours_of(song, before.pulls)
+      + if change is :retire(retired)
+          and retired == song
+          and before.rotation.waiting.get(song) is some(hour) {
+            [hour]
+          } else {
+            []
+          }
+}
+
+// Only scheduling or queueing begins an hour.
+spec fn is_right_hour(before: Hour, change: Change, after: Hour) -> Bool {
+  if change is :schedule(picks) | :queue(picks) {
+    after.number == before.number + 1 and after.picks == picks
+  } else {
+    identical(after, before)
+  }
 }
 
 // Every change goes through here, whether it comes from a command or from the log.
 pub fn Station.apply(edit self, change: Change) {
   claim succeeds == (old self).allows(change)
-  claim if fails { identical(self, old self) }
-  claim if succeeds {
-    every category: Category { is_right_order(old @rotation, change, @rotation, category) }
-  }
-
-  claim if succeeds {
-    every song: Song { is_right_wait(old self, change, @rotation, song) }
-  }
-
-  // Only a confirmation records a play, and no play is ever forgotten.
-  claim every song: Song {
-    hours_of(song, @plays)
-      == hours_of(song, old @plays)
-        + if succeeds and change is :confirm(hour, aired) and aired == song { [hour] } else { [] }
-  }
-
-  // Only retiring a waiting song pulls it, and that's never forgotten either.
-  claim every song: Song {
-    hours_of(song, @pulls)
-      == hours_of(song, old @pulls)
-        + if change is :retire(retired)
-            and retired == song
-            and (old @rotation).waiting.get(song) is some(hour) {
-              [hour]
-            } else {
-              []
-            }
-  }
-
-  // Only scheduling or queueing begins an hour.
-  claim if succeeds and change is :schedule(picks) | :queue(picks) {
-    @hour.number == old @hour.number + 1 and @hour.picks == picks
-  } else {
-    identical(@hour, old @hour)
-  }
+  claim if fails { identical(self, old self) } else { is_right_step(old self, change, self) }
 
   match change {
     :add(song, category) => @add(song, category)
@@ -238,19 +269,26 @@ pub fn Station.apply(edit self, change: Change) {
 }
 
 fn Station.add(edit self, song: Song, category: Category) {
+  claim if succeeds { is_right_step(old self, :add(song, category), self) }
+
   @rotation.add(song, category)
   proof all_follow_picks(old self, @rotation, song)
   if not @plays.has(song) { @plays[song] = [] }
 }
 
-fn Station.add_soon(edit self, songs: [Song], category: Category) {
+fn Station.add_soon(edit self, songs: List<Song>, category: Category) {
+  claim if succeeds { is_right_step(old self, :add_soon(songs, category), self) }
+
   @rotation.add_soon(songs, category)
+  proof added_songs_keep_picks(old self, @rotation, songs, category)
   for song in songs {
     if not @plays.has(song) { @plays[song] = [] }
   }
 }
 
 fn Station.retire(edit self, song: Song) {
+  claim if succeeds { is_right_step(old self, :retire(song), self) }
+
   waited_for = @rotation.waiting.get(song)
   @rotation.retire(song)
   proof all_follow_picks(old self, @rotation, song)
@@ -268,22 +306,30 @@ fn Station.retire(edit self, song: Song) {
 }
 
 fn Station.move_to(edit self, song: Song, position: Int) {
+  claim if succeeds { is_right_step(old self, :move_to(song, position), self) }
+
   @rotation.move_to(song, position)
   proof all_follow_picks(old self, @rotation, song)
 }
 
 fn Station.end_hour(edit self) {
+  claim is_right_step(old self, :end_hour, self)
+
   if @rotation.open_hours().first() is some(oldest) { @rotation.end_hour(oldest) }
   proof all_follow_picks(old self, @rotation, none)
 }
 
 fn Station.cancel(edit self, hour: Int) {
+  claim if succeeds { is_right_step(old self, :cancel(hour), self) }
+
   if not 1 <= hour <= @hour.number { fail Refusal.no_such_hour(hour) }
   @rotation.end_hour(hour)
   proof all_follow_picks(old self, @rotation, none)
 }
 
 fn Station.schedule(edit self, picks: List<Song>) {
+  claim if succeeds { is_right_step(old self, :schedule(picks), self) }
+
   @rotation.schedule(picks, @hour.number + 1)
   @earlier.clear()
   @hour = Hour {
@@ -302,6 +348,8 @@ fn Station.schedule(edit self, picks: List<Song>) {
 }
 
 fn Station.queue(edit self, picks: List<Song>) {
+  claim if succeeds { is_right_step(old self, :queue(picks), self) }
+
   // The hours that are open keep their picks.
   claim every _, number in old @rotation.waiting {
     @picks_of(number) == (old self).picks_of(number)
@@ -342,6 +390,8 @@ fn Station.queue(edit self, picks: List<Song>) {
 }
 
 fn Station.confirm(edit self, hour: Int, song: Song) {
+  claim if succeeds { is_right_step(old self, :confirm(hour, song), self) }
+
   if @rotation.waiting.get(song) != hour { fail @why_unconfirmable(hour, song) }
 
   prove picks_for(hour, @hour, @earlier).has(song) by {

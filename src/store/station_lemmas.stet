@@ -101,6 +101,59 @@ proof fn all_follow_picks(before: Station, after: Rotation, moved: Song?) {
   }
 }
 
+proof fn filter_inserted(songs: [Song], added: [Song], at: Size, is_kept: fn(Song) -> Bool) {
+  require at <= songs.size and every song in added { not is_kept(song) }
+  claim (songs[..at] + added + songs[at..]).filter(is_kept) == songs.filter(is_kept)
+
+  filter_join(songs[..at] + added, songs[at..], is_kept)
+  filter_join(songs[..at], added, is_kept)
+  filter_join(songs[..at], songs[at..], is_kept)
+  filter_none(added, is_kept)
+}
+
+// Songs have just been added near the front, and none of them is waiting.
+proof fn added_songs_keep_picks(before: Station, after: Rotation, songs: [Song], home: Category) {
+  require before.rotation.can_add(songs) and identical(after.waiting, before.rotation.waiting)
+  require every category: Category {
+    is_right_order(before.rotation, :add_soon(songs, home), after, category)
+  }
+
+  require every song, _ in after.waiting {
+    after.homes.get(song) == before.rotation.homes.get(song)
+  }
+
+  claim every number: Int {
+    follows_picks(after, number, picks_for(number, before.hour, before.earlier))
+  } by {
+    filter_inserted(
+      before.rotation.order_of(home),
+      songs,
+      before.rotation.front_size(home),
+      song => after.waiting.get(song) == number,
+    )
+    hour_keeps_picks(before.rotation, after, number, picks_for(number, before.hour, before.earlier))
+  }
+}
+
+// An hour has the same waiting songs, in the same categories and order.
+proof fn hour_keeps_picks(before: Rotation, after: Rotation, hour: Int, picks: [Song]) {
+  require follows_picks(before, hour, picks) and identical(after.waiting, before.waiting)
+  require every song, _ in after.waiting { after.homes.get(song) == before.homes.get(song) }
+  require every category: Category {
+    after.order_of(category).filter(song => after.waiting.get(song) == hour)
+      == before.order_of(category).filter(song => after.waiting.get(song) == hour)
+  }
+
+  claim every category: Category { category_follows(category, after, hour, picks) } by {
+    prove category_follows(category, before, hour, picks)
+    filter_same(
+      picks,
+      song => before.waiting.get(song) == hour and before.homes.get(song) == category,
+      song => after.waiting.get(song) == hour and after.homes.get(song) == category,
+    )
+  }
+}
+
 proof fn none_waiting(rotation: Rotation, hour: Int, picks: [Song]) {
   require every _, number in rotation.waiting { number != hour }
   claim follows_picks(rotation, hour, picks)

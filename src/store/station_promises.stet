@@ -32,11 +32,33 @@ pub proof fn pulled_songs_stay_out(station: Station, song: Song, hour: Int) {
   waiting_songs_are_picks(station.rotation, hour, station.picks_of(hour))
 }
 
+// Adding songs, in either way, never changes the relative order of those already there.
+pub proof fn adding_keeps_order(
+  before: Station,
+  change: Change,
+  after: Rotation,
+  category: Category,
+) {
+  spec was = before.rotation.order_of(category)
+
+  require change is :add(_, _) | :add_soon(_, _)
+  require before.allows(change) and is_right_order(before.rotation, change, after, category)
+
+  claim after.order_of(category).filter(song => was.has(song)) == was
+
+  filter_all(was, song => was.has(song))
+  if change is :add_soon(songs, _) {
+    filter_inserted(was, songs, before.rotation.front_size(category), song => was.has(song))
+  }
+}
+
 // Suppose that `unaired` lists a category's songs that were scheduled and haven't aired, in the
-// order in which they were first scheduled. They're at the front, and every waiting song is one.
+// order in which they were first scheduled. They're at the front, the rotation knows that they
+// haven't aired, and every waiting song is one.
 pub spec fn are_first_in_line(unaired: [Song], rotation: Rotation, category: Category) -> Bool {
   begins_with(rotation.order_of(category), unaired) and every song in rotation.order_of(category) {
-    if rotation.waiting.has(song) { unaired.has(song) }
+    (if rotation.waiting.has(song) { unaired.has(song) })
+      and if unaired.has(song) { rotation.unaired.has(song) }
   }
 }
 
@@ -78,6 +100,7 @@ pub proof fn unaired_stay_first(
 ) {
   require before.allows(change) and is_right_order(before.rotation, change, after, category)
   require every song: Song { is_right_wait(before, change, after, song) }
+  require every song: Song { is_right_unaired(before.rotation, change, after, song) }
   require are_first_in_line(unaired, before.rotation, category)
   require not rearranges(change, unaired, before.rotation, category)
   claim are_first_in_line(
@@ -101,7 +124,8 @@ pub proof fn unaired_stay_first(
     :move_to(song, position) => if before.rotation.homes.get(song) == category {
       move_keeps_front(was, now, unaired, song, position - 1)
     }
-    :add(_, _) | :add_soon(_, _) | :end_hour | :cancel(_) => {}
+    :add_soon(_, _) => prove unaired.size <= before.rotation.front_size(category)
+    :add(_, _) | :end_hour | :cancel(_) => {}
   }
 
   spec next = unaired_after(unaired, change, before.rotation, category)
