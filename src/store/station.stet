@@ -351,10 +351,14 @@ fn Station.queue(edit self, picks: List<Song>) {
   claim if succeeds { is_right_step(old self, :queue(picks), self) }
 
   // The hours that are open keep their picks.
-  claim every _, number in old @rotation.waiting {
+  claim every song, number in old @rotation.waiting {
     @picks_of(number) == (old self).picks_of(number)
   } by {
     waiting_songs_are_picks(old @rotation, number, (old self).picks_of(number))
+
+    // The waiting song is what keeps its hour in `earlier`.
+    prove (old self).picks_of(number).has(song) and @rotation.waiting.get(song) == number
+    prove is_open(@rotation, number, (old self).picks_of(number))
   }
 
   skipped = @rotation.waiting
