@@ -67,10 +67,6 @@ proof fn filter_one(songs: [Song], at: Size, is_other: fn(Song) -> Bool) {
   require every song in songs { is_other(song) == (song != songs[at]) }
   claim songs.filter(is_other) == songs[..at] + songs[at + 1..]
 
-  prove not songs[..at].has(songs[at]) and not songs[at + 1..].has(songs[at])
-
-  filter_join(songs[..at] + [songs[at]], songs[at + 1..], is_other)
-  filter_join(songs[..at], [songs[at]], is_other)
   filter_all(songs[..at], is_other)
   filter_all(songs[at + 1..], is_other)
 }

@@ -106,8 +106,6 @@ proof fn filter_inserted(songs: [Song], added: [Song], at: Size, is_kept: fn(Son
   claim (songs[..at] + added + songs[at..]).filter(is_kept) == songs.filter(is_kept)
 
   filter_join(songs[..at] + added, songs[at..], is_kept)
-  filter_join(songs[..at], added, is_kept)
-  filter_join(songs[..at], songs[at..], is_kept)
   filter_none(added, is_kept)
 }
 
@@ -145,7 +143,6 @@ proof fn hour_keeps_picks(before: Rotation, after: Rotation, hour: Int, picks: [
   }
 
   claim every category: Category { category_follows(category, after, hour, picks) } by {
-    prove category_follows(category, before, hour, picks)
     filter_same(
       picks,
       song => before.waiting.get(song) == hour and before.homes.get(song) == category,
@@ -276,7 +273,6 @@ proof fn move_keeps_front(was: [Song], now: [Song], front: [Song], moved: Song, 
   claim begins_with(now, front)
 
   front_without(was, front, moved)
-  filter_all(front, song => song != moved)
   prove now == now[..index] + now[index..]
   prove not now[..index].has(moved)
 }
