@@ -32,6 +32,16 @@ next hour ends it. Any songs that the deck dropped are then first in line for th
 You can edit at any time. If you retire a waiting song, or cancel an hour with `end-hour HOUR`, take
 it off the deck as well, since its plays will be refused.
 
+## Getting a new song on the air soon
+    rotation station add --soon hits "Dreaming" "Union City Blue"
+
+The songs go in side by side, in that order, as near the front as they can. That's behind any songs
+that were scheduled and haven't aired, whether they're waiting or their hour has ended. Open hours
+don't change, so the new songs are picked by a later `queue` or `schedule`.
+
+A station from before `--soon` may have no record that a song was returned before its latest hour
+began. Until that song is scheduled again, `--soon` can go ahead of it.
+
 ## After a restart
 A restart ends no hour. **Replay the deck's file first**, before the deck reports anything new and
 before you schedule. Either can end an hour, and a play can't be confirmed once its hour is over.
@@ -49,6 +59,7 @@ before you schedule. Either can end an hour, and a play can't be confirmed once 
 |-|-|
 | `init` | Makes an empty station in DIR, or leaves the one that's there |
 | `add CATEGORY SONG...` | Adds songs at the back of a category |
+| `add --soon CATEGORY SONG...` | Adds them at the front, behind any songs that were scheduled and haven't aired |
 | `retire SONG...` | Takes songs out of rotation. A waiting song is pulled from its hour, with no replacement |
 | `move SONG POSITION` | Moves a song within its category, where 1 is the front. It's refused if the song is waiting, or would end up ahead of one that is |
 | `queue CATEGORY...` | Schedules the next hour from the songs that aren't waiting, given a category for each slot, and prints a line `HOUR SONG` for each |
@@ -82,14 +93,18 @@ These hold of the station in memory, for every change, whether it comes from a c
 - No song is ever waiting in two slots at once.
 - Songs that were scheduled but haven't aired or been retired stay at the front of their categories,
   in the order they were first scheduled since they last aired. Every change keeps that so, except a
-  move of a returned song, or to a place ahead of one.
+  move of a returned song, or to a place ahead of one. That supposes that the station knows of them,
+  which one from before `--soon` may not.
 - A confirmation counts exactly when its song is waiting for that hour. That one change moves the
   song to the back, leaves the rest in order, and ends every earlier hour and no later one.
 - Only a confirmation records a play. No play counts twice or is forgotten. A confirmation that's
   accepted, as new or as a repeat, is in the record of plays, and a repeat changes nothing.
-- An added song goes to the back, a retired one leaves, and a moved one lands where it was asked to.
-  The rest keep their relative order. These are refused only for a song that's already there, a song
-  or position that isn't, or a move of a waiting song or to a place ahead of one.
+- A plain `add` puts a song at the back, a retired one leaves, and a moved one lands where it was
+  asked to. The rest keep their relative order. These are refused only for a song that's already
+  there, a song or position that isn't, or a move of a waiting song or to a place ahead of one.
+- `add --soon` puts its songs side by side, in order, right behind the category's last waiting or
+  returned song, or first if there's none. It adds all of them, unless one is in rotation or is given
+  twice, and then none. Neither way of adding changes the relative order of the songs already there.
 - Retiring a waiting song pulls it from its hour, and its play for that hour is never accepted.
   Edits change nothing else about what's waiting.
 - A change that's refused changes nothing.
@@ -112,7 +127,8 @@ deck's file into changes, and a station into text. They don't rule out a panic.
   tried with a simulated kill, power cut and failing disk at its file operations, and is done
   completely or not at all. So is one that makes a checkpoint, and a play that ends an earlier hour.
   What's shown after such a fault survives a power cut.
-- That a log from before hours could be queued is still read, even mid-hour.
+- That a log from before `queue` or `--soon` is still read, even mid-hour, and which returned songs
+  are found in its checkpoint.
 - That commands which run at the same time act as if one ran after the other.
 - Reading the deck's file, `why`, and what's printed. Random runs of power cuts and of every command
   but `init` are compared with a plain model, and some cross checkpoints. The wording of refusals is
@@ -131,7 +147,7 @@ After you restore a backup or go on with a shortened log, the lost hours' number
 replay the deck's file once, and **start a new one before you schedule or queue**. Its old lines
 would otherwise confirm songs in the new hours before they air, and end the hours before those.
 
-Once this build has written to a station, a build from before `queue` may report it as damaged. So
+Once this build has written to a station, a build from before `--soon` may report it as damaged. So
 take a backup first if you might go back.
 
 If a log is cut short, these losses can't be told from a torn write, so they aren't reported:
