@@ -82,46 +82,55 @@ before you run it again. Put `--` before a name that starts with a dash.
 - src/command has the commands, the deck's file and the wording.
 
 ## What's proved
+A *change* is one step: scheduling or ending an hour, confirming a play, adding, retiring or moving
+one song, or a whole `add --soon`. A song is *returned* if its hour ended before it aired.
+
 These hold of the station in memory, for every change, whether it comes from a command or the log:
 - Each category's order holds every one of its active songs exactly once, and no other song.
-- Each slot of an hour gets the first song of its category that an earlier slot didn't take, and
-  for `queue`, that isn't waiting. An hour is refused only if a category runs out: the store accepts
-  every hour that's planned.
-- Either command begins the next hour, with its picks waiting for it. `queue` leaves the other
-  waiting songs as they were, and `schedule` leaves none. Ending an hour returns just that hour's
-  songs. None of these changes any order.
+- Each slot of an hour gets the first song of its category that an earlier slot didn't take. `queue`
+  also passes over waiting songs. An hour is refused only if a category runs out.
+- `queue` and `schedule` each begin the next hour, with its songs waiting for it. `queue` leaves the
+  other hours open, and `schedule` ends them. Ending an hour returns just that hour's waiting songs.
+  None of these changes any order.
 - No song is ever waiting in two slots at once.
-- Songs that were scheduled but haven't aired or been retired stay at the front of their categories,
-  in the order they were first scheduled since they last aired. Every change keeps that so, except a
-  move of a returned song, or to a place ahead of one. That supposes that the station knows of them,
-  which one from before `--soon` may not.
-- A confirmation counts exactly when its song is waiting for that hour. That one change moves the
-  song to the back, leaves the rest in order, and ends every earlier hour and no later one.
-- Only a confirmation records a play. No play counts twice or is forgotten. A confirmation that's
-  accepted, as new or as a repeat, is in the record of plays, and a repeat changes nothing.
+- Waiting and returned songs stay at the front of their categories, in the order they were first
+  scheduled since they last aired. Only a `move` can upset that, by moving a returned song or putting
+  another ahead of one.
+- A confirmation counts exactly when its song is waiting for that hour. It moves the song to the
+  back, leaves the rest in order, and ends every earlier hour and no later one.
+- Only a confirmation records a play. No play counts twice or is forgotten. If a play is accepted,
+  as new or as a repeat, it's on record, and a repeat changes nothing.
 - A plain `add` puts a song at the back, a retired one leaves, and a moved one lands where it was
   asked to. The rest keep their relative order. These are refused only for a song that's already
   there, a song or position that isn't, or a move of a waiting song or to a place ahead of one.
 - `add --soon` puts its songs side by side, in order, right behind the category's last waiting or
-  returned song, or first if there's none. It adds all of them, unless one is in rotation or is given
-  twice, and then none. Neither way of adding changes the relative order of the songs already there.
+  returned song, or first if there's none. The rest keep their relative order. It adds all of its
+  songs, or none if one is in rotation or is given twice. A returned song that was moved back, out
+  of the front, no longer counts as returned.
 - Retiring a waiting song pulls it from its hour, and its play for that hour is never accepted.
-  Edits change nothing else about what's waiting.
+  Adding, retiring and moving change nothing else about what's waiting.
 - A change that's refused changes nothing.
 
-And these hold of what's saved:
-- A checkpoint's snapshot restores the very station that it was taken of, even with hours open.
-- A record decodes to what was encoded.
-- Saving a transaction appends one record with exactly its accepted changes, and fails if that does.
-- A count is written to saved-count only after the append, or, to catch up with a log that's ahead
-  of it, only once the log library has said that the log is safe.
-- A station is read for `show`, `hour` or `why` only if the check of its count found the count up to
-  date, or the log library has said that the log is safe. The check itself is only tested.
+A station from before `--soon` may not know of all its returned songs, even those of its latest
+hour. `add --soon` can go ahead of those, despite the rules above.
 
-The proofs stop at the log library and the disk, and at the code that turns a command line or a
-deck's file into changes, and a station into text. They don't rule out a panic.
+These hold of saving:
+- A checkpoint, which is a saved copy of the whole station, gives back the very station that it was
+  made from, even with hours open. Each record in the log decodes to what was encoded.
+- The changes that are handed over for saving go into the log as one record. If that can't be
+  written, the save fails.
+- The file saved-count, which says how many commands have been saved, is written only once the log
+  has them safely on disk. For `init`, that's only tested.
+- `show`, `hour` and `why` answer only once saved-count is found to be up to date, or the log has
+  been made safe on disk. Comparing the count with the log is only tested.
+
+So it isn't proved that a whole command is saved, or survives a crash. The proofs don't cover turning
+a command line or a deck's file into changes, handing those over for saving, the log library, the
+disk, or what's printed. They don't rule out a panic.
 
 ## What's only tested
+- That a command which reports success has saved its changes, and that a plain `add` or a `retire`
+  of several songs changes none of them if one is refused.
 - That the log and its checkpoints give back the records that were saved, and that replaying them
   gives the same station, so that those rules hold across a crash. Each command that writes is
   tried with a simulated kill, power cut and failing disk at its file operations, and is done
