@@ -329,6 +329,23 @@ test "a retired song can come back at the front, with its plays" with scenarios 
   })
 }
 
+// Runs a scene with a station that has these songs in hits.
+fn with_hits(songs: Str, scene: fn()) {
+  scenarios.run(main, autostart: false, () => {
+    run_all(["init", "add hits {songs}"])
+    scene()
+  })
+}
+
+test "the hourly replay counts a play that was missed before its hour ended" with scenarios {
+  with_hits("A B C D E F", () => {
+    run_all(["queue hits hits", "queue hits hits", "confirm 1 A", "confirm 2 C"])
+    write_file("deck.log", "1 A\n1 B\n2 C\n")
+    expect rotation("replay deck.log") == printed("1 confirmed, 2 already confirmed, 0 refused\n")
+    expect rotation("queue hits hits") == printed("3 E\n3 F\n")
+  })
+}
+
 test "the help mentions --soon" with scenarios {
   with_station(() => {
     expect run_command(each("--help", "data add --help")).stdout.contains("--soon")
