@@ -4,7 +4,7 @@ import server/scenarios {
   CommandResult, check_all_or_nothing, check_concurrent, main_host, power_loss, read_file_bytes,
   remove_file, run_command, set_disk_fault, start_command, write_file,
 }
-import ./model { Model, SongName, Step }
+import ./model { Line, Model, SongName, Step }
 
 fn rotation(arguments: Str) -> CommandResult { run_command("data {arguments}") }
 
@@ -860,4 +860,28 @@ test "so does a song that's added soon after a move among returned ones" with sc
   ]
 
   with_checkpoints(() => { _ = compare_with_model(steps) })
+}
+
+// Random runs seldom report a play just after its hour has ended.
+test "so does a late play, however its hour ended and whatever came next" with scenarios {
+  ending: List<Step> = each([:end_hour], [:cancel(0)], [:air(2)], [:schedule(:gold, [none; 3])])
+  next: List<Step> = each(
+    [:power_cut],
+    [:move(:b, 3)],
+    [:move(:c, 1)],
+    [:retire(:b), :add(:b, :hits)],
+    [:queue(:hits, [:hits])],
+    [:queue(:hits, [:hits]), :cancel(0)],
+  )
+
+  (b, x) = (Line.play(:b, each(1..=2)), Line.play(:x, 0))
+  reports: List<Step> = [
+    :replay([:blank, :blank, b], has_last_line_ending: false),
+    :replay([x, b, b], has_last_line_ending: false),
+    :confirm(:a, 1),
+    :confirm(:b, 0),
+  ]
+
+  hours: List<Step> = [:queue(:hits, [:hits]), :queue(:gold, [none])]
+  with_checkpoints(() => { _ = compare_with_model(hours + ending + next + reports) })
 }

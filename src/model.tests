@@ -44,7 +44,8 @@ pub data Model {
   songs_when_picked: List<(SongName, CategoryName)> = [],
   waiting_when_picked: List<Slot> = [],
   retired: List<SongName> = [],
-  given_up: List<Slot> = [],  // returned slots whose songs were then retired or moved back
+  given_up: List<Slot> = [],       // returned slots whose songs were then retired or moved back
+  retired_since: List<Slot> = [],  // slots whose songs were retired afterward
 }
 
 fn Model.order(self, category: CategoryName) -> List<SongName> {
@@ -116,6 +117,7 @@ pub fn Model.perform(edit self, step: Step) -> Reply? {
       @songs.retain(entry => entry.0 != song)
       @retired.push(song)
       @give_up(song)
+      @retired_since.extend(@slots.filter(slot => slot.song == song))
       @settle(:pulled, slot => slot.song == song)
     }
     :move(song, position) => {
@@ -173,11 +175,24 @@ fn Model.queue(edit self, clock: [CategoryName]) -> Reply? {
   Reply { stdout: picks.map(song => "{@hour} {song.name}\n").join("") }
 }
 
+// The hour is over, it's the last that the song was scheduled for, and it wasn't retired since.
+fn Model.is_late(self, hour: Int, song: SongName) -> Bool {
+  slot = @slots.last_where(slot => slot.song == song) else return false
+  slot.hour == hour and slot.fate == :returned and not @retired_since.has(slot)
+}
+
 fn Model.confirm(edit self, hour: Int, song: SongName) -> Text? {
   if @plays.has((hour, song)) { return "already confirmed" }
-  if not @waiting().has(Slot { hour, song }) { return none }
-  @settle(:aired, slot => slot.song == song)
-  @settle(:returned, slot => slot.hour < hour)
+  if @waiting().has(Slot { hour, song }) {
+    @settle(:returned, slot => slot.hour < hour)
+  } else if not @is_late(hour, song) {
+    return none
+  }
+
+  for edit slot in @slots {
+    if slot.hour == hour and slot.song == song { slot.fate = :aired }
+  }
+
   @plays.push((hour, song))
   @send_back(song, try @category_of(song))
   "confirmed"
@@ -189,11 +204,12 @@ fn Model.replay(edit self, lines: [Line], has_last_line_ending: Bool) -> Reply {
   for index, line in lines {
     if line is :blank { continue }
 
-    may_be_torn = index == lines.size - 1
-      and not has_last_line_ending
-      and (@listed_slots() + @latest_slots()).any(slot => slot.song == :ab)
+    has_no_ending = index == lines.size - 1 and not has_last_line_ending
+    may_be_torn =
+      has_no_ending and (@listed_slots() + @latest_slots()).any(slot => slot.song == :ab)
     if plays[index] is some((hour, song))
         and not (may_be_torn and song == :a)
+        and not (has_no_ending and @is_late(hour, song))
         and @confirm(hour, song) is some(answer) {
       answers.push(answer)
     } else {
