@@ -13,7 +13,7 @@ A song is *waiting* while it's still to air in an open hour. It's *returned* if 
 
 1. Each category's order holds every one of its active songs exactly once.
 2. A song moves to the back only after its play is confirmed, or when a programmer moves it there.
-3. A confirmation for a song that wasn't scheduled is refused, and no play counts twice.
+3. A play counts only for an hour that the song was scheduled for, and never twice.
 4. After any crash, songs that were scheduled but haven't aired are at the front of their
    categories, in the order they were first scheduled since they last aired, unless a programmer's
    move rearranged returned ones.
@@ -39,8 +39,9 @@ A song is *waiting* while it's still to air in an open hour. It's *returned* if 
 - `end-hour` ends the oldest open hour, if any. `end-hour HOUR` ends just that one, does nothing if
   it's over, and refuses a number that was never scheduled.
 - Queueing or ending an hour changes no order, so a returned song can be ahead of waiting ones.
-- A play counts only under the hour that its song is waiting for, so one for an ended hour is
-  refused. A new play ends every earlier open hour. A repeated or refused one ends none.
+- A play counts only under the last hour that its song was scheduled for, and only if the song
+  hasn't been retired since. Moves make no difference. It's *late* if that hour is over.
+- A new play ends every earlier open hour. A late, repeated or refused one ends and reopens none.
 - An hour's plays may be confirmed in any order, and songs go to the back in that order.
 - `retire` pulls a waiting song from its hour, with no replacement. Its play for that hour is
   refused, even if the song is added again.
@@ -58,6 +59,7 @@ A song is *waiting* while it's still to air in an open hour. It's *returned* if 
   lines, and accepts CR LF and a byte-order mark.
 - A last line with no line ending is refused if it could be the start of another song's name in the
   latest hour, or in one that's open when the line is reached, since a power cut may have torn it.
+  A late play on such a line is always refused, unless it's a repeat.
 - A station whose log has lost its end, or whose log or saved-count is missing, refuses every
   command, including `init`, and exits with 2.
 - An unreadable saved-count is written again from the log, since a power cut can tear it.

@@ -29,8 +29,15 @@ the hour:
 Queueing ends nothing, so the rest of the hour on air can still be confirmed. The first play of the
 next hour ends it. Any songs that the deck dropped are then first in line for the next `queue`.
 
-You can edit at any time. If you retire a waiting song, or cancel an hour with `end-hour HOUR`, take
-it off the deck as well, since its plays will be refused.
+A play that's reported after its hour is over is *late*. It still counts if that's the last hour that
+the song was scheduled for, and the song hasn't been retired since. So replay before you queue, which
+could pick the song again. A late play ends and reopens no hour. It's refused on a file's last line
+if that has no line ending, since the name may be torn. A station from before late plays counted may
+refuse one for an hour that ended before the upgrade.
+
+You can edit at any time. If you retire a waiting song, take it off the deck as well, since its play
+will be refused. Do the same with an hour that you cancel by `end-hour HOUR`, or its songs may air
+twice.
 
 ## Getting a new song on the air soon
     rotation station add --soon hits "Dreaming" "Union City Blue"
@@ -44,7 +51,8 @@ began. Until that song is scheduled again, `--soon` can go ahead of it.
 
 ## After a restart
 A restart ends no hour. **Replay the deck's file first**, before the deck reports anything new and
-before you schedule. Either can end an hour, and a play can't be confirmed once its hour is over.
+before you schedule. That keeps the plays in order, and a play can't be confirmed once its song has
+been scheduled again.
 
     rotation station replay deck.log
     rotation station hour                       # shows what's still to air
@@ -64,7 +72,7 @@ before you schedule. Either can end an hour, and a play can't be confirmed once 
 | `move SONG POSITION` | Moves a song within its category, where 1 is the front. It's refused if the song is waiting, or would end up ahead of one that is |
 | `queue CATEGORY...` | Schedules the next hour from the songs that aren't waiting, given a category for each slot, and prints a line `HOUR SONG` for each |
 | `schedule CATEGORY...` | The same, but ends every open hour and picks afresh |
-| `confirm HOUR SONG` | Records a play, and ends every earlier open hour. Repeating a confirmation changes nothing |
+| `confirm HOUR SONG` | Records a play, and ends every earlier open hour unless it's late. Repeating a confirmation changes nothing |
 | `replay FILE` | Confirms each line `HOUR SONG` of a file, or of standard input for `-` |
 | `end-hour [HOUR]` | Ends that hour, or the oldest open one. Its unaired songs keep their places |
 | `hour` | Prints each open hour, or the latest if none is open, and what became of each song |

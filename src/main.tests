@@ -96,8 +96,10 @@ test "a confirmation for a song that isn't scheduled is refused" with scenarios 
     expect rotation("schedule hits") == printed("1 a\n")
     expect rotation("confirm 1 b") == refused(`"b" wasn't scheduled in that hour`)
     expect rotation("end-hour") == printed("")
-    expect rotation("confirm 1 a") == refused(`hour 1 is over, with no play of "a"`)
+    expect rotation("confirm 1 b") == refused(`"b" wasn't scheduled in that hour`)
     expect rotation("hour") == printed("hour 1\n  1. a (returned)\n")
+    expect rotation("schedule hits") == printed("2 a\n")
+    expect rotation("confirm 1 a") == refused(`hour 1 is over, with no play of "a"`)
   })
 }
 
@@ -182,13 +184,8 @@ test "hours are queued ahead, and edited while they wait" with scenarios {
     expect rotation("queue hits hits") == printed("1 A\n1 B\n")
     expect rotation("queue hits hits hits") == printed("2 C\n2 D\n2 E\n")
     write_file("deck.log", "1 A\n2 C\n1 B\n")
-    expect rotation("replay deck.log") == CommandResult {
-      exit_code: 1,
-      stdout: "2 confirmed, 0 already confirmed, 1 refused\n",
-      stderr: "rotation: line 3: hour 1 is over, with no play of \"B\"\n",
-    }
-
-    expect rotation("queue hits hits") == printed("3 B\n3 F\n")
+    expect rotation("replay deck.log") == printed("3 confirmed, 0 already confirmed, 0 refused\n")
+    expect rotation("queue hits hits") == printed("3 F\n3 G\n")
     expect rotation("retire D") == printed("")
     expect rotation("hour") == lines([
       "hour 2",
@@ -196,8 +193,8 @@ test "hours are queued ahead, and edited while they wait" with scenarios {
       "  2. D (pulled)",
       "  3. E (scheduled)",
       "hour 3",
-      "  1. B (scheduled)",
-      "  2. F (scheduled)",
+      "  1. F (scheduled)",
+      "  2. G (scheduled)",
     ])
   })
 }
@@ -230,7 +227,6 @@ test "a queued hour can be cancelled, and the others stay open" with scenarios {
         == lines(["hour 1", "  1. a (scheduled)", "hour 3", "  1. c (scheduled)"])
     }
 
-    expect rotation("confirm 2 b") == refused(`hour 2 is over, with no play of "b"`)
     expect rotation("end-hour 3") == printed("")
     expect rotation("hour") == printed("hour 1\n  1. a (scheduled)\n")
     expect rotation("end-hour") == printed("")
@@ -343,6 +339,39 @@ test "the hourly replay counts a play that was missed before its hour ended" wit
     write_file("deck.log", "1 A\n1 B\n2 C\n")
     expect rotation("replay deck.log") == printed("1 confirmed, 2 already confirmed, 0 refused\n")
     expect rotation("queue hits hits") == printed("3 E\n3 F\n")
+  })
+}
+
+test "a late play is like any other, but ends and reopens no hour" with scenarios {
+  with_station(() => {
+    run_all(["queue gold", "queue hits hits", "end-hour 2"])
+    for answer in ["confirmed\n", "already confirmed\n"] {
+      expect rotation("confirm 2 a") == printed(answer)
+      expect rotation("hour") == lines(["hour 1", "  1. x (scheduled)"])
+      expect rotation("show hits") == lines(["hits", "  1. b", "  2. c", "  3. a"])
+    }
+
+    run_all(["end-hour"])
+    expect rotation("hour") == lines(["hour 2", "  1. a (aired)", "  2. b (returned)"])
+    expect rotation("why a") == lines([
+      `"a" was picked for slot 1 of hour 2: it was number 1 in hits.`,
+      "Its play was confirmed, which moved it to the back.",
+      "It's now number 3 in hits.",
+      "It has aired 1 time, most recently in hour 2.",
+    ])
+  })
+}
+
+test "a late play is refused on a last line with no ending, unless it's a repeat" with scenarios {
+  with_station(() => {
+    run_all(["add new Call 'Call Me'", "schedule new new", "schedule hits"])
+    expect run_command("data replay -", input: "1 Call") == CommandResult {
+      ..refused("line 1: it has no line ending, and may be the start of another song's name"),
+      stdout: "0 confirmed, 0 already confirmed, 1 refused\n",
+    }
+
+    expect run_command("data replay -", input: "1 Call Me\n1 Call Me")
+      == printed("1 confirmed, 1 already confirmed, 0 refused\n")
   })
 }
 
@@ -460,7 +489,7 @@ test "after a power cut mid-hour, the unaired songs are first in line" with scen
   })
 }
 
-// Every command that writes, and how many hours are open when it's run.
+// Every command that writes, and how many hours have been opened when it's run.
 table Write  | arguments: Str             | open_hours: Int {
   add        | "data add hits d e"        | 0
   add_soon   | "data add --soon hits d e" | 1
@@ -472,6 +501,7 @@ table Write  | arguments: Str             | open_hours: Int {
   queue      | "data queue hits gold"     | 1
   confirm    | "data confirm 1 b"         | 1
   move_on    | "data confirm 2 c"         | 2
+  late       | "data confirm 1 a"         | 2
   replay     | "data replay deck"         | 1
   end_hour   | "data end-hour"            | 1
   cancel     | "data end-hour 2"          | 2
@@ -480,6 +510,7 @@ table Write  | arguments: Str             | open_hours: Int {
 fn Write.prepare(self) {
   if @open_hours > 0 { start_hour() }
   if @open_hours > 1 { expect rotation("queue hits gold") == printed("2 c\n2 y\n") }
+  if self == :late { expect rotation("end-hour") == printed("") }
 }
 
 const reads: List<Text> = ["data show", "data hour"]

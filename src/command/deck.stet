@@ -60,15 +60,18 @@ table BadLine | message: Str {
 fn replay_line(edit transaction: Transaction, line: [u8], is_whole: Bool) -> Bool {
   (hour, song) = parse(line) else fail BadLine.malformed
 
-  if not is_whole and may_be_torn(transaction.station, song) { fail BadLine.cut_short }
+  if not is_whole and may_be_torn(transaction.station, hour, song) { fail BadLine.cut_short }
 
   confirm(edit transaction, hour, song)
 }
 
 // A power cut can leave "Call" of "Call Me", which mustn't confirm a song that's called "Call".
-fn may_be_torn(station: Station, song: Song) -> Bool {
+fn may_be_torn(station: Station, hour: Int, song: Song) -> Bool {
+  // An ended hour's picks aren't kept, so there are no names to compare with.
+  if station.is_late(song, hour) { return true }
+
   hours = station.rotation.open_hours() + [station.hour.number]
-  hours.any(hour => station.picks_of(hour).any(pick => pick != song and pick.starts_with(song)))
+  hours.any(number => station.picks_of(number).any(pick => pick != song and pick.starts_with(song)))
 }
 
 fn parse(line: [u8]) -> (Int, Song)? {

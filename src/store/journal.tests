@@ -123,7 +123,7 @@ test "a log from before hours could be queued is read, even mid-hour" {
 
   expect replayed.add(codec.from_hex(old_transaction) else panic("it's hex"))
   expect replayed.station.rotation.songs("hits") == ["d", "b", "c", "e"]
-  expect replayed.station.apply(:confirm(2, "b")) fails :hour_is_over(2, "b")
+  expect replayed.station.rotation.open_hours() == [3] and replayed.station.is_late("b", 2)
   replayed.station.apply(:confirm(3, "d"))
 }
 
@@ -147,8 +147,14 @@ test "a checkpoint from before returned songs were kept track of is read, and th
   for change in changes { expected.apply(change) }
 
   expect replayed.add(codec.from_hex(checkpoint_without_returned) else panic("it's hex"))
-  expect replayed.station == expected
-  expect replayed.station.rotation.unaired == Set.of(["a", "b", "c"])
+  station = replayed.station
+  expect station.rotation == expected.rotation and station.hour == expected.hour
+  expect station.earlier == expected.earlier
+  expect station.plays == expected.plays and station.pulls == expected.pulls
+  expect station.rotation.unaired == Set.of(["a", "b", "c"])
+
+  // It doesn't say which hours "b" and "c" were returned from.
+  expect station.unconfirmed == Map.of_pairs([("a", 3)])
 }
 
 test "a count reads back" (count: Size) { expect decode_count(encode_count(count)) == count }

@@ -434,12 +434,29 @@ pub fn Rotation.confirm(edit self, song: Song) {
   }
 
   hour = @waiting.get(song) else fail Refusal.not_scheduled(song)
-  category = @homes.get(song) else panic("a waiting song is active")
+  _ = @waiting.swap_remove(song)
+  @waiting.retain((_, its_hour) => its_hour >= hour)
+  @send_back(song)
+}
+
+// Moves a song that has aired to the back of its category, and ends no hour.
+pub fn Rotation.send_back(edit self, song: Song) {
+  proved require @homes.has(song) and not @waiting.has(song)
+  claim every category: Category {
+    @order_of(category)
+      == (old self).order_of(category).filter(other => other != song)
+        + if @homes.get(song) == category { [song] } else { [] }
+  }
+
+  claim identical(@homes, old @homes) and identical(@waiting, old @waiting)
+  claim every other: Song {
+    @unaired.has(other) == (other != song and (old @unaired).has(other))
+  }
+
+  category = @homes.get(song) else panic("the song is active")
   edit order = @orders.get(category) else panic("an active song's category has an order")
   order.send_back(song)
   _ = @unaired.swap_remove(song)
-  _ = @waiting.swap_remove(song)
-  @waiting.retain((_, its_hour) => its_hour >= hour)
   prove every name: Category {
     name == category or every other in (old self).order_of(name) { other != song }
   }

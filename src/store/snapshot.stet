@@ -9,16 +9,37 @@ pub type Snapshot {
   earlier: Map<Int, List<Song>>,
   plays: Map<Song, List<Int>>,
   pulls: Map<Song, List<Int>>,
+  unconfirmed: Map<Song, Int>,
 }
 
 pub Snapshot is Bytes {
   is_saved = true
+  version = 4
+
+  fn upgrade(take old: SnapshotV3) -> Snapshot {
+    SnapshotV3 { orders, waiting, unaired, hour, earlier, plays, pulls } = take old
+    Snapshot { orders, waiting, unaired, hour, earlier, plays, pulls, unconfirmed: waiting }
+  }
+}
+
+// From before late plays counted, so it doesn't say which hours its returned songs were in.
+type SnapshotV3 {
+  orders: Map<Category, List<Song>>,
+  waiting: Map<Song, Int>,
+  unaired: Set<Song>,
+  hour: Hour,
+  earlier: Map<Int, List<Song>>,
+  plays: Map<Song, List<Int>>,
+  pulls: Map<Song, List<Int>>,
+}
+
+pub SnapshotV3 is Bytes {
   version = 3
 
-  fn upgrade(take old: SnapshotV2) -> Snapshot {
+  fn upgrade(take old: SnapshotV2) -> SnapshotV3 {
     unaired = old.known_unaired()
     SnapshotV2 { orders, waiting, hour, earlier, plays, pulls } = take old
-    Snapshot { orders, waiting, unaired, hour, earlier, plays, pulls }
+    SnapshotV3 { orders, waiting, unaired, hour, earlier, plays, pulls }
   }
 }
 
@@ -89,6 +110,7 @@ pub spec fn Snapshot.is_of(self, station: Station) -> Bool {
     and identical(@earlier, station.earlier)
     and identical(@plays, station.plays)
     and identical(@pulls, station.pulls)
+    and identical(@unconfirmed, station.unconfirmed)
 }
 
 // The parts of a snapshot contradict each other.
@@ -105,6 +127,7 @@ pub fn Station.snapshot(self) -> Snapshot {
     earlier: @earlier,
     plays: @plays,
     pulls: @pulls,
+    unconfirmed: @unconfirmed,
   }
 }
 
@@ -115,7 +138,7 @@ pub fn Station.restore(take snapshot: Snapshot) -> Station {
     if (old snapshot).is_of(original) { succeeds and result == original }
   }
 
-  Snapshot { orders, waiting, unaired, hour, earlier, plays, pulls } = take snapshot
+  Snapshot { orders, waiting, unaired, hour, earlier, plays, pulls, unconfirmed } = take snapshot
   rotation = Rotation.from_orders(orders, waiting, unaired)
   proof rotation_is_restored(old snapshot, rotation)
   if not are_in_picked_order(rotation, hour, earlier) { fail BadSnapshot {} }
@@ -126,8 +149,10 @@ pub fn Station.restore(take snapshot: Snapshot) -> Station {
     }
   }
 
-  for song, number in waiting {
-    if number > hour.number { fail BadSnapshot {} }
+  if not waiting.all((song, number) => unconfirmed.get(song) == number) { fail BadSnapshot {} }
+  for song, number in unconfirmed {
+    if not rotation.homes.has(song) { fail BadSnapshot {} }
+    if number > hour.number or has_hour(pulls, song, number) { fail BadSnapshot {} }
     if plays.get(song) is some(hours) and hours.any(played => played >= number) {
       fail BadSnapshot {}
     }
@@ -135,7 +160,7 @@ pub fn Station.restore(take snapshot: Snapshot) -> Station {
 
   if not are_picks_accounted_for(rotation, hour, earlier, plays, pulls) { fail BadSnapshot {} }
 
-  Station { rotation, hour, earlier, plays, pulls }
+  Station { rotation, hour, earlier, plays, pulls, unconfirmed }
 }
 
 // A checkpoint loses nothing, even in the middle of an hour, and is never refused.

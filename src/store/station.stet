@@ -34,20 +34,28 @@ pub type Outcome = scheduled | aired | returned | pulled
 // `plays` has every song that was ever added, with the hours in which it aired. That's how a deck's
 // file can be replayed again, however old it is. `pulls` has the hours that a song was retired from
 // while it was waiting. `earlier` has the picks of the hours that were open when the latest began.
+// `unconfirmed` has the last hour that each song was scheduled for, until the song airs or is
+// retired. It outlasts the hour, so that a play can be reported late.
 pub type Station {
   pub readonly rotation: Rotation,
   pub readonly hour: Hour = Hour {},
   pub readonly earlier: Map<Int, List<Song>> = Map(),
   pub readonly plays: Map<Song, List<Int>> = Map(),
   pub readonly pulls: Map<Song, List<Int>> = Map(),
+  pub readonly unconfirmed: Map<Song, Int> = Map(),
 }
   claim every number: Int {
     follows_picks(@rotation, number, picks_for(number, @hour, @earlier))
   }
 
-  // A song only waits for an hour that has begun, and that's later than all of its plays.
-  claim every song, number in @rotation.waiting {
-    number <= @hour.number and every hour in hours_of(song, @plays) { hour < number }
+  // A song only waits for the last hour that it was scheduled for. That hour has begun, is later
+  // than all of its plays, and isn't one that it was pulled from.
+  claim every song, number in @rotation.waiting { @unconfirmed.get(song) == number }
+  claim every song, number in @unconfirmed {
+    @rotation.homes.has(song)
+      and number <= @hour.number
+      and not hours_of(song, @pulls).has(number)
+      and every hour in hours_of(song, @plays) { hour < number }
   }
 
   // While an hour is open, its waiting songs are exactly the picks that haven't aired or been
@@ -105,6 +113,11 @@ fn has_hour(history: Map<Song, List<Int>>, song: Song, hour: Int) -> Bool {
 
 pub fn Station.has_aired(self, song: Song, hour: Int) -> Bool { has_hour(@plays, song, hour) }
 
+// Says whether this play would count, although its hour is over.
+pub fn Station.is_late(self, song: Song, hour: Int) -> Bool {
+  @unconfirmed.get(song) == hour and not @rotation.is_scheduled(song)
+}
+
 // Returns the picks of the latest hour or an open one. Those of other hours aren't kept.
 pub fn Station.picks_of(self, hour: Int) -> [Song] { picks_for(hour, @hour, @earlier) }
 
@@ -128,7 +141,7 @@ pub spec fn Station.allows(self, change: Change) -> Bool {
     :move_to(song, position) => @rotation.can_move(song, position)
     :schedule(picks) => @rotation.has_at_the_front(picks, Map())
     :queue(picks) => @rotation.has_at_the_front(picks, @rotation.waiting)
-    :confirm(hour, song) => @rotation.waiting.get(song) == hour
+    :confirm(hour, song) => @unconfirmed.get(song) == hour
     :end_hour => true
     :cancel(hour) => 1 <= hour <= @hour.number
   }
@@ -171,6 +184,7 @@ pub spec fn is_right_wait(before: Station, change: Change, after: Rotation, song
     :schedule(picks) | :queue(picks) if picks.has(song) =>
       now is some(hour) and hour == before.hour.number + 1
     :schedule(_) => now is none
+    :confirm(hour, aired) if before.rotation.waiting.get(aired) != hour => now == was
     :confirm(hour, aired) => now
       == if song == aired or (was is some(its_hour) and its_hour < hour) { none } else { was }
     :retire(retired) => now == if song == retired { none } else { was }
@@ -202,6 +216,20 @@ pub spec fn is_right_unaired(
   }
 }
 
+// Says which hour a song's play would count for after a change, if any. Neither a move nor the end
+// of an hour makes a difference.
+spec fn is_right_unconfirmed(before: Station, change: Change, after: Station, song: Song) -> Bool {
+  was = before.unconfirmed.get(song)
+  now = after.unconfirmed.get(song)
+  match change {
+    :schedule(picks) | :queue(picks) if picks.has(song) =>
+      now is some(hour) and hour == before.hour.number + 1
+    :confirm(_, gone) | :retire(gone) => now == if song == gone { none } else { was }
+    :schedule(_) | :queue(_) | :end_hour | :cancel(_) => now == was
+    :add(_, _) | :add_soon(_, _) | :move_to(_, _) => now == was
+  }
+}
+
 spec fn is_oldest(hour: Int, rotation: Rotation) -> Bool {
   every _, other in rotation.waiting { hour <= other }
 }
@@ -216,6 +244,7 @@ pub spec fn is_right_step(before: Station, change: Change, after: Station) -> Bo
     and (every song: Song {
       is_right_unaired(before.rotation, change, after.rotation, song)
     })
+    and (every song: Song { is_right_unconfirmed(before, change, after, song) })
     and (every song: Song { are_right_plays(before, change, after, song) })
     and (every song: Song { are_right_pulls(before, change, after, song) })
     and is_right_hour(before.hour, change, after.hour)
@@ -292,6 +321,7 @@ fn Station.retire(edit self, song: Song) {
   waited_for = @rotation.waiting.get(song)
   @rotation.retire(song)
   proof all_follow_picks(old self, @rotation, song)
+  _ = @unconfirmed.swap_remove(song)
   if waited_for is some(hour) { @pulls.get_or_insert(song, []).push(hour) }
   prove every other: Song {
     other == song or hours_of(other, @pulls) == hours_of(other, old @pulls)
@@ -331,6 +361,7 @@ fn Station.schedule(edit self, picks: List<Song>) {
   claim if succeeds { is_right_step(old self, :schedule(picks), self) }
 
   @rotation.schedule(picks, @hour.number + 1)
+  for song in picks { @unconfirmed[song] = @hour.number + 1 }
   @earlier.clear()
   @hour = Hour {
     number: @hour.number + 1,
@@ -363,6 +394,7 @@ fn Station.queue(edit self, picks: List<Song>) {
 
   skipped = @rotation.waiting
   @rotation.queue(picks, @hour.number + 1)
+  for song in picks { @unconfirmed[song] = @hour.number + 1 }
   @earlier[@hour.number] = @hour.picks
   @earlier.retain((number, its_picks) => is_open(@rotation, number, its_picks))
   @hour = Hour { number: @hour.number + 1, picks, orders: @rotation.songs_by_category(), skipped }
@@ -396,16 +428,12 @@ fn Station.queue(edit self, picks: List<Song>) {
 fn Station.confirm(edit self, hour: Int, song: Song) {
   claim if succeeds { is_right_step(old self, :confirm(hour, song), self) }
 
-  if @rotation.waiting.get(song) != hour { fail @why_unconfirmable(hour, song) }
+  if @unconfirmed.get(song) != hour { fail @why_unconfirmable(hour, song) }
 
-  prove picks_for(hour, @hour, @earlier).has(song) by {
-    waiting_songs_are_picks(@rotation, hour, picks_for(hour, @hour, @earlier))
-  }
-
-  prove not hours_of(song, @pulls).has(hour)
-  @rotation.confirm(song)
+  if @is_late(song, hour) { @rotation.send_back(song) } else { @rotation.confirm(song) }
   proof only_aired_song_moved(old @rotation, @rotation, song)
   proof all_follow_picks(old self, @rotation, song)
+  _ = @unconfirmed.swap_remove(song)
   @plays.get_or_insert(song, []).push(hour)
   prove every other: Song {
     other == song or hours_of(other, @plays) == hours_of(other, old @plays)
@@ -415,9 +443,7 @@ fn Station.confirm(edit self, hour: Int, song: Song) {
     hours_of(song, @plays).has(number) == (hours_of(song, old @plays).has(number) or number == hour)
   }
 
-  prove every other, number in @rotation.waiting {
-    number >= hour and (old @rotation).waiting.get(other) == number
-  }
+  prove every other, number in @rotation.waiting { (old @rotation).waiting.get(other) == number }
 }
 
 fn Station.why_unconfirmable(self, hour: Int, song: Song) -> Refusal {

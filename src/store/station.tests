@@ -19,7 +19,7 @@ test "a refused confirmation says why" {
   expect station.apply(:confirm(1, each("c", "z"))) fails :not_scheduled(_)
   expect station.apply(:confirm(each(-1, 0, 2), "b")) fails :no_such_hour(_)
 
-  station.apply(:end_hour)
+  for change in [Change.end_hour, :retire("b"), :add("b", "hits")] { station.apply(change) }
   expect station.apply(:confirm(1, "b")) fails :hour_is_over(1, "b")
 }
 
@@ -57,7 +57,8 @@ fn in_hour_1(songs: [Song]) -> Map<Song, Int> { Map.of(songs, song => (song, 1))
 
 test "a snapshot that breaks a rule isn't restored" {
   snapshot = mid_hour().snapshot()
-  aired = Snapshot { ..snapshot, waiting: in_hour_1(["a"]), unaired: Set.of(["a"]) }
+  waiting = in_hour_1(["a"])
+  aired = Snapshot { ..snapshot, waiting, unconfirmed: waiting, unaired: Set.of(["a"]) }
   expect Station.restore(aired) fails BadSnapshot {}
   expect Station.restore(Snapshot { ..snapshot, unaired: Set() }) fails :not_scheduled("b")
   expect Station.restore(Snapshot { ..snapshot, unaired: Set.of(["b", "z"]) }) fails :not_active(
@@ -73,7 +74,8 @@ test "a snapshot whose unaired songs aren't its hour's picks, in order, isn't re
   hour = Hour { ..snapshot.hour, picks: each(["a", "b"], ["a", "c", "b"], ["b", "c", "b"]) }
   waiting = in_hour_1(["b", "c"])
   unaired = Set.of(waiting.keys())
-  expect Station.restore(Snapshot { ..snapshot, hour, waiting, unaired }) fails BadSnapshot {}
+  wrong = Snapshot { ..snapshot, hour, waiting, unconfirmed: waiting, unaired }
+  expect Station.restore(wrong) fails BadSnapshot {}
 }
 
 test "a snapshot whose plays contradict its hour isn't restored" {
@@ -94,6 +96,17 @@ test "a snapshot whose pulled songs contradict its hour isn't restored" {
   expect Station.restore(snapshot) fails BadSnapshot {}
 }
 
+test "a snapshot that would let a wrong play count isn't restored" {
+  var snapshot = mid_hour().snapshot()
+  snapshot.pulls["c"] = [1]
+  _ = Station.restore(snapshot)
+
+  // The song has aired, waits for another hour, was pulled or isn't active, or the hour is to come.
+  (song, hour): (Song, Int) = each(("a", 1), ("b", 0), ("c", 1), ("z", 1), ("c", 2))
+  snapshot.unconfirmed[song] = hour
+  expect Station.restore(snapshot) fails BadSnapshot {}
+}
+
 // Hour 1 waits for "b", hour 2 for "c" and hour 3 for "a", which aired in hour 1.
 fn three_open() -> Station {
   var station = mid_hour()
@@ -109,7 +122,7 @@ test "a play only counts under its own hour, and only a new one ends earlier hou
 
   station.apply(:confirm(2, "c"))
   expect station.rotation.open_hours() == [3]
-  expect station.apply(:confirm(1, "b")) fails :hour_is_over(1, "b")
+  expect station.outcome("b", 1) == :returned
 }
 
 test "the oldest open hour ends first, and an ended hour's picks aren't kept" {
@@ -137,6 +150,7 @@ test "a snapshot whose open hours contradict each other isn't restored" {
     4 => snapshot.plays["b"] = [2]  // That play would have ended its hour.
     else => {
       snapshot.waiting["c"] = 4  // That hour hasn't begun.
+      snapshot.unconfirmed["c"] = 4
       snapshot.earlier[4] = ["c"]
     }
   }
