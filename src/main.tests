@@ -375,6 +375,32 @@ test "a late play is refused on a last line with no ending, unless it's a repeat
   })
 }
 
+test "--soon doesn't follow a returned song that others were moved ahead of" with scenarios {
+  with_hits("A B C D", () => {
+    run_all(["queue hits", "end-hour", "move B 1", "move C 2", "move D 3", "add --soon hits N"])
+    expect rotation("show") == lines(["hits", "  1. N", "  2. B", "  3. C", "  4. D", "  5. A"])
+  })
+}
+
+test "it still follows the returned songs that a move didn't pass" with scenarios {
+  with_hits("A B C D", () => {
+    run_all(["queue hits hits", "end-hour", "move D 2", "add --soon hits N"])
+    expect rotation("show") == lines(["hits", "  1. A", "  2. N", "  3. D", "  4. B", "  5. C"])
+  })
+}
+
+test "a song that has lost its claim to the front can still be confirmed late" with scenarios {
+  with_hits("A B C D E", () => {
+    run_all(["queue hits hits hits", "end-hour", "move E 2", "add --soon hits N"])
+    write_file("deck.log", "1 B\n1 B\n1 D\n1 C")
+    result = rotation("replay deck.log")
+    expect result.exit_code == 1
+    expect result.stdout == "1 confirmed, 1 already confirmed, 2 refused\n"
+    expect rotation("show")
+      == lines(["hits", "  1. A", "  2. N", "  3. E", "  4. C", "  5. D", "  6. B"])
+  })
+}
+
 test "the help mentions --soon" with scenarios {
   with_station(() => {
     expect run_command(each("--help", "data add --help")).stdout.contains("--soon")
