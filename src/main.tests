@@ -4,7 +4,7 @@ import server/scenarios {
   CommandResult, check_all_or_nothing, check_concurrent, main_host, power_loss, read_file_bytes,
   remove_file, run_command, set_disk_fault, start_command, write_file,
 }
-import ./model { Line, Model, SongName, Step }
+import ./model { Few, Line, Model, SongName, Step }
 
 fn rotation(arguments: Str) -> CommandResult { run_command("data {arguments}") }
 
@@ -917,6 +917,15 @@ test "so does a song that's added soon after a move among returned ones" with sc
   ]
 
   with_checkpoints(() => { _ = compare_with_model(steps) })
+}
+
+test "so does one that's added soon after any run of moves" (moves: [(SongName, Few); 4])
+    with scenarios {
+  returned: List<Step> = [:add(:d, :hits), :schedule(:hits, [:hits, :hits, :gold]), :end_hour]
+  steps = returned + moves.map(((song, position)) => Step.move(song, position))
+  with_checkpoints(() => {
+    _ = compare_with_model(steps + [:add_soon(:ab, none, :hits)])
+  })
 }
 
 // Random runs seldom report a play just after its hour has ended.

@@ -44,7 +44,7 @@ pub data Model {
   songs_when_picked: List<(SongName, CategoryName)> = [],
   waiting_when_picked: List<Slot> = [],
   retired: List<SongName> = [],
-  given_up: List<Slot> = [],       // returned slots whose songs were then retired or moved back
+  given_up: List<Slot> = [],       // returned slots whose songs were then retired, or left behind
   retired_since: List<Slot> = [],  // slots whose songs were retired afterward
 }
 
@@ -65,15 +65,16 @@ pub fn Model.waiting(self) -> List<Slot> { @slots.filter(slot => slot.fate == :s
 
 fn Model.is_waiting(self, song: SongName) -> Bool { @waiting().any(slot => slot.song == song) }
 
-// Counts a category's songs up to the last whose latest slot hasn't aired or been given up.
-fn Model.front_size(self, category: CategoryName) -> Int {
-  var size = 0
-  for index, song in @order(category) {
-    slot = @slots.last_where(slot => slot.song == song) else continue
-    if slot.fate is :scheduled | :returned and not @given_up.has(slot) { size = index + 1 }
-  }
+// A song has a claim to the front if its latest slot hasn't aired or been given up.
+fn Model.has_claim(self, song: SongName) -> Bool {
+  slot = @slots.last_where(slot => slot.song == song) else return false
+  slot.fate is :scheduled | :returned and not @given_up.has(slot)
+}
 
-  size
+// Counts a category's songs up to the last that has one.
+fn Model.front_size(self, category: CategoryName) -> Int {
+  last = @order(category).find_last_where(song => @has_claim(song)) else return 0
+  last + 1
 }
 
 fn Model.give_up(edit self, song: SongName) {
@@ -126,8 +127,10 @@ pub fn Model.perform(edit self, step: Step) -> Reply? {
       if position < 1 or position > order.size + 1 { return none }
       order.insert(position - 1, song)
       if order[position - 1..].any(other => @is_waiting(other)) { return none }
-      if position > @front_size(category) { @give_up(song) }
-      for other in order { @send_back(other, category) }
+      for index, other in order {
+        if order[..index].any(ahead => not @has_claim(ahead)) { @give_up(other) }
+        @send_back(other, category)
+      }
     }
     :schedule(first, more) => {
       var afresh = copy self

@@ -28,6 +28,19 @@ pub type Rotation {
   claim every song, _ in @waiting { @homes.has(song) and @unaired.has(song) }
   claim every song in @unaired { @homes.has(song) }
 
+  // The waiting and returned songs lead their category, so that a new song can go behind them
+  // without following any other.
+  claim every _, order in @orders { come_first(@unaired, order.songs) }
+
+// No song of the set is behind one that isn't in it.
+pub spec fn come_first(set: Set<Song>, songs: [Song]) -> Bool {
+  every behind in 0..songs.size {
+    if set.has(songs[behind]) {
+      every ahead in 0..behind { set.has(songs[ahead]) }
+    }
+  }
+}
+
 pub spec fn Rotation.order_of(self, category: Category) -> [Song] {
   if @orders.get(category) is some(order) { order.songs } else { [] }
 }
