@@ -157,6 +157,33 @@ test "a checkpoint from before returned songs were kept track of is read, and th
   expect station.unconfirmed == Map.of_pairs([("a", 3)])
 }
 
+// These two were written by the last build in which a returned song kept its claim when it was
+// passed. In the checkpoint, hits is a, e, b, c and d. Hour 1 returned a, b and c, and then e was
+// moved. Hour 2 waits for x.
+const checkpoint_with_passed_songs =
+  "c19b528800008722db79d5970c9aeaa0b2a472e803606441614162416341786e41614041624041634041644041654041"
+    + "784041794084766b1971b2a499cb02614178644468697473654161416241634164416544676f6c64624178417966"
+    + "416101416201416301620163416141624163644468697473654161416541624163416444676f6c64624178417962"
+    + "417802"
+
+// Adds n and m soon, moves c to 7, and adds p soon.
+const soon_behind_passed_songs =
+  "c22a220963c2a95c62416e416d4468697473c2ef04416307c2a95c6141704468697473"
+
+fn replayed_from(records: [Str]) -> Station {
+  var replayed = Replayed.new()
+  for record in records {
+    expect replayed.add(codec.from_hex(record) else panic("it's hex"))
+  }
+
+  replayed.station
+}
+
+test "songs that an earlier build added soon stay where it put them" {
+  station = replayed_from([checkpoint_with_passed_songs, soon_behind_passed_songs])
+  expect station.rotation.songs("hits") == ["a", "e", "b", "p", "n", "m", "d", "c"]
+}
+
 test "a count reads back" (count: Size) { expect decode_count(encode_count(count)) == count }
 
 test "a count that's torn as it's written never reads as a third number" {
