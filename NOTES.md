@@ -1,13 +1,5 @@
 # Notes
 
-## Open questions
-- Should `add --soon` pass returned songs? Rule 4 says that they're at the front, so it doesn't. If
-  many were returned, as from a cancelled day, a new song waits for them, unless it's moved.
-- A checkpoint from before `--soon` doesn't list the returned songs. It shows only those that its
-  latest hour picked or found waiting, and any ahead of those. Others look like songs that were never
-  scheduled, so until they're scheduled again, `--soon` can pass them, against rule 4. Is that
-  acceptable? The only sure way is to add at the back until the whole category has come round.
-
 ## Rules that must always hold
 A song is *waiting* while it's still to air in an open hour. It's *returned* if the hour ends first.
 
@@ -24,6 +16,9 @@ A song is *waiting* while it's still to air in an open hour. It's *returned* if 
 8. A play and the hours that it ends are saved together or not at all.
 9. Adding songs never changes the relative order of those already there.
 10. One command's songs are all added, in their places, or none is, even if the power fails.
+11. `add --soon` leaves only waiting and returned songs ahead of those it adds, and never passes a
+    waiting one.
+12. A station from an earlier build opens with the same orders, hours and plays as before.
 
 ## Other rules
 - A song is known by its name, which is compared exactly, including its case. Song and category
@@ -49,8 +44,9 @@ A song is *waiting* while it's still to air in an open hour. It's *returned* if 
   even if it's there already. The refusal names the first such song, and its hour.
 - `add --soon` puts its songs right behind the category's last waiting or returned song, or at the
   very front if there's none. It changes no open hour.
-- A song stops counting as returned once it's retired, or moved to a position beyond that last song's.
-  It still counts if it's moved within that stretch, or if another song is moved ahead of it.
+- For `--soon`, a song stops counting as returned once it's retired, or a move of any song leaves it
+  behind one that's neither waiting nor returned. It's then an ordinary song until it's scheduled
+  again, even if it's moved back to the front. So moving it ahead of returned songs ends their claim.
 - `hour` prints each open hour, oldest first, or the latest hour if none is open.
 - `why` explains the latest hour, even a cancelled one, by places in the whole order. That a song
   was waiting when the hour was queued comes before any other reason.

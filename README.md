@@ -46,6 +46,16 @@ The songs go in side by side, in that order, as near the front as they can. That
 that were scheduled and haven't aired, whether they're waiting or their hour has ended. Open hours
 don't change, so the new songs are picked by a later `queue` or `schedule`.
 
+A returned song, whose hour ended before it aired, loses its claim to the front if a `move` leaves it
+behind a song that's neither waiting nor returned, whichever song was moved. `--soon` then treats it
+as an ordinary song. With A and B returned in A, B, C, D, `move D 2` and `add --soon hits N` give A,
+N, D, B, C. Otherwise new songs stay behind returned ones, even a cancelled day's, so use `move` if
+they can't wait.
+
+That goes for moves made by earlier builds too, with one limit. If the songs ahead of a returned one
+had all gone again, or been scheduled, by the time of such a build's last checkpoint (a saved copy of
+the whole station), nothing shows that it was passed, and it keeps its claim.
+
 A station from before `--soon` may have no record that a song was returned before its latest hour
 began. Until that song is scheduled again, `--soon` can go ahead of it.
 
@@ -164,8 +174,8 @@ After you restore a backup or go on with a shortened log, the lost hours' number
 replay the deck's file once, and **start a new one before you schedule or queue**. Its old lines
 would otherwise confirm songs in the new hours before they air, and end the hours before those.
 
-Once this build has written to a station, a build from before `--soon` may report it as damaged. So
-take a backup first if you might go back.
+Once this build has written to a station, a build from before late plays may report it as damaged.
+So take a backup first if you might go back.
 
 If a log is cut short, these losses can't be told from a torn write, so they aren't reported:
 - A command that was interrupted before its count reached the disk, or that warned that the count

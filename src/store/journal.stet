@@ -1,12 +1,13 @@
 // Keeps a Station in a folder, as a write-ahead log of its changes.
 pub module
 
-part saved_count
+part old_rules, saved_count
 
 import bytes { Bytes }
 import error
 import io
 import server/wal
+import ./names { Category, Song }
 import ./station { Change, Snapshot, Station }
 
 const log_name = "rotation"
@@ -21,7 +22,8 @@ pub data Journal { folder: Path, checkpoint_bytes: Int = usual_checkpoint_bytes 
 type Record =
   | changes(List<Change>)  // only in logs from before transactions were numbered
   | checkpoint(Snapshot)
-  | transaction(number: Int, List<Change>)
+  | transaction(number: Int, List<Change>)  // only in logs that were written under `OldRules`
+  | command(number: Int, List<Change>)
 
 Record is Bytes { is_saved = true }
 
@@ -30,7 +32,7 @@ pub proof fn records_read_back() {
 }
 
 // What a log's records add up to. `count` is the number of the last transaction, or 0.
-type Replayed { station: Station, count: Int = 0 }
+type Replayed { station: Station, count: Int = 0, old_rules: OldRules = OldRules {} }
 
 fn Replayed.new() -> Replayed { Replayed { station: Station.new() } }
 
@@ -95,7 +97,7 @@ pub fn Journal.update<R, E>(self, work: fn(edit Transaction) -> R fails E) -> R 
   _lock = @lock(shared: false)
   var replayed = Replayed.new()
   var log = @open_log(edit replayed)
-  Replayed { station, count } = take replayed
+  Replayed { station, count, .. } = take replayed
   var transaction = Transaction { station }
   result = work(edit transaction)
   @save(edit log, count + 1, transaction)
@@ -105,7 +107,7 @@ pub fn Journal.update<R, E>(self, work: fn(edit Transaction) -> R fails E) -> R 
 fn Journal.save(self, edit log: wal.BlockingLog, number: Int, transaction: Transaction) {
   claim if succeeds and not transaction.changes.is_empty() {
     any wal.BlockingLog.append(_, record) returned _ {
-      record == bytes.encode(Record.transaction(number, transaction.changes))
+      record == bytes.encode(Record.command(number, transaction.changes))
     }
   }
 
@@ -115,7 +117,7 @@ fn Journal.save(self, edit log: wal.BlockingLog, number: Int, transaction: Trans
   if transaction.changes.is_empty() { return }
 
   count_file = @open_count(is_first: number == 1)
-  log.append(bytes.encode(Record.transaction(number, transaction.changes)))
+  log.append(bytes.encode(Record.command(number, transaction.changes)))
   write_count(count_file, number)
   checkpoint_if_due(edit log, transaction.station, number)
 }
@@ -123,7 +125,7 @@ fn Journal.save(self, edit log: wal.BlockingLog, number: Int, transaction: Trans
 fn checkpoint_if_due(edit log: wal.BlockingLog, station: Station, number: Int) {
   log.checkpoint_if_due(put => {
     put(bytes.encode(Record.checkpoint(station.snapshot())))
-    put(bytes.encode(Record.transaction(number, [])))  // This carries the count over.
+    put(bytes.encode(Record.command(number, [])))  // This carries the count over.
   })
 }
 
@@ -163,10 +165,20 @@ fn Journal.open_log(self, edit replayed: Replayed) -> wal.BlockingLog {
 fn Replayed.add(edit self, saved: [u8]) -> Bool {
   record = bytes.try_decode<Record>(saved) else return false
   match take record {
-    :checkpoint(snapshot) => @station = Station.restore(snapshot) catch _ { return false }
-    :changes(changes) => @apply_all(changes) catch _ { return false }
+    :checkpoint(snapshot) => {
+      @old_rules = OldRules { unaired: snapshot.old_unaired }
+      @station = Station.restore(snapshot) catch _ { return false }
+    }
+    :changes(changes) => @apply_old(changes) catch _ { return false }
     :transaction(number, changes) => {
-      @apply_all(changes) catch _ { return false }
+      @apply_old(changes) catch _ { return false }
+      @count = number
+    }
+    :command(number, changes) => {
+      for change in changes {
+        @station.apply(change) catch _ { return false }
+      }
+
       @count = number
     }
   }
@@ -174,6 +186,6 @@ fn Replayed.add(edit self, saved: [u8]) -> Bool {
   true
 }
 
-fn Replayed.apply_all(edit self, changes: [Change]) {
-  for change in changes { @station.apply(change) }
+fn Replayed.apply_old(edit self, changes: [Change]) {
+  for change in changes { @old_rules.apply(edit @station, change) }
 }

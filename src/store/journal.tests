@@ -48,6 +48,7 @@ test "a record that can't be read, or breaks a rule, isn't replayed" {
   expect not replayed.add("junk")
   expect not replayed.add(bytes.encode(Record.changes([:confirm(1, "a")])))
   expect not replayed.add(bytes.encode(Record.transaction(1, [:confirm(1, "a")])))
+  expect not replayed.add(bytes.encode(Record.command(1, [:confirm(1, "a")])))
 }
 
 test "a checkpoint that breaks a rule isn't replayed" {
@@ -182,6 +183,40 @@ fn replayed_from(records: [Str]) -> Station {
 test "songs that an earlier build added soon stay where it put them" {
   station = replayed_from([checkpoint_with_passed_songs, soon_behind_passed_songs])
   expect station.rotation.songs("hits") == ["a", "e", "b", "p", "n", "m", "d", "c"]
+}
+
+test "an old checkpoint's passed songs have no claim, and its open hours take late plays" {
+  var station = replayed_from([checkpoint_with_passed_songs])
+  station.apply(:add_soon(["n"], "hits"))
+  expect station.rotation.songs("hits") == ["a", "n", "e", "b", "c", "d"]
+
+  station.apply(:end_hour)
+  station.apply(:confirm(2, "x"))
+  expect station.apply(:confirm(1, "b")) fails :hour_is_over(1, "b")
+}
+
+test "a song that was passed in an old record has no claim, though old records follow it" {
+  (last_old, order): (Change, List<Song>) = each(
+    (Change.move_to("c", 3), ["a", "n", "b", "c"]),
+    (Change.add_soon(["m"], "hits"), ["a", "n", "c", "b", "m"]),
+  )
+
+  added = ["a", "b", "c"].map(song => Change.add(song, "hits"))
+  changes = added + [:queue(["a", "b"]), :end_hour, :move_to("c", 2), last_old]
+  var replayed = Replayed.new()
+  expect replayed.add(bytes.encode(Record.transaction(1, changes)))
+  expect replayed.add(bytes.encode(Record.command(2, [:add_soon(["n"], "hits")])))
+  expect replayed.station.rotation.songs("hits") == order
+}
+
+test "an earlier build's --soon didn't follow a song that had aired, or was retired or moved back" {
+  added = ["a", "b", "c"].map(song => Change.add(song, "hits"))
+  gone: List<Change> =
+    each([:confirm(1, "a")], [:retire("a"), :add("a", "hits")], [:end_hour, :move_to("a", 3)])
+  changes = added + [:schedule(["a"])] + gone + [:add_soon(["n"], "hits")]
+  var replayed = Replayed.new()
+  expect replayed.add(bytes.encode(Record.transaction(1, changes)))
+  expect replayed.station.rotation.songs("hits") == ["n", "b", "c", "a"]
 }
 
 test "a count reads back" (count: Size) { expect decode_count(encode_count(count)) == count }

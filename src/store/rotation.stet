@@ -7,7 +7,8 @@ import ./refusal { Refusal }
 
 // `homes` has the category of each active song. `waiting` has the songs that are still to air, each
 // with the number of its hour. `unaired` has those and the returned songs, which a song's place
-// alone doesn't tell from one that was never scheduled.
+// alone doesn't tell from one that was never scheduled. It leaves out those that a move has left
+// behind, which are ordinary songs again.
 pub type Rotation {
   pub readonly orders: Map<Category, Order> = Map(),
   pub readonly homes: Map<Song, Category> = Map(),
@@ -48,7 +49,7 @@ pub spec fn Rotation.order_of(self, category: Category) -> [Song] {
 pub fn Rotation.new() -> Rotation { Rotation {} }
 
 // Rebuilds a rotation by its own rules. Fails if a song is listed twice, is waiting or unaired but
-// in no order, or is waiting but not unaired.
+// in no order, is waiting but not unaired, or is unaired but behind one that isn't.
 pub fn Rotation.from_orders(
   orders: Map<Category, List<Song>>,
   waiting: Map<Song, Int>,
@@ -86,6 +87,11 @@ pub fn Rotation.from_orders(
 
   for song in unaired {
     if not rotation.homes.has(song) { fail Refusal.not_active(song) }
+  }
+
+  for _, order in rotation.orders {
+    behind = order.songs[count_leading(unaired, order.songs)..]
+    if behind.any(song => unaired.has(song)) { fail Refusal.not_from_the_front }
   }
 
   rotation.waiting = waiting
@@ -138,15 +144,22 @@ pub fn Rotation.songs_by_category(self) -> Map<Category, List<Song>> {
 
 pub fn Rotation.is_scheduled(self, song: Song) -> Bool { @waiting.has(song) }
 
-// Counts a category's songs up to the last one that's waiting or returned.
+// Counts the songs ahead of the first that isn't in the set.
+pub fn count_leading(set: Set<Song>, songs: [Song]) -> Size {
+  claim result <= songs.size and every song in songs[..result] { set.has(song) }
+  claim result == songs.size or not set.has(songs[result])
+
+  songs.find_where(song => not set.has(song)) else songs.size
+}
+
+// Counts a category's waiting and returned songs, which lead it.
 pub fn Rotation.front_size(self, category: Category) -> Size {
   spec songs = @order_of(category)
   claim result <= songs.size and every song in songs[result..] { not @unaired.has(song) }
-  claim result == 0 or @unaired.has(songs[result - 1])
+  claim every song in songs[..result] { @unaired.has(song) }
 
   order = @orders.get(category) else return 0
-  last = order.songs.find_last_where(song => @unaired.has(song)) else return 0
-  last + 1
+  count_leading(@unaired, order.songs)
 }
 
 // An hour is open for as long as a song is waiting for it. The oldest comes first.
@@ -275,8 +288,8 @@ pub fn Rotation.retire(edit self, song: Song) {
   _ = @unaired.swap_remove(song)
 }
 
-// Moves a song within its category. The front is position 1. A returned song that's moved out of
-// the front gives up its turn, or new songs would have to follow it there.
+// Moves a song within its category. The front is position 1. A returned song that's left behind an
+// ordinary one loses its claim to the front, or new songs would have to follow it there.
 pub fn Rotation.move_to(edit self, song: Song, position: Int) {
   claim succeeds == (old self).can_move(song, position)
   claim if fails { identical(self, old self) }
@@ -291,16 +304,12 @@ pub fn Rotation.move_to(edit self, song: Song, position: Int) {
 
   claim identical(@homes, old @homes)
   claim identical(@waiting, old @waiting)
-  claim every other: Song {
-    other == song or @unaired.has(other) == (old @unaired).has(other)
-  }
-
-  claim if succeeds and @homes.get(song) is some(category) {
-    @unaired.has(song) == ((old @unaired).has(song) and position <= (old self).front_size(category))
+  claim if succeeds {
+    every other: Song { @unaired.has(other) == keeps_claim(other, old self, self) }
   }
 
   category = @homes.get(song) else fail Refusal.not_active(song)
-  leaves_front = @unaired.has(song) and position > @front_size(category)
+  front_size = @front_size(category)
   edit order = @orders.get(category) else panic("an active song's category has an order")
   size = order.songs.size
   if not 1 <= position <= size { fail Refusal.no_such_position(category, size) }
@@ -309,8 +318,25 @@ pub fn Rotation.move_to(edit self, song: Song, position: Int) {
     if @waiting.get(other) is some(hour) { fail Refusal.ahead_of(other, hour) }
   }
 
+  if position > front_size {
+    _ = @unaired.swap_remove(song)
+  } else if not @unaired.has(song) {
+    for passed in order.songs[position - 1..front_size] { _ = @unaired.swap_remove(passed) }
+  }
+
   order.move_to(song, position - 1)
-  if leaves_front { _ = @unaired.swap_remove(song) }
+}
+
+// The song was waiting or returned before a move, and so was every song that's now ahead of it.
+pub spec fn keeps_claim(song: Song, before: Rotation, after: Rotation) -> Bool {
+  before.unaired.has(song)
+    and if before.homes.get(song) is some(category) {
+      every at, other in after.order_of(category) {
+        if other == song {
+          every ahead in 0..at { before.unaired.has(after.order_of(category)[ahead]) }
+        }
+      }
+    }
 }
 
 // Neither the song nor any that would end up behind it is waiting.

@@ -125,14 +125,35 @@ test "a song stays unaired when its hour ends, until it airs or is retired" {
   expect rotation.unaired == Set.of(["b"]) and rotation.front_size("hits") == 1
 }
 
-test "a returned song gives up its turn only if it's moved out of the front" {
+test "a returned song loses its claim only if a move leaves it behind an ordinary song" {
   var rotation = sample()
   rotation.schedule(["a", "b"], 1)
   rotation.end_hour(1)
-  (song, position, front_size): (Song, Int, Int) =
-    each(("a", 2, 2), ("b", 1, 2), ("b", 2, 2), ("c", 1, 3), ("a", 3, 1), ("b", 3, 1))
+  (song, position, front_size): (Song, Int, Int) = each(
+    ("a", 2, 2),
+    ("b", 1, 2),
+    ("b", 2, 2),
+    ("c", 1, 0),
+    ("c", 2, 1),
+    ("c", 3, 2),
+    ("a", 3, 1),
+    ("b", 3, 1),
+  )
   rotation.move_to(song, position)
   expect rotation.front_size("hits") == front_size
+}
+
+test "it doesn't get its claim back by coming to the front again, only by being scheduled" {
+  var rotation = sample()
+  rotation.schedule(["a", "b"], 1)
+  rotation.end_hour(1)
+  rotation.move_to("a", 3)
+  rotation.move_to("a", 1)
+  expect rotation.songs("hits") == ["a", "b", "c"] and rotation.unaired.is_empty()
+
+  rotation.queue(["a"], 2)
+  rotation.end_hour(2)
+  expect rotation.front_size("hits") == 1
 }
 
 test "songs that are refused, or no songs at all, make no category" {

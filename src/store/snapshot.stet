@@ -10,6 +10,9 @@ pub type Snapshot {
   plays: Map<Song, List<Int>>,
   pulls: Map<Song, List<Int>>,
   unconfirmed: Map<Song, Int>,
+
+  // Only in an upgraded one: `unaired` as its own build had it, for the records that follow it.
+  pub readonly old_unaired: Set<Song> = Set(),
 }
 
 pub Snapshot is Bytes {
@@ -18,11 +21,25 @@ pub Snapshot is Bytes {
 
   fn upgrade(take old: SnapshotV3) -> Snapshot {
     SnapshotV3 { orders, waiting, unaired, hour, earlier, plays, pulls } = take old
-    Snapshot { orders, waiting, unaired, hour, earlier, plays, pulls, unconfirmed: waiting }
+    var leading = Set<Song>()
+    for _, songs in orders { leading.extend(songs[..count_leading(unaired, songs)]) }
+
+    Snapshot {
+      orders,
+      waiting,
+      unaired: leading,
+      hour,
+      earlier,
+      plays,
+      pulls,
+      unconfirmed: waiting,
+      old_unaired: unaired,
+    }
   }
 }
 
-// From before late plays counted, so it doesn't say which hours its returned songs were in.
+// From before late plays counted, so it doesn't say which hours its returned songs were in. Its
+// `unaired` also has songs that others were moved ahead of.
 type SnapshotV3 {
   orders: Map<Category, List<Song>>,
   waiting: Map<Song, Int>,
@@ -138,7 +155,8 @@ pub fn Station.restore(take snapshot: Snapshot) -> Station {
     if (old snapshot).is_of(original) { succeeds and result == original }
   }
 
-  Snapshot { orders, waiting, unaired, hour, earlier, plays, pulls, unconfirmed } = take snapshot
+  Snapshot { orders, waiting, unaired, hour, earlier, plays, pulls, unconfirmed, .. } =
+    take snapshot
   rotation = Rotation.from_orders(orders, waiting, unaired)
   proof rotation_is_restored(old snapshot, rotation)
   if not are_in_picked_order(rotation, hour, earlier) { fail BadSnapshot {} }

@@ -6,7 +6,7 @@ part snapshot, station_lemmas, station_promises
 import bytes { Bytes }
 import ./names { Category, Song }
 import ./refusal { Refusal }
-import ./rotation { Rotation, begins_with, picks_in }
+import ./rotation { Rotation, begins_with, count_leading, keeps_claim, picks_in }
 
 pub type Change =
   | add(Song, Category)
@@ -207,11 +207,7 @@ pub spec fn is_right_unaired(
   match change {
     :schedule(picks) | :queue(picks) => now == (was or picks.has(song))
     :confirm(_, gone) | :retire(gone) => now == (was and song != gone)
-    :move_to(moved, position) => if moved == song and before.homes.get(song) is some(category) {
-      now == (was and position <= before.front_size(category))
-    } else {
-      now == was
-    }
+    :move_to(_, _) => now == keeps_claim(song, before, after)
     :add(_, _) | :add_soon(_, _) | :end_hour | :cancel(_) => now == was
   }
 }

@@ -58,8 +58,10 @@ fn in_hour_1(songs: [Song]) -> Map<Song, Int> { Map.of(songs, song => (song, 1))
 test "a snapshot that breaks a rule isn't restored" {
   snapshot = mid_hour().snapshot()
   waiting = in_hour_1(["a"])
-  aired = Snapshot { ..snapshot, waiting, unconfirmed: waiting, unaired: Set.of(["a"]) }
+  aired = Snapshot { ..snapshot, waiting, unconfirmed: waiting, unaired: Set.of(["a", "b", "c"]) }
   expect Station.restore(aired) fails BadSnapshot {}
+  passed = Snapshot { ..snapshot, unaired: Set.of(["b", "a"]) }
+  expect Station.restore(passed) fails :not_from_the_front
   expect Station.restore(Snapshot { ..snapshot, unaired: Set() }) fails :not_scheduled("b")
   expect Station.restore(Snapshot { ..snapshot, unaired: Set.of(["b", "z"]) }) fails :not_active(
     "z"
