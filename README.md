@@ -114,8 +114,9 @@ These hold of the station in memory, for every change, whether it comes from a c
 - Waiting and returned songs stay at the front of their categories, in the order they were first
   scheduled since they last aired. Only a `move` can upset that, by moving a returned song or putting
   another ahead of one.
-- A confirmation counts exactly when its song is waiting for that hour. It moves the song to the
-  back, leaves the rest in order, and ends every earlier hour and no later one.
+- A confirmation counts exactly when it's for the last hour that its song was scheduled for, and the
+  song hasn't aired or been retired since. It moves the song to the back, and leaves the rest in
+  order. It ends every earlier hour and no later one, or if it's late, ends and reopens none.
 - Only a confirmation records a play. No play counts twice or is forgotten. If a play is accepted,
   as new or as a repeat, it's on record, and a repeat changes nothing.
 - A plain `add` puts a song at the back, a retired one leaves, and a moved one lands where it was
@@ -123,14 +124,16 @@ These hold of the station in memory, for every change, whether it comes from a c
   there, a song or position that isn't, or a move of a waiting song or to a place ahead of one.
 - `add --soon` puts its songs side by side, in order, right behind the category's last waiting or
   returned song, or first if there's none. The rest keep their relative order. It adds all of its
-  songs, or none if one is in rotation or is given twice. A returned song that was moved back, out
-  of the front, no longer counts as returned.
+  songs, or none if one is in rotation or is given twice. Only waiting and returned songs are left
+  ahead of those that it adds, and none behind. Here a song no longer counts as returned once a move
+  has left it behind one that's neither waiting nor returned.
 - Retiring a waiting song pulls it from its hour, and its play for that hour is never accepted.
   Adding, retiring and moving change nothing else about what's waiting.
 - A change that's refused changes nothing.
 
 A station from before `--soon` may not know of all its returned songs, even those of its latest
-hour. `add --soon` can go ahead of those, despite the rules above.
+hour. `add --soon` can go ahead of those, despite the rules above. One from before late plays may not
+know which hours its returned songs were in, or that a move once passed them.
 
 These hold of saving:
 - A checkpoint, which is a saved copy of the whole station, gives back the very station that it was
@@ -154,12 +157,12 @@ disk, or what's printed. They don't rule out a panic.
   tried with a simulated kill, power cut and failing disk at its file operations, and is done
   completely or not at all. So is one that makes a checkpoint, and a play that ends an earlier hour.
   What's shown after such a fault survives a power cut.
-- That a log from before `queue` or `--soon` is still read, even mid-hour, and which returned songs
-  are found in its checkpoint.
+- That a log from before `queue`, `--soon` or late plays is still read, even mid-hour, and gives the
+  same orders, and which returned songs are found in its checkpoint.
 - That commands which run at the same time act as if one ran after the other.
-- Reading the deck's file, `why`, and what's printed. Random runs of power cuts and of every command
-  but `init` are compared with a plain model, and some cross checkpoints. The wording of refusals is
-  tested by examples.
+- Reading the deck's file, including the refusal of a line that may be torn, `why`, and what's
+  printed. Random runs of power cuts and of every command but `init` are compared with a plain model,
+  and some cross checkpoints. The wording of refusals is tested by examples.
 - That a log is reported if it's damaged, or cut short at any byte that loses a command, and that
   it stays short through power cuts.
 - The built program, with 10,000 songs, over a week of hours and with a week of them open at once.

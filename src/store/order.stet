@@ -62,6 +62,13 @@ pub fn Order.behind(self, song: Song, index: Size) -> [Song] {
   if at < index { @songs[index + 1..] } else { @songs[index..] }
 }
 
+pub proof fn without_one(songs: [Song], at: Size, gone: Song) {
+  require songs.get(at) == gone and songs.count_of(gone) == 1
+  claim songs.filter(song => song != gone) == songs[..at] + songs[at + 1..]
+
+  filter_one(songs, at, song => song != gone)
+}
+
 proof fn filter_one(songs: [Song], at: Size, is_other: fn(Song) -> Bool) {
   require at < songs.size and songs.count_of(songs[at]) == 1
   require every song in songs { is_other(song) == (song != songs[at]) }

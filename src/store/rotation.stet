@@ -1,8 +1,10 @@
 // Every category's order, and the rules for changing them.
 pub module
 
+part rotation_lemmas
+
 import ./names { Category, Song }
-import ./order { Order }
+import ./order { Order, without_one }
 import ./refusal { Refusal }
 
 // `homes` has the category of each active song. `waiting` has the songs that are still to air, each
@@ -309,7 +311,6 @@ pub fn Rotation.move_to(edit self, song: Song, position: Int) {
   }
 
   category = @homes.get(song) else fail Refusal.not_active(song)
-  front_size = @front_size(category)
   edit order = @orders.get(category) else panic("an active song's category has an order")
   size = order.songs.size
   if not 1 <= position <= size { fail Refusal.no_such_position(category, size) }
@@ -318,25 +319,65 @@ pub fn Rotation.move_to(edit self, song: Song, position: Int) {
     if @waiting.get(other) is some(hour) { fail Refusal.ahead_of(other, hour) }
   }
 
-  if position > front_size {
-    _ = @unaired.swap_remove(song)
-  } else if not @unaired.has(song) {
-    for passed in order.songs[position - 1..front_size] { _ = @unaired.swap_remove(passed) }
+  move_and_end_claims(edit order, edit @unaired, song, position - 1)
+  proof only_one_category_changed(old self, @orders, @unaired, category)
+}
+
+// This only looks at the front, since every command replays the log's moves.
+fn move_and_end_claims(edit order: Order, edit unaired: Set<Song>, song: Song, index: Size) {
+  spec was = (old order).songs
+
+  proved require order.songs.has(song) and index < order.songs.size
+  proved require come_first(unaired, order.songs)
+
+  claim is_permutation(order.songs, was) and order.songs.get(index) == song
+  claim order.songs.filter(other => other != song) == was.filter(other => other != song)
+  claim come_first(unaired, order.songs)
+  claim every other in order.songs {
+    unaired.has(other) == is_in_leading(other, old unaired, order.songs)
   }
 
-  order.move_to(song, position - 1)
+  // Only the song and those that end up behind it can lose their claims.
+  claim every other: Song {
+    other == song
+      or was.filter(rest => rest != song)[index..].has(other)
+      or unaired.has(other) == (old unaired).has(other)
+  }
+
+  front_size = count_leading(unaired, order.songs)
+  if index >= front_size {
+    _ = unaired.swap_remove(song)
+  } else if not unaired.has(song) {
+    prove every other in was[index..front_size] {
+      was.filter(rest => rest != song)[index..].has(other)
+    } by {
+      if was.find(song) is some(at) { without_one(was, at, song) }
+    }
+
+    remove_all(edit unaired, order.songs[index..front_size])
+  }
+
+  order.move_to(song, index)
+  proof move_leaves_front(was, order.songs, song, index, front_size, old unaired, unaired)
+}
+
+fn remove_all(edit set: Set<Song>, songs: [Song]) {
+  claim every song: Song {
+    set.has(song) == ((old set).has(song) and not songs.has(song))
+  }
+
+  for song in songs { _ = set.swap_remove(song) }
 }
 
 // The song was waiting or returned before a move, and so was every song that's now ahead of it.
 pub spec fn keeps_claim(song: Song, before: Rotation, after: Rotation) -> Bool {
-  before.unaired.has(song)
-    and if before.homes.get(song) is some(category) {
-      every at, other in after.order_of(category) {
-        if other == song {
-          every ahead in 0..at { before.unaired.has(after.order_of(category)[ahead]) }
-        }
-      }
-    }
+  before.homes.get(song) is some(category)
+    and is_in_leading(song, before.unaired, after.order_of(category))
+}
+
+// The song is in the set, and so is every song ahead of it.
+pub spec fn is_in_leading(song: Song, set: Set<Song>, songs: [Song]) -> Bool {
+  songs.find(song) is some(at) and set.has(song) and every ahead in 0..at { set.has(songs[ahead]) }
 }
 
 // Neither the song nor any that would end up behind it is waiting.
@@ -370,6 +411,7 @@ pub fn Rotation.schedule(edit self, picks: [Song], hour: Int) {
   if not @are_at_the_front(picks, Map()) { fail Refusal.not_from_the_front }
 
   @unaired.extend(picks)
+  proof picks_come_first(old self, picks, Map(), @unaired)
   @waiting.clear()
   for song in picks { @waiting[song] = hour }
 }
@@ -400,6 +442,7 @@ pub fn Rotation.queue(edit self, picks: [Song], hour: Int) {
 
   proof picks_are_not_skipped(self, picks, @waiting)
   @unaired.extend(picks)
+  proof picks_come_first(old self, picks, old @waiting, @unaired)
   for song in picks { @waiting[song] = hour }
 }
 

@@ -6,7 +6,7 @@ part snapshot, station_lemmas, station_promises
 import bytes { Bytes }
 import ./names { Category, Song }
 import ./refusal { Refusal }
-import ./rotation { Rotation, begins_with, count_leading, keeps_claim, picks_in }
+import ./rotation { Rotation, begins_with, count_leading, is_in_leading, keeps_claim, picks_in }
 
 pub type Change =
   | add(Song, Category)
@@ -357,7 +357,7 @@ fn Station.schedule(edit self, picks: List<Song>) {
   claim if succeeds { is_right_step(old self, :schedule(picks), self) }
 
   @rotation.schedule(picks, @hour.number + 1)
-  for song in picks { @unconfirmed[song] = @hour.number + 1 }
+  set_hours(edit @unconfirmed, picks, @hour.number + 1)
   @earlier.clear()
   @hour = Hour {
     number: @hour.number + 1,
@@ -390,7 +390,7 @@ fn Station.queue(edit self, picks: List<Song>) {
 
   skipped = @rotation.waiting
   @rotation.queue(picks, @hour.number + 1)
-  for song in picks { @unconfirmed[song] = @hour.number + 1 }
+  set_hours(edit @unconfirmed, picks, @hour.number + 1)
   @earlier[@hour.number] = @hour.picks
   @earlier.retain((number, its_picks) => is_open(@rotation, number, its_picks))
   @hour = Hour { number: @hour.number + 1, picks, orders: @rotation.songs_by_category(), skipped }
@@ -419,6 +419,14 @@ fn Station.queue(edit self, picks: List<Song>) {
       earlier_hour_follows_picks(old self, @rotation, number, picks_for(number, @hour, @earlier))
     }
   }
+}
+
+fn set_hours(edit hours: Map<Song, Int>, songs: [Song], hour: Int) {
+  claim every song: Song {
+    hours.get(song) == if songs.has(song) { some(hour) } else { (old hours).get(song) }
+  }
+
+  for song in songs { hours[song] = hour }
 }
 
 fn Station.confirm(edit self, hour: Int, song: Song) {

@@ -277,6 +277,11 @@ proof fn move_keeps_front(was: [Song], now: [Song], front: [Song], moved: Song, 
   prove not now[..index].has(moved)
 }
 
+proof fn front_keeps_claim(songs: [Song], front: [Song], unaired: Set<Song>) {
+  require begins_with(songs, front) and every song in front { unaired.has(song) }
+  claim every song in front { is_in_leading(song, unaired, songs) }
+}
+
 // The picks that aren't in `front` come right after it.
 proof fn picks_extend_front(songs: [Song], front: [Song], picks: [Song], skipped: Map<Song, Int>) {
   require begins_with(songs, front)

@@ -52,6 +52,24 @@ pub proof fn adding_keeps_order(
   }
 }
 
+// A song that's added soon follows only waiting and returned songs, and passes none.
+pub proof fn soon_is_soon(before: Station, songs: List<Song>, after: Rotation, home: Category) {
+  spec now = after.order_of(home)
+
+  require before.allows(:add_soon(songs, home))
+  require is_right_order(before.rotation, :add_soon(songs, home), after, home)
+
+  claim every at in 0..now.size, later in at..now.size {
+    if songs.has(now[later]) { songs.has(now[at]) or before.rotation.unaired.has(now[at]) }
+  }
+
+  claim every at in 0..now.size, later in at..now.size {
+    if songs.has(now[at]) {
+      not before.rotation.waiting.has(now[later]) and not before.rotation.unaired.has(now[later])
+    }
+  }
+}
+
 // Suppose that `unaired` lists a category's songs that were scheduled and haven't aired, in the
 // order in which they were first scheduled. They're at the front, the rotation knows that they
 // haven't aired, and every waiting song is one.
@@ -130,6 +148,7 @@ pub proof fn unaired_stay_first(
 
   spec next = unaired_after(unaired, change, before.rotation, category)
   prove begins_with(now, next)
+  if change is :move_to(_, _) { front_keeps_claim(now, unaired, before.rotation.unaired) }
   prove every song in now {
     if after.waiting.has(song) { next.has(song) }
   } by {
