@@ -65,7 +65,13 @@ before you schedule. That keeps the plays in order, and a play can't be confirme
 been scheduled again.
 
     rotation station replay deck.log
+    mv deck.log deck.old                        # and have the deck start a new file
     rotation station hour                       # shows what's still to air
+
+**Start a new deck file after that replay**, before the deck writes again. The power cut may have
+torn the old file's last line, and the deck's next line would be joined to it: `1` and then `1 A`
+make `11 A`. That can't be told from a real line, so once hour 11 picks A, a replay would confirm it
+before it airs, and end hour 10 while it's on air.
 
 - If the deck can carry on with those hours, let it, and go on with the routine. If the power failed
   during a `queue`, `hour` shows whether it was saved. Running it again would add another hour.
