@@ -170,14 +170,21 @@ disk, or what's printed. They don't rule out a panic.
   printed. Random runs of power cuts and of every command but `init` are compared with a plain model,
   and some cross checkpoints. The wording of refusals is tested by examples.
 - That a log is reported if it's damaged, or cut short at any byte that loses a command, and that
-  it stays short through power cuts.
+  it stays short through power cuts. That emptying saved-count helps just when the report says so.
 - The built program, with 10,000 songs, over a week of hours and with a week of them open at once.
 
 ## Damage and backups
 The log is checked against the rules each time it's read, and a damaged one is reported. The file
 saved-count says how many commands have been saved, so a log that has lost its end is reported too.
-To back up a station, copy its whole folder while no command is running. If you have no whole copy,
-empty saved-count to go on with what's left of a log that was cut short, and replay the deck's file.
+To back up a station, copy its whole folder while no command is running.
+
+If you have no whole copy, you can go on with what's left of a shortened log only if its beginning is
+whole. That's its checkpoint, once it has one, and is often most of the log. To tell, run `show`:
+- If it says that the log "has only N of the M commands that were saved", and to empty saved-count,
+  that works. Empty it, and replay the deck's file. The commands after the first N are lost, so if N
+  is 0, you start again from `init`.
+- If it says "the journal is damaged", the log is cut inside its beginning, or damaged in some other
+  way. Emptying saved-count won't help, and nor will `init`. **Only a backup helps.**
 
 After you restore a backup or go on with a shortened log, the lost hours' numbers are used again. So
 replay the deck's file once, and **start a new one before you schedule or queue**. Its old lines

@@ -736,6 +736,39 @@ test "wherever the log is cut short, that's reported, unless no command was lost
   }
 }
 
+fn expect_advice_to_hold() {
+  run_all(["schedule hits hits", "confirm 1 a"])
+  (name, log) = log_file()
+  files = (log_names + ["data/saved-count"]).map(path => (path, read_file_bytes(path) else []))
+  var helped = 0, lost = 0
+  for size in 0..log.size {
+    for (path, contents) in files { write_file(path, contents) }
+    write_file(name, log[..size])
+    report = rotation("show")
+    if report.exit_code == 0 { continue }  // No command was lost.
+
+    write_file("data/saved-count", "")
+    if report.stderr.contains("empty the file saved-count") {
+      expect rotation("show").exit_code == 0
+      helped += 1
+    } else {
+      expect report.stderr.contains("the journal is damaged")
+      expect is_damaged(rotation("show")) and is_damaged(rotation("init"))
+      lost += 1
+    }
+  }
+
+  expect helped > 0 and lost > 0
+}
+
+test "emptying the count helps a shortened log just when the report says so" with scenarios {
+  if each(true, false) {
+    with_station(expect_advice_to_hold)
+  } else {
+    with_checkpoints(expect_advice_to_hold)
+  }
+}
+
 test "every command reports a lost or damaged last record, until it's given up" with scenarios {
   with_station(() => {
     before = rotation("show")

@@ -36,5 +36,15 @@ truncate -s $(($(tr -d '\0' < "$log" | wc -c) - 60)) "$log"
 expect_exit 2 "$PROGRAM" copy show
 expect_text err 'damaged'
 
+# One that's cut inside its checkpoint can't be used, whatever the count says.
+expect_exit 0 "$PROGRAM" large init
+expect_exit 0 "$PROGRAM" large add gold $(seq -f 'gold-song-number-%g' 5000)
+truncate -s 100000 large/rotation.1
+: > large/saved-count
+for command in show init; do
+  expect_exit 2 "$PROGRAM" large "$command"
+  expect_text err 'the journal is damaged'
+done
+
 expect_exit 0 "$PROGRAM" --help
 expect_text out usage
