@@ -29,6 +29,9 @@ the hour:
 Queueing ends nothing, so the rest of the hour on air can still be confirmed. The first play of the
 next hour ends it. Any songs that the deck dropped are then first in line for the next `queue`.
 
+A replay is one step, so **nothing is confirmed until its input ends**. It can't follow the deck's
+file: `tail -f deck.log | rotation station replay -` never saves a play.
+
 A play that's reported after its hour is over is *late*. It still counts if that's the last hour that
 the song was scheduled for, and the song hasn't been retired since. So replay before you queue, which
 could pick the song again. A late play ends and reopens no hour. It's refused on a file's last line
@@ -89,7 +92,7 @@ before it airs, and end hour 10 while it's on air.
 | `queue CATEGORY...` | Schedules the next hour from the songs that aren't waiting, given a category for each slot, and prints a line `HOUR SONG` for each |
 | `schedule CATEGORY...` | The same, but ends every open hour and picks afresh |
 | `confirm HOUR SONG` | Records a play, and ends every earlier open hour unless it's late. Repeating a confirmation changes nothing |
-| `replay FILE` | Confirms each line `HOUR SONG` of a file, or of standard input for `-` |
+| `replay FILE` | Confirms each line `HOUR SONG` of a file, or of standard input for `-`. Nothing is confirmed until the input ends |
 | `end-hour [HOUR]` | Ends that hour, or the oldest open one. Its unaired songs keep their places |
 | `hour` | Prints each open hour, or the latest if none is open, and what became of each song |
 | `show [CATEGORY]` | Prints each category's order, and marks the waiting songs |

@@ -407,6 +407,13 @@ test "the help mentions --soon" with scenarios {
   })
 }
 
+test "the help says that a replay waits for the end of its input" with scenarios {
+  with_station(() => {
+    help = run_command(each("--help", "data replay --help")).stdout
+    expect help.contains("nothing is confirmed until the input ends")
+  })
+}
+
 test "why follows a picked song through its hour" with scenarios {
   with_station(() => {
     expect rotation("schedule gold hits hits") == printed("1 x\n1 a\n1 b\n")

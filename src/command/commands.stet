@@ -20,11 +20,12 @@ pub type Command =
   | schedule(categories: Categories)  // end every open hour, and schedule the next one afresh
   | queue(categories: Categories)  // schedule another hour, with a category for each slot
   | confirm(hour: Int, song: Song)  // record that a song has aired
-  | replay(file: cli.FileOrDash)  // confirm each line HOUR SONG of the deck's file
-  | end_hour(hour: Int?)  // end an hour, or the oldest open one, and return its unaired songs
-  | hour  // print the open hours or the latest, and what has aired
+  // confirm each line HOUR SONG of the deck's file; nothing is confirmed until the input ends
+  | replay(file: cli.FileOrDash)
+  | end_hour(hour: Int?)       // end an hour, or the oldest open one, and return its unaired songs
+  | hour                       // print the open hours or the latest, and what has aired
   | show(category: Category?)  // print each category's order
-  | why(song: Song)  // explain why the latest hour did or didn't pick a song
+  | why(song: Song)            // explain why the latest hour did or didn't pick a song
 
 pub Command is cli.Cli
 
