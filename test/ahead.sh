@@ -36,3 +36,16 @@ head -n 10062 order > got
 { echo gold-60; seq -f 'gold-%g' 5842 5900; echo new; seq -f 'soon-%g' 10000; echo gold-9913; } |
   diff - got
 test "$(wc -l < order)" = 20000
+
+# A move to the front ends the claims of all the returned songs.
+rotation move soon-10000 1
+rotation add --soon gold first
+test "$(rotation show gold | sed -n 2p)" = '  1. first'
+
+# As many songs as that week had are queued and given up, and then all of its plays are reported late.
+rotation queue $(yes gold | head -n 9912) > deck
+rotation schedule gold > /dev/null
+test "$(tail -n +2 deck | rotation replay -)" = '9911 confirmed, 0 already confirmed, 0 refused'
+rotation show gold | tail -n 9911 | awk '{ print "170", $2 }' > got
+tail -n +2 deck | diff - got
+test "$(rotation hour)" = "$(printf 'hour 171\n  1. first (scheduled)')"
