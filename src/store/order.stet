@@ -57,7 +57,7 @@ pub fn Order.behind(self, song: Song, index: Size) -> [Song] {
   }
 
   at = @songs.find(song) else panic("the song is in this order")
-  proof filter_one(@songs, at, rest => rest != song)
+  proof without_one(@songs, at, song)
 
   if at < index { @songs[index + 1..] } else { @songs[index..] }
 }
@@ -65,17 +65,6 @@ pub fn Order.behind(self, song: Song, index: Size) -> [Song] {
 pub proof fn without_one(songs: [Song], at: Size, gone: Song) {
   require songs.get(at) == gone and songs.count_of(gone) == 1
   claim songs.filter(song => song != gone) == songs[..at] + songs[at + 1..]
-
-  filter_one(songs, at, song => song != gone)
-}
-
-proof fn filter_one(songs: [Song], at: Size, is_other: fn(Song) -> Bool) {
-  require at < songs.size and songs.count_of(songs[at]) == 1
-  require every song in songs { is_other(song) == (song != songs[at]) }
-  claim songs.filter(is_other) == songs[..at] + songs[at + 1..]
-
-  filter_all(songs[..at], is_other)
-  filter_all(songs[at + 1..], is_other)
 }
 
 pub fn Order.move_to(edit self, song: Song, index: Size) {

@@ -8,12 +8,7 @@ proof fn none_is_passed_over(songs: [Song], picks: [Song], skipped: Map<Song, In
   claim every ahead in 0..at { skipped.has(songs[ahead]) or picks.has(songs[ahead]) }
 
   spec first = songs[..at].filter(song => not skipped.has(song))
-  filter_join(songs[..at], songs[at..], song => not skipped.has(song))
-  prove songs == songs[..at] + songs[at..]
   prove not first.has(songs[at])
-  prove picks.size > first.size
-  prove picks[..first.size] == first
-  prove every ahead in 0..at { skipped.has(songs[ahead]) or first.has(songs[ahead]) }
 }
 
 proof fn category_picks_come_first(
@@ -88,15 +83,6 @@ proof fn moved_by_index(was: [Song], now: [Song], from: Size, to: Size) {
 
   without_one(was, from, was[from])
   without_one(now, to, was[from])
-  spec rest = was[..from] + was[from + 1..]
-  prove now[..to] + now[to + 1..] == rest
-  prove every at in 0..rest.size {
-    rest[at] == now[if at < to { at } else { at + 1 }]
-  }
-
-  prove every at in 0..rest.size {
-    rest[at] == was[if at < from { at } else { at + 1 }]
-  }
 }
 
 // `after` has just the first `size` songs, and those are the ones of `before` that lead.

@@ -106,7 +106,6 @@ proof fn filter_inserted(songs: [Song], added: [Song], at: Size, is_kept: fn(Son
   claim (songs[..at] + added + songs[at..]).filter(is_kept) == songs.filter(is_kept)
 
   filter_join(songs[..at] + added, songs[at..], is_kept)
-  filter_none(added, is_kept)
 }
 
 // Songs have just been added near the front, and none of them is waiting.

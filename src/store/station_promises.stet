@@ -17,10 +17,6 @@ pub proof fn songs_wait_in_one_slot(station: Station, song: Song) {
 
   claim if station.rotation.waiting.get(song) is some(hour) {
     station.outcome(song, hour) == :scheduled
-  } by {
-    if station.rotation.waiting.get(song) is some(hour) {
-      waiting_songs_are_picks(station.rotation, hour, station.picks_of(hour))
-    }
   }
 }
 
@@ -28,8 +24,6 @@ pub proof fn songs_wait_in_one_slot(station: Station, song: Song) {
 pub proof fn pulled_songs_stay_out(station: Station, song: Song, hour: Int) {
   require hours_of(song, station.pulls).has(hour)
   claim not station.allows(:confirm(hour, song)) and not station.has_aired(song, hour)
-
-  waiting_songs_are_picks(station.rotation, hour, station.picks_of(hour))
 }
 
 // Adding songs, in either way, never changes the relative order of those already there.
