@@ -46,7 +46,8 @@ A song is *waiting* while it's still to air in an open hour. It's *returned* if 
   very front if there's none. It changes no open hour.
 - For `--soon`, a song stops counting as returned once it's retired, or a move of any song leaves it
   behind one that's neither waiting nor returned. It's then an ordinary song until it's scheduled
-  again, even if it's moved back to the front. So moving it ahead of returned songs ends their claim.
+  again, even if it's moved back to the front. So moving it ahead of returned songs ends their
+  claim.
 - `hour` prints each open hour, oldest first, or the latest hour if none is open.
 - `why` explains the latest hour, even a cancelled one, by places in the whole order. That a song
   was waiting when the hour was queued comes before any other reason.

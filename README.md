@@ -32,11 +32,11 @@ next hour ends it. Any songs that the deck dropped are then first in line for th
 A replay is one step, so **nothing is confirmed until its input ends**. It can't follow the deck's
 file: `tail -f deck.log | rotation station replay -` never saves a play.
 
-A play that's reported after its hour is over is *late*. It still counts if that's the last hour that
-the song was scheduled for, and the song hasn't been retired since. So replay before you queue, which
-could pick the song again. A late play ends and reopens no hour. It's refused on a file's last line
-if that has no line ending, since the name may be torn. A station from before late plays counted may
-refuse one for an hour that ended before the upgrade.
+A play that's reported after its hour is over is *late*. It still counts if that's the last hour
+that the song was scheduled for, and the song hasn't been retired since. So replay before you queue,
+which could pick the song again. A late play ends and reopens no hour. It's refused on a file's last
+line if that has no line ending, since the name may be torn. A station from before late plays
+counted may refuse one for an hour that ended before the upgrade.
 
 You can edit at any time. If you retire a waiting song, take it off the deck as well, since its play
 will be refused. Do the same with an hour that you cancel by `end-hour HOUR`, or its songs may air
@@ -49,15 +49,15 @@ The songs go in side by side, in that order, as near the front as they can. That
 that were scheduled and haven't aired, whether they're waiting or their hour has ended. Open hours
 don't change, so the new songs are picked by a later `queue` or `schedule`.
 
-A returned song, whose hour ended before it aired, loses its claim to the front if a `move` leaves it
-behind a song that's neither waiting nor returned, whichever song was moved. `--soon` then treats it
-as an ordinary song. With A and B returned in A, B, C, D, `move D 2` and `add --soon hits N` give A,
-N, D, B, C. Otherwise new songs stay behind returned ones, even a cancelled day's, so use `move` if
-they can't wait.
+A returned song, whose hour ended before it aired, loses its claim to the front if a `move` leaves
+it behind a song that's neither waiting nor returned, whichever song was moved. `--soon` then treats
+it as an ordinary song. With A and B returned in A, B, C, D, `move D 2` and `add --soon hits N` give
+A, N, D, B, C. Otherwise new songs stay behind returned ones, even a cancelled day's, so use `move`
+if they can't wait.
 
 That goes for moves made by earlier builds too, with one limit. If the songs ahead of a returned one
-had all gone again, or been scheduled, by the time of such a build's last checkpoint (a saved copy of
-the whole station), nothing shows that it was passed, and it keeps its claim.
+had all gone again, or been scheduled, by the time of such a build's last checkpoint (a saved copy
+of the whole station), nothing shows that it was passed, and it keeps its claim.
 
 A station from before `--soon` may have no record that a song was returned before its latest hour
 began. Until that song is scheduled again, `--soon` can go ahead of it.
@@ -141,8 +141,8 @@ These hold of the station in memory, for every change, whether it comes from a c
 - A change that's refused changes nothing.
 
 A station from before `--soon` may not know of all its returned songs, even those of its latest
-hour. `add --soon` can go ahead of those, despite the rules above. One from before late plays may not
-know which hours its returned songs were in, or that a move once passed them.
+hour. `add --soon` can go ahead of those, despite the rules above. One from before late plays may
+not know which hours its returned songs were in, or that a move once passed them.
 
 These hold of saving:
 - A checkpoint, which is a saved copy of the whole station, gives back the very station that it was
@@ -170,8 +170,8 @@ disk, or what's printed. They don't rule out a panic.
   same orders, and which returned songs are found in its checkpoint.
 - That commands which run at the same time act as if one ran after the other.
 - Reading the deck's file, including the refusal of a line that may be torn, `why`, and what's
-  printed. Random runs of power cuts and of every command but `init` are compared with a plain model,
-  and some cross checkpoints. The wording of refusals is tested by examples.
+  printed. Random runs of power cuts and of every command but `init` are compared with a plain
+  model, and some cross checkpoints. The wording of refusals is tested by examples.
 - That a log is reported if it's damaged, or cut short at any byte that loses a command, and that
   it stays short through power cuts. That emptying saved-count helps just when the report says so.
 - The built program, with 10,000 songs, over a week of hours and with a week of them open at once.
@@ -181,8 +181,8 @@ The log is checked against the rules each time it's read, and a damaged one is r
 saved-count says how many commands have been saved, so a log that has lost its end is reported too.
 To back up a station, copy its whole folder while no command is running.
 
-If you have no whole copy, you can go on with what's left of a shortened log only if its beginning is
-whole. That's its checkpoint, once it has one, and is often most of the log. To tell, run `show`:
+If you have no whole copy, you can go on with what's left of a shortened log only if its beginning
+is whole. That's its checkpoint, once it has one, and is often most of the log. To tell, run `show`:
 - If it says that the log "has only N of the M commands that were saved", and to empty saved-count,
   that works. Empty it, and replay the deck's file. The commands after the first N are lost, so if N
   is 0, you start again from `init`.
