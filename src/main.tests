@@ -178,9 +178,7 @@ test "a line that a power cut tore doesn't confirm the wrong song" with scenario
 fn lines(texts: [Str]) -> CommandResult { printed("{texts.join("\n")}\n") }
 
 test "hours are queued ahead, and edited while they wait" with scenarios {
-  scenarios.run(main, autostart: false, () => {
-    expect rotation("init").exit_code == 0
-    expect rotation("add hits A B C D E F G") == printed("")
+  with_hits("A B C D E F G", () => {
     expect rotation("queue hits hits") == printed("1 A\n1 B\n")
     expect rotation("queue hits hits hits") == printed("2 C\n2 D\n2 E\n")
     write_file("deck.log", "1 A\n2 C\n1 B\n")
@@ -238,10 +236,7 @@ test "a queued hour can be cancelled, and the others stay open" with scenarios {
 test "a returned song keeps its place ahead of waiting ones, and can only move behind them"
     with scenarios {
   with_station(() => {
-    for command in ["queue hits", "queue hits", "end-hour"] {
-      expect rotation(command).exit_code == 0
-    }
-
+    run_all(["queue hits", "queue hits", "end-hour"])
     expect rotation("show hits") == printed("hits\n  1. a\n  2. b (scheduled)\n  3. c\n")
     expect rotation(each("move a 1", "move c 1", "move c 2"))
       == refused(`that would be ahead of "b", which is still to air in hour 2`)
@@ -252,10 +247,7 @@ test "a returned song keeps its place ahead of waiting ones, and can only move b
 
 test "a torn line is refused for an open hour that isn't the latest" with scenarios {
   with_station(() => {
-    for command in ["add new Call 'Call Me'", "queue new new", "queue hits"] {
-      expect rotation(command).exit_code == 0
-    }
-
+    run_all(["add new Call 'Call Me'", "queue new new", "queue hits"])
     expect run_command("data replay -", input: "1 Call").stdout
       == "0 confirmed, 0 already confirmed, 1 refused\n"
     expect run_command("data replay -", input: "1 Call\n2 a")
@@ -263,10 +255,8 @@ test "a torn line is refused for an open hour that isn't the latest" with scenar
   })
 }
 
-test "new songs are added at the front, in the order given" with scenarios {
-  scenarios.run(main, autostart: false, () => {
-    expect rotation("init").exit_code == 0
-    expect rotation("add hits A B C") == printed("")
+test "--soon adds songs at the front, in the order given" with scenarios {
+  with_hits("A B C", () => {
     expect rotation("add --soon hits N M") == printed("")
     expect rotation("add --soon hits P B") == refused(`"B" is already in hits`)
     expect rotation("add --soon hits P P") == refused(`"P" is already in hits`)
@@ -282,7 +272,8 @@ fn run_all(commands: [Str]) {
   for command in commands { expect rotation(command).exit_code == 0 }
 }
 
-test "they go behind the waiting songs, and to the back once they air" with scenarios {
+test "songs that are added soon go behind the waiting ones, and to the back once they air"
+    with scenarios {
   with_station(() => {
     run_all(["queue hits", "queue hits gold"])
     before = rotation("hour")
@@ -296,7 +287,7 @@ test "they go behind the waiting songs, and to the back once they air" with scen
   })
 }
 
-test "they go behind returned songs too, however long ago those were scheduled" with scenarios {
+test "--soon adds behind returned songs, however long ago they were scheduled" with scenarios {
   with_checkpoints(() => {
     run_all(["schedule hits hits"])
     first = first_record()
@@ -309,14 +300,14 @@ test "they go behind returned songs too, however long ago those were scheduled" 
   })
 }
 
-test "they don't follow a returned song that was moved back" with scenarios {
+test "--soon doesn't follow a returned song that was moved back" with scenarios {
   with_station(() => {
     run_all(["schedule hits hits", "end-hour", "move a 3", "add --soon hits n"])
     expect rotation("show hits") == lines(["hits", "  1. b", "  2. n", "  3. c", "  4. a"])
   })
 }
 
-test "a retired song can come back at the front, with its plays" with scenarios {
+test "--soon brings a retired song back at the front, with its plays" with scenarios {
   with_station(() => {
     run_all(["schedule hits hits", "confirm 1 a", "retire a b", "add --soon gold a b"])
     expect rotation("why a").stdout.lines()[2..]
@@ -328,7 +319,8 @@ test "a retired song can come back at the front, with its plays" with scenarios 
 // Runs a scene with a station that has these songs in hits.
 fn with_hits(songs: Str, scene: fn()) {
   scenarios.run(main, autostart: false, () => {
-    run_all(["init", "add hits {songs}"])
+    run_all(["init"])
+    expect rotation("add hits {songs}") == printed("")
     scene()
   })
 }
@@ -382,7 +374,7 @@ test "--soon doesn't follow a returned song that others were moved ahead of" wit
   })
 }
 
-test "it still follows the returned songs that a move didn't pass" with scenarios {
+test "--soon follows the returned songs that a move didn't pass" with scenarios {
   with_hits("A B C D", () => {
     run_all(["queue hits hits", "end-hour", "move D 2", "add --soon hits N"])
     expect rotation("show") == lines(["hits", "  1. A", "  2. N", "  3. D", "  4. B", "  5. C"])
@@ -443,10 +435,7 @@ test "why explains a song that wasn't picked, even after later edits" with scena
     expect rotation("why a").stdout.lines()[0]
       == `"a" hasn't been picked: no hour has been scheduled.`
 
-    for command in ["schedule hits hits", "end-hour", "move c 1", "retire x", "add hits z"] {
-      expect rotation(command).exit_code == 0
-    }
-
+    run_all(["schedule hits hits", "end-hour", "move c 1", "retire x", "add hits z"])
     expect rotation("why c") == lines([
       `"c" wasn't picked for hour 1: it was number 3 in hits, and the hour took the first 2.`,
       "It's now number 1 in hits.",
@@ -465,10 +454,7 @@ test "why explains a song that wasn't picked, even after later edits" with scena
 test "why says what was waiting when the latest hour was queued, even once it has aired"
     with scenarios {
   with_station(() => {
-    for command in ["queue hits gold", "queue hits", "confirm 1 a", "retire x"] {
-      expect rotation(command).exit_code == 0
-    }
-
+    run_all(["queue hits gold", "queue hits", "confirm 1 a", "retire x"])
     expect rotation("why a") == lines([
       `"a" wasn't picked for hour 2: it was already scheduled for hour 1.`,
       "It's now number 3 in hits.",
@@ -652,7 +638,8 @@ test "two commands at once act as if one ran after the other" with scenarios {
   })
 }
 
-test "so does an hour that's queued during another queue, a play or an edit" with scenarios {
+test "a queue that overlaps another queue, a play or an edit acts as if they took turns"
+    with scenarios {
   other = each("data queue hits gold", "data confirm 1 a", "data retire c", "data end-hour")
   with_station(() => {
     start_hour()
@@ -703,8 +690,7 @@ test "a damaged or lost log is reported, and never taken for an empty station" w
       remove_file("data/rotation.0")
     }
 
-    result = rotation(each("show", "confirm 1 a", "init"))
-    expect result.exit_code == 2 and result.stdout == "" and result.stderr.contains("damaged")
+    expect is_damaged(rotation(each("show", "confirm 1 a", "init")))
   })
 }
 
@@ -906,7 +892,7 @@ test "any run of commands and power cuts matches a plain model" (steps: List<Ste
   with_station(() => { _ = compare_with_model(steps) })
 }
 
-test "so does any long run with frequent checkpoints" (steps: [Step; 60]) with scenarios {
+test "any long run with frequent checkpoints matches the model" (steps: [Step; 60]) with scenarios {
   set_time_limit(120s)
   with_checkpoints(() => { _ = compare_with_model(steps) })
 }
@@ -924,7 +910,7 @@ test "checkpoints in the middle of hours match the model" with scenarios {
   })
 }
 
-test "so do checkpoints with several hours open" with scenarios {
+test "checkpoints with several hours open match the model" with scenarios {
   hour: List<Step> = [
     :queue(:hits, [:gold]),
     :queue(:hits, [none]),
@@ -943,7 +929,7 @@ test "so do checkpoints with several hours open" with scenarios {
 }
 
 // Random runs seldom add a song while others are returned.
-test "so does a song that's added soon after a move among returned ones" with scenarios {
+test "--soon after a move among returned songs matches the model" with scenarios {
   steps: List<Step> = [
     :add(:d, :hits),
     :queue(:hits, [:hits]),
@@ -959,7 +945,7 @@ test "so does a song that's added soon after a move among returned ones" with sc
   with_checkpoints(() => { _ = compare_with_model(steps) })
 }
 
-test "so does one that's added soon after any run of moves" (moves: [(SongName, Few); 4])
+test "--soon after any run of moves matches the model" (moves: [(SongName, Few); 4])
     with scenarios {
   returned: List<Step> = [:add(:d, :hits), :schedule(:hits, [:hits, :hits, :gold]), :end_hour]
   steps = returned + moves.map(((song, position)) => Step.move(song, position))
@@ -969,7 +955,7 @@ test "so does one that's added soon after any run of moves" (moves: [(SongName, 
 }
 
 // Random runs seldom report a play just after its hour has ended.
-test "so does a late play, however its hour ended and whatever came next" with scenarios {
+test "a late play matches the model, however its hour ended and whatever came next" with scenarios {
   ending: List<Step> = each([:end_hour], [:cancel(0)], [:air(2)], [:schedule(:gold, [none; 3])])
   next: List<Step> = each(
     [:power_cut],

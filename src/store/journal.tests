@@ -103,6 +103,16 @@ test "a log from before transactions were numbered is read, and counted from the
   expect decode_count(io.read("data/{count_name}")) == 1
 }
 
+// Replays records that are given in hex.
+fn replayed_from(records: [Str]) -> Station {
+  var replayed = Replayed.new()
+  for record in records {
+    expect replayed.add(codec.from_hex(record) else panic("it's hex"))
+  }
+
+  replayed.station
+}
+
 // These two records were written by the last build that had one hour open at a time. In the
 // checkpoint, hour 1 has picked a, b and c from a, b, c and d, and a has aired.
 const old_checkpoint =
@@ -114,18 +124,16 @@ const old_transaction = "c22a220467c2959e014163c02571c2ef04416401c11f1c4161c24d2
   + "656241644162c1ea65614164"
 
 test "a log from before hours could be queued is read, even mid-hour" {
-  var replayed = Replayed.new()
-  expect replayed.add(codec.from_hex(old_checkpoint) else panic("it's hex"))
   var expected = Station.new()
   for song in ["a", "b", "c", "d"] { expected.apply(:add(song, "hits")) }
   expected.apply(:schedule(["a", "b", "c"]))
   expected.apply(:confirm(1, "a"))
-  expect replayed.station == expected
+  expect replayed_from([old_checkpoint]) == expected
 
-  expect replayed.add(codec.from_hex(old_transaction) else panic("it's hex"))
-  expect replayed.station.rotation.songs("hits") == ["d", "b", "c", "e"]
-  expect replayed.station.rotation.open_hours() == [3] and replayed.station.is_late("b", 2)
-  replayed.station.apply(:confirm(3, "d"))
+  var station = replayed_from([old_checkpoint, old_transaction])
+  expect station.rotation.songs("hits") == ["d", "b", "c", "e"]
+  expect station.rotation.open_hours() == [3] and station.is_late("b", 2)
+  station.apply(:confirm(3, "d"))
 }
 
 // This was written by the last build that didn't keep track of returned songs.
@@ -135,7 +143,7 @@ const checkpoint_without_returned =
     + "614162416341654166416462416103"
 
 test "a checkpoint from before returned songs were kept track of is read, and they're found" {
-  var expected = Station.new(), replayed = Replayed.new()
+  var expected = Station.new()
   for song in ["a", "b", "c", "d", "e", "f"] { expected.apply(:add(song, "hits")) }
   changes: List<Change> = [
     :queue(["a", "b"]),
@@ -147,8 +155,7 @@ test "a checkpoint from before returned songs were kept track of is read, and th
   ]
   for change in changes { expected.apply(change) }
 
-  expect replayed.add(codec.from_hex(checkpoint_without_returned) else panic("it's hex"))
-  station = replayed.station
+  station = replayed_from([checkpoint_without_returned])
   expect station.rotation == expected.rotation and station.hour == expected.hour
   expect station.earlier == expected.earlier
   expect station.plays == expected.plays and station.pulls == expected.pulls
@@ -170,15 +177,6 @@ const checkpoint_with_passed_songs =
 // Adds n and m soon, moves c to 7, and adds p soon.
 const soon_behind_passed_songs =
   "c22a220963c2a95c62416e416d4468697473c2ef04416307c2a95c6141704468697473"
-
-fn replayed_from(records: [Str]) -> Station {
-  var replayed = Replayed.new()
-  for record in records {
-    expect replayed.add(codec.from_hex(record) else panic("it's hex"))
-  }
-
-  replayed.station
-}
 
 test "songs that an earlier build added soon stay where it put them" {
   station = replayed_from([checkpoint_with_passed_songs, soon_behind_passed_songs])

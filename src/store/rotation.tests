@@ -143,7 +143,7 @@ test "a returned song loses its claim only if a move leaves it behind an ordinar
   expect rotation.front_size("hits") == front_size
 }
 
-test "it doesn't get its claim back by coming to the front again, only by being scheduled" {
+test "a song gets its claim back by being scheduled, and not by being moved to the front" {
   var rotation = sample()
   rotation.schedule(["a", "b"], 1)
   rotation.end_hour(1)
