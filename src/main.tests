@@ -4,18 +4,11 @@ import server/scenarios {
   CommandResult, check_all_or_nothing, check_concurrent, main_host, power_loss, read_file_bytes,
   remove_file, run_command, set_disk_fault, start_command, write_file,
 }
+import ./tests/helpers { lines, printed, refused, rotation, run_all }
 import ./model { Few, Line, Model, SongName, Step }
 
-fn rotation(arguments: Str) -> CommandResult { run_command("data {arguments}") }
-
-fn printed(stdout: Str) -> CommandResult { CommandResult { stdout } }
-
-fn refused(message: Str) -> CommandResult {
-  CommandResult { exit_code: 1, stderr: "rotation: {message}\n" }
-}
-
 // Runs a scene with a station that has a, b and c in hits, and x and y in gold.
-fn with_station(scene: fn()) {
+pub fn with_station(scene: fn()) {
   scenarios.run(main, autostart: false, () => {
     make_station()
     scene()
@@ -23,9 +16,18 @@ fn with_station(scene: fn()) {
 }
 
 // The same, but a checkpoint is due after every few commands that write.
-fn with_checkpoints(scene: fn()) {
+pub fn with_checkpoints(scene: fn()) {
   scenarios.run(checkpointing_main, autostart: false, () => {
     make_station()
+    scene()
+  })
+}
+
+// Runs a scene with a station that has these songs in hits.
+pub fn with_hits(songs: Str, scene: fn()) {
+  scenarios.run(main, autostart: false, () => {
+    run_all(["init"])
+    expect rotation("add hits {songs}") == printed("")
     scene()
   })
 }
@@ -53,28 +55,6 @@ fn log_records() -> List<List<u8>> {
 
 // A checkpoint starts the log afresh, so nothing else changes this.
 fn first_record() -> List<u8> { log_records()[0] }
-
-test "programmers add, move and retire songs" with scenarios {
-  with_station(() => {
-    expect rotation("add hits 'Björk - Jóga'") == printed("")
-    expect rotation("move c 1") == printed("")
-    expect rotation("retire a x") == printed("")
-    expect rotation("show") == printed("gold\n  1. y\nhits\n  1. c\n  2. b\n  3. Björk - Jóga\n")
-    expect rotation("show gold") == printed("gold\n  1. y\n")
-  })
-}
-
-test "an edit that's refused changes nothing" with scenarios {
-  with_station(() => {
-    before = rotation("show")
-    expect rotation("add gold z a") == refused(`"a" is already in hits`)
-    expect rotation("add gold z z") == refused(`"z" is already in gold`)
-    expect rotation("retire a z") == refused(`"z" isn't in any category`)
-    expect rotation("move a 4") == refused("hits has only positions 1 to 3")
-    expect rotation("show jazz") == refused("there's no category called jazz")
-    expect rotation("show") == before
-  })
-}
 
 test "an hour airs, and the song that the deck skipped is first in the next" with scenarios {
   with_station(() => {
@@ -112,25 +92,6 @@ test "neither a refused move nor a refused schedule disturbs the hour on air" wi
     expect rotation("schedule gold gold gold")
       == refused("gold has only 2 songs, and that hour needs more")
     expect rotation("confirm 1 a") == printed("confirmed\n")
-  })
-}
-
-test "songs are added, moved and pulled while an hour is on air" with scenarios {
-  with_station(() => {
-    expect rotation("schedule hits hits") == printed("1 a\n1 b\n")
-    for command in ["retire a", "add hits a", "move a 2"] {
-      expect rotation(command) == printed("")
-    }
-
-    expect rotation("show hits") == printed("hits\n  1. b (scheduled)\n  2. a\n  3. c\n")
-    expect rotation("confirm 1 a") == refused(`"a" was retired, which pulled it from hour 1`)
-    expect rotation("hour") == printed("hour 1\n  1. a (pulled)\n  2. b (scheduled)\n")
-    expect rotation("why a") == lines([
-      `"a" was picked for slot 1 of hour 1: it was number 1 in hits.`,
-      "It was retired before it aired, which pulled it from the hour.",
-      "It's now number 2 in hits.",
-      "It has never aired.",
-    ])
   })
 }
 
@@ -174,8 +135,6 @@ test "a line that a power cut tore doesn't confirm the wrong song" with scenario
       == printed("2 confirmed, 0 already confirmed, 0 refused\n")
   })
 }
-
-fn lines(texts: [Str]) -> CommandResult { printed("{texts.join("\n")}\n") }
 
 test "hours are queued ahead, and edited while they wait" with scenarios {
   with_hits("A B C D E F G", () => {
@@ -233,18 +192,6 @@ test "a queued hour can be cancelled, and the others stay open" with scenarios {
   })
 }
 
-test "a returned song keeps its place ahead of waiting ones, and can only move behind them"
-    with scenarios {
-  with_station(() => {
-    run_all(["queue hits", "queue hits", "end-hour"])
-    expect rotation("show hits") == printed("hits\n  1. a\n  2. b (scheduled)\n  3. c\n")
-    expect rotation(each("move a 1", "move c 1", "move c 2"))
-      == refused(`that would be ahead of "b", which is still to air in hour 2`)
-    expect rotation("move a 2") == printed("")
-    expect rotation("show hits") == printed("hits\n  1. b (scheduled)\n  2. a\n  3. c\n")
-  })
-}
-
 test "a torn line is refused for an open hour that isn't the latest" with scenarios {
   with_station(() => {
     run_all(["add new Call 'Call Me'", "queue new new", "queue hits"])
@@ -266,10 +213,6 @@ test "--soon adds songs at the front, in the order given" with scenarios {
       == printed("gold\n  1. H\n  2. G\nhits\n  1. Q\n  2. N\n  3. M\n  4. A\n  5. B\n  6. C\n")
     expect rotation("queue hits gold hits") == printed("1 Q\n1 H\n1 N\n")
   })
-}
-
-fn run_all(commands: [Str]) {
-  for command in commands { expect rotation(command).exit_code == 0 }
 }
 
 test "songs that are added soon go behind the waiting ones, and to the back once they air"
@@ -313,15 +256,6 @@ test "--soon brings a retired song back at the front, with its plays" with scena
     expect rotation("why a").stdout.lines()[2..]
       == ["It's now number 1 in gold.", "It has aired 1 time, most recently in hour 1."]
     expect rotation("confirm 1 b") == refused(`"b" was retired, which pulled it from hour 1`)
-  })
-}
-
-// Runs a scene with a station that has these songs in hits.
-fn with_hits(songs: Str, scene: fn()) {
-  scenarios.run(main, autostart: false, () => {
-    run_all(["init"])
-    expect rotation("add hits {songs}") == printed("")
-    scene()
   })
 }
 
@@ -403,70 +337,6 @@ test "the help says that a replay waits for the end of its input" with scenarios
   with_station(() => {
     help = run_command(each("--help", "data replay --help")).stdout
     expect help.contains("nothing is confirmed until the input ends")
-  })
-}
-
-test "why follows a picked song through its hour" with scenarios {
-  with_station(() => {
-    expect rotation("schedule gold hits hits") == printed("1 x\n1 a\n1 b\n")
-    expect rotation("confirm 1 a") == printed("confirmed\n")
-    expect rotation("why a") == lines([
-      `"a" was picked for slot 2 of hour 1: it was number 1 in hits.`,
-      "Its play was confirmed, which moved it to the back.",
-      "It's now number 3 in hits.",
-      "It has aired 1 time, most recently in hour 1.",
-    ])
-    expect rotation("why b") == lines([
-      `"b" was picked for slot 3 of hour 1: it was number 2 in hits.`,
-      "Its play hasn't been confirmed, so it keeps its place at the front.",
-      "It's now number 1 in hits.",
-      "It has never aired.",
-    ])
-
-    expect rotation("end-hour") == printed("")
-    expect rotation("why b").stdout.lines()[1]
-      == "The hour ended before it aired, which returned it to the front."
-  })
-}
-
-test "why explains a song that wasn't picked, even after later edits" with scenarios {
-  with_station(() => {
-    expect rotation("why z") == refused(`"z" has never been added`)
-    expect rotation("why a").stdout.lines()[0]
-      == `"a" hasn't been picked: no hour has been scheduled.`
-
-    run_all(["schedule hits hits", "end-hour", "move c 1", "retire x", "add hits z"])
-    expect rotation("why c") == lines([
-      `"c" wasn't picked for hour 1: it was number 3 in hits, and the hour took the first 2.`,
-      "It's now number 1 in hits.",
-      "It has never aired.",
-    ])
-    expect rotation("why x") == lines([
-      `"x" wasn't picked for hour 1: the hour had no slot for gold.`,
-      "It's now retired.",
-      "It has never aired.",
-    ])
-    expect rotation("why z").stdout.lines()[0]
-      == `"z" wasn't picked for hour 1: it wasn't in rotation when the hour was scheduled.`
-  })
-}
-
-test "why says what was waiting when the latest hour was queued, even once it has aired"
-    with scenarios {
-  with_station(() => {
-    run_all(["queue hits gold", "queue hits", "confirm 1 a", "retire x"])
-    expect rotation("why a") == lines([
-      `"a" wasn't picked for hour 2: it was already scheduled for hour 1.`,
-      "It's now number 3 in hits.",
-      "It has aired 1 time, most recently in hour 1.",
-    ])
-    expect rotation("why x").stdout.lines()[0]
-      == `"x" wasn't picked for hour 2: it was already scheduled for hour 1.`
-    expect rotation("why b").stdout.lines()[0]
-      == `"b" was picked for slot 1 of hour 2: it was number 2 in hits.`
-    expect rotation("why c").stdout.lines()[0]
-      == `"c" wasn't picked for hour 2: it was number 3 in hits, `
-        + "and the hour took the first 1 that weren't already scheduled."
   })
 }
 
