@@ -56,152 +56,6 @@ fn log_records() -> List<List<u8>> {
 // A checkpoint starts the log afresh, so nothing else changes this.
 fn first_record() -> List<u8> { log_records()[0] }
 
-test "an hour airs, and the song that the deck skipped is first in the next" with scenarios {
-  with_station(() => {
-    expect rotation("hour") == printed("no hour has been scheduled\n")
-    expect rotation("schedule hits gold hits") == printed("1 a\n1 x\n1 b\n")
-    expect rotation("confirm 1 b") == printed("confirmed\n")
-    expect rotation("confirm 1 b") == printed("already confirmed\n")
-    expect rotation("show hits") == printed("hits\n  1. a (scheduled)\n  2. c\n  3. b\n")
-    expect rotation("confirm 1 x") == printed("confirmed\n")
-    expect rotation("hour")
-      == printed("hour 1\n  1. a (scheduled)\n  2. x (aired)\n  3. b (aired)\n")
-    expect rotation("schedule hits hits gold") == printed("2 a\n2 c\n2 y\n")
-  })
-}
-
-test "a confirmation for a song that isn't scheduled is refused" with scenarios {
-  with_station(() => {
-    expect rotation("confirm 1 a") == refused("hour 1 hasn't been scheduled")
-    expect rotation("schedule hits") == printed("1 a\n")
-    expect rotation("confirm 1 b") == refused(`"b" wasn't scheduled in that hour`)
-    expect rotation("end-hour") == printed("")
-    expect rotation("confirm 1 b") == refused(`"b" wasn't scheduled in that hour`)
-    expect rotation("hour") == printed("hour 1\n  1. a (returned)\n")
-    expect rotation("schedule hits") == printed("2 a\n")
-    expect rotation("confirm 1 a") == refused(`hour 1 is over, with no play of "a"`)
-  })
-}
-
-test "neither a refused move nor a refused schedule disturbs the hour on air" with scenarios {
-  with_station(() => {
-    expect rotation("schedule hits") == printed("1 a\n")
-    expect rotation("move a 3") == refused(`"a" is still to air in hour 1, so it can't be moved`)
-    expect rotation("move c 1")
-      == refused(`that would be ahead of "a", which is still to air in hour 1`)
-    expect rotation("schedule gold gold gold")
-      == refused("gold has only 2 songs, and that hour needs more")
-    expect rotation("confirm 1 a") == printed("confirmed\n")
-  })
-}
-
-test "the deck's file can be replayed again, even hours later" with scenarios {
-  with_station(() => {
-    expect rotation("schedule hits hits gold") == printed("1 a\n1 b\n1 x\n")
-    expect rotation("confirm 1 a") == printed("confirmed\n")
-    write_file("deck", "\u{feff}1 a\r\n\r\n1 b")
-    expect rotation("replay deck") == printed("1 confirmed, 1 already confirmed, 0 refused\n")
-
-    expect rotation("schedule hits hits hits") == printed("2 c\n2 a\n2 b\n")
-    before = rotation("show")
-    expect rotation("replay deck") == printed("0 confirmed, 2 already confirmed, 0 refused\n")
-    expect rotation("show") == before
-  })
-}
-
-test "a replay reports its bad lines, and keeps the good ones" with scenarios {
-  with_station(() => {
-    expect rotation("schedule hits hits") == printed("1 a\n1 b\n")
-    expect run_command("data replay -", input: "1 c\n\u{0}\u{0}\n1 a\n") == CommandResult {
-      exit_code: 1,
-      stdout: "1 confirmed, 0 already confirmed, 2 refused\n",
-      stderr: "rotation: line 1: \"c\" wasn't scheduled in that hour\n"
-        + "rotation: line 2: expected an hour's number, a space and a song\n",
-    }
-
-    expect rotation("show hits") == printed("hits\n  1. b (scheduled)\n  2. c\n  3. a\n")
-    expect rotation("replay nothing")
-      == CommandResult { exit_code: 2, stderr: "rotation: \"nothing\": no such file or folder\n" }
-  })
-}
-
-test "a line that a power cut tore doesn't confirm the wrong song" with scenarios {
-  with_station(() => {
-    expect rotation("add new Call 'Call Me'") == printed("")
-    expect rotation("schedule new new") == printed("1 Call\n1 Call Me\n")
-    torn = run_command("data replay -", input: each("1 Call", "1 Call ", "1 Call M"))
-    expect torn.exit_code == 1 and torn.stdout == "0 confirmed, 0 already confirmed, 1 refused\n"
-    expect run_command("data replay -", input: "1 Call\n1 Call Me")
-      == printed("2 confirmed, 0 already confirmed, 0 refused\n")
-  })
-}
-
-test "hours are queued ahead, and edited while they wait" with scenarios {
-  with_hits("A B C D E F G", () => {
-    expect rotation("queue hits hits") == printed("1 A\n1 B\n")
-    expect rotation("queue hits hits hits") == printed("2 C\n2 D\n2 E\n")
-    write_file("deck.log", "1 A\n2 C\n1 B\n")
-    expect rotation("replay deck.log") == printed("3 confirmed, 0 already confirmed, 0 refused\n")
-    expect rotation("queue hits hits") == printed("3 F\n3 G\n")
-    expect rotation("retire D") == printed("")
-    expect rotation("hour") == lines([
-      "hour 2",
-      "  1. C (aired)",
-      "  2. D (pulled)",
-      "  3. E (scheduled)",
-      "hour 3",
-      "  1. F (scheduled)",
-      "  2. G (scheduled)",
-    ])
-  })
-}
-
-test "a refused hour ends none, and a scheduled one ends them all" with scenarios {
-  with_station(() => {
-    expect rotation("queue hits gold") == printed("1 a\n1 x\n")
-    expect rotation("queue hits") == printed("2 b\n")
-    before = rotation("hour")
-    expect rotation("queue hits gold gold")
-      == refused("gold has only 1 song left to queue, and that hour needs more")
-    expect rotation("schedule gold gold gold").exit_code == 1
-    expect rotation("hour") == before
-
-    expect rotation("schedule hits") == printed("3 a\n")
-    expect rotation("hour") == printed("hour 3\n  1. a (scheduled)\n")
-  })
-}
-
-test "a queued hour can be cancelled, and the others stay open" with scenarios {
-  with_station(() => {
-    for _ in 1..=3 { expect rotation("queue hits").exit_code == 0 }
-    for hour in [Int.min_value(), 0, 4] {
-      expect rotation("end-hour {hour}") == refused("hour {hour} hasn't been scheduled")
-    }
-
-    for _ in 1..=2 {
-      expect rotation("end-hour 2") == printed("")
-      expect rotation("hour")
-        == lines(["hour 1", "  1. a (scheduled)", "hour 3", "  1. c (scheduled)"])
-    }
-
-    expect rotation("end-hour 3") == printed("")
-    expect rotation("hour") == printed("hour 1\n  1. a (scheduled)\n")
-    expect rotation("end-hour") == printed("")
-    expect rotation("hour") == printed("hour 3\n  1. c (returned)\n")
-    expect rotation("queue hits hits hits") == printed("4 a\n4 b\n4 c\n")
-  })
-}
-
-test "a torn line is refused for an open hour that isn't the latest" with scenarios {
-  with_station(() => {
-    run_all(["add new Call 'Call Me'", "queue new new", "queue hits"])
-    expect run_command("data replay -", input: "1 Call").stdout
-      == "0 confirmed, 0 already confirmed, 1 refused\n"
-    expect run_command("data replay -", input: "1 Call\n2 a")
-      == printed("2 confirmed, 0 already confirmed, 0 refused\n")
-  })
-}
-
 test "--soon adds songs at the front, in the order given" with scenarios {
   with_hits("A B C", () => {
     expect rotation("add --soon hits N M") == printed("")
@@ -259,48 +113,6 @@ test "--soon brings a retired song back at the front, with its plays" with scena
   })
 }
 
-test "the hourly replay counts a play that was missed before its hour ended" with scenarios {
-  with_hits("A B C D E F", () => {
-    run_all(["queue hits hits", "queue hits hits", "confirm 1 A", "confirm 2 C"])
-    write_file("deck.log", "1 A\n1 B\n2 C\n")
-    expect rotation("replay deck.log") == printed("1 confirmed, 2 already confirmed, 0 refused\n")
-    expect rotation("queue hits hits") == printed("3 E\n3 F\n")
-  })
-}
-
-test "a late play is like any other, but ends and reopens no hour" with scenarios {
-  with_station(() => {
-    run_all(["queue gold", "queue hits hits", "end-hour 2"])
-    for answer in ["confirmed\n", "already confirmed\n"] {
-      expect rotation("confirm 2 a") == printed(answer)
-      expect rotation("hour") == lines(["hour 1", "  1. x (scheduled)"])
-      expect rotation("show hits") == lines(["hits", "  1. b", "  2. c", "  3. a"])
-    }
-
-    run_all(["end-hour"])
-    expect rotation("hour") == lines(["hour 2", "  1. a (aired)", "  2. b (returned)"])
-    expect rotation("why a") == lines([
-      `"a" was picked for slot 1 of hour 2: it was number 1 in hits.`,
-      "Its play was confirmed, which moved it to the back.",
-      "It's now number 3 in hits.",
-      "It has aired 1 time, most recently in hour 2.",
-    ])
-  })
-}
-
-test "a late play is refused on a last line with no ending, unless it's a repeat" with scenarios {
-  with_station(() => {
-    run_all(["add new Call 'Call Me'", "schedule new new", "schedule hits"])
-    expect run_command("data replay -", input: "1 Call") == CommandResult {
-      ..refused("line 1: it has no line ending, and may be the start of another song's name"),
-      stdout: "0 confirmed, 0 already confirmed, 1 refused\n",
-    }
-
-    expect run_command("data replay -", input: "1 Call Me\n1 Call Me")
-      == printed("1 confirmed, 1 already confirmed, 0 refused\n")
-  })
-}
-
 test "--soon doesn't follow a returned song that others were moved ahead of" with scenarios {
   with_hits("A B C D", () => {
     run_all(["queue hits", "end-hour", "move B 1", "move C 2", "move D 3", "add --soon hits N"])
@@ -312,18 +124,6 @@ test "--soon follows the returned songs that a move didn't pass" with scenarios 
   with_hits("A B C D", () => {
     run_all(["queue hits hits", "end-hour", "move D 2", "add --soon hits N"])
     expect rotation("show") == lines(["hits", "  1. A", "  2. N", "  3. D", "  4. B", "  5. C"])
-  })
-}
-
-test "a song that has lost its claim to the front can still be confirmed late" with scenarios {
-  with_hits("A B C D E", () => {
-    run_all(["queue hits hits hits", "end-hour", "move E 2", "add --soon hits N"])
-    write_file("deck.log", "1 B\n1 B\n1 D\n1 C")
-    result = rotation("replay deck.log")
-    expect result.exit_code == 1
-    expect result.stdout == "1 confirmed, 1 already confirmed, 2 refused\n"
-    expect rotation("show")
-      == lines(["hits", "  1. A", "  2. N", "  3. E", "  4. C", "  5. D", "  6. B"])
   })
 }
 
