@@ -1,11 +1,9 @@
 // These tests run the real main on a simulated machine.
-import server/wal
 import server/scenarios {
-  CommandResult, check_all_or_nothing, check_concurrent, main_host, power_loss, read_file_bytes,
-  remove_file, run_command, set_disk_fault, start_command, write_file,
+  CommandResult, check_all_or_nothing, check_concurrent, power_loss, read_file_bytes, remove_file,
+  run_command, set_disk_fault, start_command, write_file,
 }
-import ./tests/helpers { lines, printed, refused, rotation, run_all }
-import ./model { Few, Line, Model, SongName, Step }
+import ./tests/helpers { first_record, log_records, printed, rotation, run_all }
 
 // Runs a scene with a station that has a, b and c in hits, and x and y in gold.
 pub fn with_station(scene: fn()) {
@@ -39,92 +37,6 @@ fn make_station() {
   expect rotation("init") == CommandResult { stderr: created }
   expect rotation("add hits a b c") == printed("")
   expect rotation("add gold x y") == printed("")
-}
-
-fn log_records() -> List<List<u8>> {
-  main_host().run_function(() => {
-    var records = List<List<u8>>()
-    wal.read("data", "rotation", record => {
-      records.push(copy record)
-      true
-    })
-
-    records
-  })
-}
-
-// A checkpoint starts the log afresh, so nothing else changes this.
-fn first_record() -> List<u8> { log_records()[0] }
-
-test "--soon adds songs at the front, in the order given" with scenarios {
-  with_hits("A B C", () => {
-    expect rotation("add --soon hits N M") == printed("")
-    expect rotation("add --soon hits P B") == refused(`"B" is already in hits`)
-    expect rotation("add --soon hits P P") == refused(`"P" is already in hits`)
-    expect rotation("add --soon hits Q") == printed("")
-    expect rotation("add --soon gold H G") == printed("")
-    expect rotation("show")
-      == printed("gold\n  1. H\n  2. G\nhits\n  1. Q\n  2. N\n  3. M\n  4. A\n  5. B\n  6. C\n")
-    expect rotation("queue hits gold hits") == printed("1 Q\n1 H\n1 N\n")
-  })
-}
-
-test "songs that are added soon go behind the waiting ones, and to the back once they air"
-    with scenarios {
-  with_station(() => {
-    run_all(["queue hits", "queue hits gold"])
-    before = rotation("hour")
-    expect rotation("add --soon hits n") == printed("")
-    expect rotation("hour") == before
-    expect rotation("show hits")
-      == lines(["hits", "  1. a (scheduled)", "  2. b (scheduled)", "  3. n", "  4. c"])
-    expect rotation("queue hits") == printed("3 n\n")
-    expect rotation("confirm 3 n") == printed("confirmed\n")
-    expect rotation("show hits") == lines(["hits", "  1. a", "  2. b", "  3. c", "  4. n"])
-  })
-}
-
-test "--soon adds behind returned songs, however long ago they were scheduled" with scenarios {
-  with_checkpoints(() => {
-    run_all(["schedule hits hits"])
-    first = first_record()
-    for _ in 0..12 { run_all(["schedule gold"]) }
-    expect first_record() != first
-
-    power_loss()
-    expect rotation("add --soon hits n") == printed("")
-    expect rotation("schedule hits hits hits hits") == printed("14 a\n14 b\n14 n\n14 c\n")
-  })
-}
-
-test "--soon doesn't follow a returned song that was moved back" with scenarios {
-  with_station(() => {
-    run_all(["schedule hits hits", "end-hour", "move a 3", "add --soon hits n"])
-    expect rotation("show hits") == lines(["hits", "  1. b", "  2. n", "  3. c", "  4. a"])
-  })
-}
-
-test "--soon brings a retired song back at the front, with its plays" with scenarios {
-  with_station(() => {
-    run_all(["schedule hits hits", "confirm 1 a", "retire a b", "add --soon gold a b"])
-    expect rotation("why a").stdout.lines()[2..]
-      == ["It's now number 1 in gold.", "It has aired 1 time, most recently in hour 1."]
-    expect rotation("confirm 1 b") == refused(`"b" was retired, which pulled it from hour 1`)
-  })
-}
-
-test "--soon doesn't follow a returned song that others were moved ahead of" with scenarios {
-  with_hits("A B C D", () => {
-    run_all(["queue hits", "end-hour", "move B 1", "move C 2", "move D 3", "add --soon hits N"])
-    expect rotation("show") == lines(["hits", "  1. N", "  2. B", "  3. C", "  4. D", "  5. A"])
-  })
-}
-
-test "--soon follows the returned songs that a move didn't pass" with scenarios {
-  with_hits("A B C D", () => {
-    run_all(["queue hits hits", "end-hour", "move D 2", "add --soon hits N"])
-    expect rotation("show") == lines(["hits", "  1. A", "  2. N", "  3. D", "  4. B", "  5. C"])
-  })
 }
 
 test "the help mentions --soon" with scenarios {
@@ -519,131 +431,4 @@ test "whichever of its files are lost, a station is whole or is reported as dama
     result = rotation(command)
     expect is_damaged(result) or (result.exit_code == 0 and shown_state() == whole)
   })
-}
-
-// Returns how many checkpoints were made with songs still to air.
-fn compare_with_model(steps: [Step]) -> Int {
-  var model = Model {}, checkpoints = 0
-  for step in steps {
-    first = first_record()
-    take_step(edit model, step)
-    expect rotation("show") == printed(model.listing())
-    expect rotation("hour") == printed(model.hour_listing())
-    if first_record() != first and not model.waiting().is_empty() { checkpoints += 1 }
-  }
-
-  for song in SongName.all { take_step(edit model, :why(song)) }
-
-  checkpoints
-}
-
-fn take_step(edit model: Model, step: Step) {
-  command = model.command_for(step) else {
-    power_loss()
-    return
-  }
-
-  result = run_command("data {command}", input: model.input_for(step))
-  reply = model.perform(step) else {
-    expect result.exit_code == 1 and result.stdout == ""
-    return
-  }
-
-  expect result.stdout == reply.stdout
-  expect result.exit_code == Int(not reply.refused_lines.is_empty())
-  expect result.stderr.lines().size == reply.refused_lines.size
-  for index, line in result.stderr.lines() {
-    expect line.starts_with("rotation: line {reply.refused_lines[index]}: ")
-  }
-}
-
-test "any run of commands and power cuts matches a plain model" (steps: List<Step>) with scenarios {
-  set_time_limit(120s)
-  with_station(() => { _ = compare_with_model(steps) })
-}
-
-test "any long run with frequent checkpoints matches the model" (steps: [Step; 60]) with scenarios {
-  set_time_limit(120s)
-  with_checkpoints(() => { _ = compare_with_model(steps) })
-}
-
-test "checkpoints in the middle of hours match the model" with scenarios {
-  hour: List<Step> = [
-    :schedule(:hits, [:gold, :hits, :hits]),
-    :confirm(:b, hours_ago: 0),
-    :confirm(:x, hours_ago: 0),
-    :power_cut,
-  ]
-
-  with_checkpoints(() => {
-    expect compare_with_model(List.filled(8, hour).flat_map(steps => steps)) >= 3
-  })
-}
-
-test "checkpoints with several hours open match the model" with scenarios {
-  hour: List<Step> = [
-    :queue(:hits, [:gold]),
-    :queue(:hits, [none]),
-    :queue(:gold, [:hits]),
-    :power_cut,
-    :retire(:y),
-    :add(:y, :gold),
-    :air(2),
-    :why(:a),
-    :end_hour,
-  ]
-
-  with_checkpoints(() => {
-    expect compare_with_model(List.filled(8, hour).flat_map(steps => steps)) >= 3
-  })
-}
-
-// Random runs seldom add a song while others are returned.
-test "--soon after a move among returned songs matches the model" with scenarios {
-  steps: List<Step> = [
-    :add(:d, :hits),
-    :queue(:hits, [:hits]),
-    :queue(:hits, [none]),
-    :end_hour,
-    each(Step.end_hour, Step.power_cut, Step.air(0)),
-    :move(each(SongName.a, SongName.c, SongName.d), position: each(1..=4)),
-    :add_soon(:ab, none, :hits),
-    :retire(:a),
-    :add_soon(:a, none, :hits),
-  ]
-
-  with_checkpoints(() => { _ = compare_with_model(steps) })
-}
-
-test "--soon after any run of moves matches the model" (moves: [(SongName, Few); 4])
-    with scenarios {
-  returned: List<Step> = [:add(:d, :hits), :schedule(:hits, [:hits, :hits, :gold]), :end_hour]
-  steps = returned + moves.map(((song, position)) => Step.move(song, position))
-  with_checkpoints(() => {
-    _ = compare_with_model(steps + [:add_soon(:ab, none, :hits)])
-  })
-}
-
-// Random runs seldom report a play just after its hour has ended.
-test "a late play matches the model, however its hour ended and whatever came next" with scenarios {
-  ending: List<Step> = each([:end_hour], [:cancel(0)], [:air(2)], [:schedule(:gold, [none; 3])])
-  next: List<Step> = each(
-    [:power_cut],
-    [:move(:b, 3)],
-    [:move(:c, 1)],
-    [:retire(:b), :add(:b, :hits)],
-    [:queue(:hits, [:hits])],
-    [:queue(:hits, [:hits]), :cancel(0)],
-  )
-
-  (b, x) = (Line.play(:b, each(1..=2)), Line.play(:x, 0))
-  reports: List<Step> = [
-    :replay([:blank, :blank, b], has_last_line_ending: false),
-    :replay([x, b, b], has_last_line_ending: false),
-    :confirm(:a, 1),
-    :confirm(:b, 0),
-  ]
-
-  hours: List<Step> = [:queue(:hits, [:hits]), :queue(:gold, [none])]
-  with_checkpoints(() => { _ = compare_with_model(hours + ending + next + reports) })
 }

@@ -1,4 +1,4 @@
-// A plain model of the command, which main.tests compares with the real one.
+// A plain model of the command, which model_runs.tests compares with the real one.
 
 // With so few names, steps often meet on the same song. A torn "ab" reads as "a".
 pub type SongName = a | ab | b | c | d | x | y
