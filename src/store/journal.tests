@@ -12,6 +12,16 @@ fn save(changes: [Change]) {
   })
 }
 
+// Replays records that are given in hex.
+fn replayed_from(records: [Str]) -> Station {
+  var replayed = Replayed.new()
+  for record in records {
+    expect replayed.add(codec.from_hex(record) else panic("it's hex"))
+  }
+
+  replayed.station
+}
+
 test "saved changes survive a power cut" {
   journal().create()
   save([:add("a", "hits"), :add("b", "hits"), :add("c", "hits")])
@@ -91,6 +101,38 @@ test "checkpoints keep the log short, and lose nothing" {
   expect records < 12
 }
 
+// A field or a case is saved under its name, so these would notice one that was renamed.
+const saved_command =
+  "c2ebd9016ac24d2941614468697473c2a95c6441624163416441654468697473c2ef04416104c1ea65614162c1"
+    + "674c63416341644161c1674c614165c1759a03c02571c11f1c4163c2959e024164"
+
+const saved_checkpoint =
+  "c19b528a00008722db79648cd5970c9aeaa0b2a472e811fb04624163410263416241654161606a416140416240"
+    + "4163404164410241654084766b1971b2a499cb0361416562446869747365416241634164416141656841620141"
+    + "630241640241610264016141620263416341644161624468697473644162416141654164624161026641620141"
+    + "6503416102"
+
+test "every kind of change, and every part of a checkpoint, keeps its saved form" {
+  changes: List<Change> = [
+    :add("a", "hits"),
+    :add_soon(["b", "c", "d", "e"], "hits"),
+    :move_to("a", 4),
+    :schedule(["b"]),
+    :queue(["c", "d", "a"]),
+    :queue(["e"]),
+    :cancel(3),
+    :end_hour,
+    :retire("c"),
+    :confirm(2, "d"),
+  ]
+  var station = Station.new()
+  for change in changes { station.apply(change) }
+
+  expect codec.hex(bytes.encode(Record.command(1, changes))) == saved_command
+  expect codec.hex(bytes.encode(Record.checkpoint(station.snapshot()))) == saved_checkpoint
+  expect replayed_from([each(saved_command, saved_checkpoint)]) == station
+}
+
 test "a log from before transactions were numbered is read, and counted from then on" {
   io.make_folders("data")
   var log = wal.open_blocking("data", log_name, _ => true)
@@ -101,16 +143,6 @@ test "a log from before transactions were numbered is read, and counted from the
   save([:add("b", "hits")])
   expect journal().read().rotation.songs("hits") == ["a", "b"]
   expect decode_count(io.read("data/{count_name}")) == 1
-}
-
-// Replays records that are given in hex.
-fn replayed_from(records: [Str]) -> Station {
-  var replayed = Replayed.new()
-  for record in records {
-    expect replayed.add(codec.from_hex(record) else panic("it's hex"))
-  }
-
-  replayed.station
 }
 
 // These two records were written by the last build that had one hour open at a time. In the

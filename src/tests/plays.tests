@@ -1,6 +1,6 @@
 // Confirming a play, in time or late.
 import server/scenarios
-import ../main { with_station }
+import ../main { with_hits, with_station }
 import ./helpers { lines, printed, refused, rotation, run_all }
 
 test "a confirmation for a song that isn't scheduled is refused" with scenarios {
@@ -32,6 +32,22 @@ test "a late play is like any other, but ends and reopens no hour" with scenario
       "Its play was confirmed, which moved it to the back.",
       "It's now number 3 in hits.",
       "It has aired 1 time, most recently in hour 2.",
+    ])
+  })
+}
+
+test "after a schedule, a late play counts unless its song was picked again" with scenarios {
+  with_hits("A B C D", () => {
+    expect rotation("queue hits hits") == printed("1 A\n1 B\n")
+    expect rotation("move D 2")
+      == refused(`that would be ahead of "B", which is still to air in hour 1`)
+    expect rotation("schedule hits") == printed("2 A\n")
+    expect rotation("confirm 1 B") == printed("confirmed\n")
+    expect rotation("confirm 1 A") == refused(`hour 1 is over, with no play of "A"`)
+    expect rotation("why B") == lines([
+      `"B" wasn't picked for hour 2: it was number 2 in hits, and the hour took the first 1.`,
+      "It's now number 4 in hits.",
+      "It has aired 1 time, most recently in hour 1.",
     ])
   })
 }
