@@ -1,14 +1,14 @@
 // Keeps a Station in a folder, as a write-ahead log of its changes.
 pub module
 
-part old_rules, saved_count
+part saved_count
 
 import bytes { Bytes }
 import error
 import io
 import server/wal
 import ./names { Category, Song }
-import ./station { Change, Snapshot, Station }
+import ./station { Change, OldRules, Snapshot, Station }
 
 const log_name = "rotation"
 
@@ -20,21 +20,29 @@ pub data Journal { folder: Path, checkpoint_bytes: Int = usual_checkpoint_bytes 
 
 // All of a command's changes go in one record, so a crash keeps all of them or none.
 type Record =
-  | changes(List<Change>)  // only in logs from before transactions were numbered
-  | checkpoint(Snapshot)
-  | transaction(number: Int, List<Change>)  // only in logs that were written under `OldRules`
   | command(number: Int, List<Change>)
+  | checkpoint(Snapshot)
+  // These two are only read, as earlier_builds.stet explains.
+  | old_command(number: Int, List<Change>)
+  | old_unnumbered(List<Change>)
 
-Record is Bytes { is_saved = true }
+// The names in quotes are in existing logs, so they have to stay.
+Record is Bytes {
+  is_saved = true
+  old_command as "transaction"
+  old_unnumbered as "changes"
+}
 
 pub proof fn records_read_back() {
   claim every record: Record { bytes.try_decode<Record>(bytes.encode(record)) == record }
 }
 
 // What a log's records add up to. `count` is the number of the last transaction, or 0.
-type Replayed { station: Station, count: Int = 0, old_rules: OldRules = OldRules {} }
+type Replayed { station: Station, count: Int = 0, old_rules: OldRules }
 
-fn Replayed.new() -> Replayed { Replayed { station: Station.new() } }
+fn Replayed.new() -> Replayed {
+  Replayed { station: Station.new(), old_rules: OldRules.new() }
+}
 
 // The station as one command sees it, with the changes that it has made so far.
 pub type Transaction { pub readonly station: Station, pub readonly changes: List<Change> = [] }
@@ -164,28 +172,24 @@ fn Journal.open_log(self, edit replayed: Replayed) -> wal.BlockingLog {
 // Returns false if the record can't be read or breaks a rule, which makes the log count as damaged.
 fn Replayed.add(edit self, saved: [u8]) -> Bool {
   record = bytes.try_decode<Record>(saved) else return false
-  match take record {
-    :checkpoint(snapshot) => {
-      @old_rules = OldRules { unaired: snapshot.old_unaired }
-      @station = Station.restore(snapshot) catch _ { return false }
-    }
-    :changes(changes) => @apply_old(changes) catch _ { return false }
-    :transaction(number, changes) => {
-      @apply_old(changes) catch _ { return false }
-      @count = number
-    }
-    :command(number, changes) => {
-      for change in changes {
-        @station.apply(change) catch _ { return false }
-      }
-
-      @count = number
-    }
-  }
-
+  @apply(record) catch _ { return false }
   true
 }
 
-fn Replayed.apply_old(edit self, changes: [Change]) {
-  for change in changes { @old_rules.apply(edit @station, change) }
+fn Replayed.apply(edit self, take record: Record) {
+  match take record {
+    :command(number, changes) => {
+      for change in changes { @station.apply(change) }
+      @count = number
+    }
+    :checkpoint(snapshot) => {
+      @old_rules = OldRules.after(snapshot)
+      @station = Station.restore(snapshot)
+    }
+    :old_command(number, changes) => {
+      @old_rules.replay(edit @station, changes)
+      @count = number
+    }
+    :old_unnumbered(changes) => @old_rules.replay(edit @station, changes)
+  }
 }

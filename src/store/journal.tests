@@ -56,8 +56,8 @@ test "a folder with no station isn't given one" {
 test "a record that can't be read, or breaks a rule, isn't replayed" {
   var replayed = Replayed.new()
   expect not replayed.add("junk")
-  expect not replayed.add(bytes.encode(Record.changes([:confirm(1, "a")])))
-  expect not replayed.add(bytes.encode(Record.transaction(1, [:confirm(1, "a")])))
+  expect not replayed.add(bytes.encode(Record.old_unnumbered([:confirm(1, "a")])))
+  expect not replayed.add(bytes.encode(Record.old_command(1, [:confirm(1, "a")])))
   expect not replayed.add(bytes.encode(Record.command(1, [:confirm(1, "a")])))
 }
 
@@ -136,7 +136,7 @@ test "every kind of change, and every part of a checkpoint, keeps its saved form
 test "a log from before transactions were numbered is read, and counted from then on" {
   io.make_folders("data")
   var log = wal.open_blocking("data", log_name, _ => true)
-  log.append(bytes.encode(Record.changes([:add("a", "hits")])))
+  log.append(bytes.encode(Record.old_unnumbered([:add("a", "hits")])))
   wal.ended(log)
   expect journal().read().rotation.songs("hits") == ["a"]
 
@@ -234,7 +234,7 @@ test "a song that was passed in an old record has no claim, though old records f
   added = ["a", "b", "c"].map(song => Change.add(song, "hits"))
   changes = added + [:queue(["a", "b"]), :end_hour, :move_to("c", 2), last_old]
   var replayed = Replayed.new()
-  expect replayed.add(bytes.encode(Record.transaction(1, changes)))
+  expect replayed.add(bytes.encode(Record.old_command(1, changes)))
   expect replayed.add(bytes.encode(Record.command(2, [:add_soon(["n"], "hits")])))
   expect replayed.station.rotation.songs("hits") == order
 }
@@ -245,7 +245,7 @@ test "an earlier build's --soon didn't follow a song that had aired, or was reti
     each([:confirm(1, "a")], [:retire("a"), :add("a", "hits")], [:end_hour, :move_to("a", 3)])
   changes = added + [:schedule(["a"])] + gone + [:add_soon(["n"], "hits")]
   var replayed = Replayed.new()
-  expect replayed.add(bytes.encode(Record.transaction(1, changes)))
+  expect replayed.add(bytes.encode(Record.old_command(1, changes)))
   expect replayed.station.rotation.songs("hits") == ["n", "b", "c", "a"]
 }
 

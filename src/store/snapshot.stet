@@ -10,114 +10,15 @@ pub type Snapshot {
   plays: Map<Song, List<Int>>,
   pulls: Map<Song, List<Int>>,
   unconfirmed: Map<Song, Int>,
-
-  // Only in an upgraded one: `unaired` as its own build had it, for the records that follow it.
-  pub readonly old_unaired: Set<Song> = Set(),
+  old_unaired: Set<Song> = Set(),  // is always saved empty, and only earlier_builds.stet uses it
 }
 
 pub Snapshot is Bytes {
   is_saved = true
   version = 4
 
-  fn upgrade(take old: SnapshotV3) -> Snapshot {
-    SnapshotV3 { orders, waiting, unaired, hour, earlier, plays, pulls } = take old
-    var leading = Set<Song>()
-    for _, songs in orders { leading.extend(songs[..count_leading(unaired, songs)]) }
-
-    Snapshot {
-      orders,
-      waiting,
-      unaired: leading,
-      hour,
-      earlier,
-      plays,
-      pulls,
-      unconfirmed: waiting,
-      old_unaired: unaired,
-    }
-  }
+  fn upgrade(take old: SnapshotV3) -> Snapshot { old.upgraded() }
 }
-
-// From before late plays counted, so it doesn't say which hours its returned songs were in. Its
-// `unaired` also has songs that others were moved ahead of.
-type SnapshotV3 {
-  orders: Map<Category, List<Song>>,
-  waiting: Map<Song, Int>,
-  unaired: Set<Song>,
-  hour: Hour,
-  earlier: Map<Int, List<Song>>,
-  plays: Map<Song, List<Int>>,
-  pulls: Map<Song, List<Int>>,
-}
-
-pub SnapshotV3 is Bytes {
-  version = 3
-
-  fn upgrade(take old: SnapshotV2) -> SnapshotV3 {
-    unaired = old.known_unaired()
-    SnapshotV2 { orders, waiting, hour, earlier, plays, pulls } = take old
-    SnapshotV3 { orders, waiting, unaired, hour, earlier, plays, pulls }
-  }
-}
-
-// From before returned songs were kept track of.
-type SnapshotV2 {
-  orders: Map<Category, List<Song>>,
-  waiting: Map<Song, Int>,
-  hour: Hour,
-  earlier: Map<Int, List<Song>>,
-  plays: Map<Song, List<Int>>,
-  pulls: Map<Song, List<Int>>,
-}
-
-pub SnapshotV2 is Bytes {
-  version = 2
-
-  fn upgrade(take old: SnapshotV1) -> SnapshotV2 {
-    waiting = Map.of(old.unaired, song => (song, old.hour.number))
-    SnapshotV2 {
-      orders: old.orders,
-      waiting,
-      hour: old.hour,
-      earlier: Map(),
-      plays: old.plays,
-      pulls: Map(),
-    }
-  }
-}
-
-// Finds the unaired songs that left a trace. When the latest hour began, each category's were at
-// least those up to its last waiting song. Any that no longer lead it have aired or been edited.
-fn SnapshotV2.known_unaired(self) -> Set<Song> {
-  var waiting_then = @hour.skipped, fronts_then = Set<Song>()
-  for song in @hour.picks { waiting_then[song] = @hour.number }
-  for _, songs in @hour.orders {
-    last = songs.find_last_where(song => waiting_then.has(song)) else continue
-    fronts_then.extend(songs[..last + 1])
-  }
-
-  var unaired = Set.of(@waiting.keys())
-  for _, songs in @orders {
-    for song in songs {
-      is_settled = waiting_then.get(song) is some(hour)
-        and (has_hour(@plays, song, hour) or has_hour(@pulls, song, hour))
-      if is_settled or not fronts_then.has(song) { break }
-      unaired.add(song)
-    }
-  }
-
-  unaired
-}
-
-// From when only the latest hour could be open.
-type SnapshotV1 {
-  orders: Map<Category, List<Song>>,
-  unaired: List<Song>,
-  hour: Hour,
-  plays: Map<Song, List<Int>>,
-}
-
-pub SnapshotV1 is Bytes
 
 pub spec fn Snapshot.is_of(self, station: Station) -> Bool {
   station.rotation.has_orders(@orders)

@@ -1,7 +1,7 @@
 // All that the station keeps: the rotation, its hours, and when each song was played.
 pub module
 
-part snapshot, station_lemmas, station_promises
+part earlier_builds, snapshot, station_lemmas, station_promises
 
 import bytes { Bytes }
 import ./names { Category, Song }
