@@ -30,8 +30,8 @@ README.md explains *waiting* and *returned*.
 - An hour's plays may be confirmed in any order, and songs go to the back in that order.
 - A `move` to a place ahead of a waiting song is refused even if the song is there already, as a
   returned one can be. The refusal names the first such waiting song, and its hour.
-- A returned song that has lost its claim to the front is ordinary until it's scheduled again, even
-  if it's moved back there. So moving it ahead of other returned songs ends their claims.
+- A returned song that has lost its priority has none until it's scheduled again, even if it's moved
+  back to the front. So moving it ahead of other returned songs ends their priority.
 - `why` explains the latest hour, even a cancelled one, by places in the whole order. That a song
   was waiting when the hour was queued comes before any other reason.
 - `replay` reports each line that it refuses, keeps the other lines, and exits with 1. It skips blank

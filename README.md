@@ -49,7 +49,7 @@ The songs go in side by side, in that order, as near the front as they can. That
 that were scheduled and haven't aired, whether they're waiting or their hour has ended. Open hours
 don't change, so the new songs are picked by a later `queue` or `schedule`.
 
-A returned song, whose hour ended before it aired, loses its claim to the front if a `move` leaves
+A returned song, whose hour ended before it aired, loses its priority if a `move` leaves
 it behind a song that's neither waiting nor returned, whichever song was moved. `--soon` then treats
 it as an ordinary song. With A and B returned in A, B, C, D, `move D 2` and `add --soon hits N` give
 A, N, D, B, C. Otherwise new songs stay behind returned ones, even a cancelled day's, so use `move`
@@ -57,7 +57,7 @@ if they can't wait.
 
 That goes for moves made by earlier builds too, with one limit. If the songs ahead of a returned one
 had all gone again, or been scheduled, by the time of such a build's last checkpoint (a saved copy
-of the whole station), nothing shows that it was passed, and it keeps its claim.
+of the whole station), nothing shows that it was passed, and it keeps its priority.
 
 A station from before `--soon` may have no record that a song was returned before its latest hour
 began. Until that song is scheduled again, `--soon` can go ahead of it.

@@ -37,7 +37,7 @@ head -n 10062 order > got
   diff - got
 test "$(wc -l < order)" = 20000
 
-# A move to the front ends the claims of all the returned songs.
+# A move to the front ends the priority of all the returned songs.
 rotation move soon-10000 1
 rotation add --soon gold first
 test "$(rotation show gold | sed -n 2p)" = '  1. first'

@@ -46,38 +46,38 @@ test "a checkpoint from before returned songs were kept track of is read, and th
   expect station.rotation == expected.rotation and station.hour == expected.hour
   expect station.earlier == expected.earlier
   expect station.plays == expected.plays and station.pulls == expected.pulls
-  expect station.rotation.unaired == Set.of(["a", "b", "c"])
+  expect station.rotation.priority == Set.of(["a", "b", "c"])
 
   // It doesn't say which hours "b" and "c" were returned from.
   expect station.unconfirmed == Map.of_pairs([("a", 3)])
 }
 
-// Returns the unaired songs that a checkpoint from before they were kept track of would show.
-fn known_after(changes: [Change]) -> List<Song> {
+// Returns the songs that a checkpoint from before `--soon` would show to have priority.
+fn guess_after(changes: [Change]) -> List<Song> {
   var station = Station.new()
   for song in ["a", "b", "c"] { station.apply(:add(song, "hits")) }
   for change in changes { station.apply(change) }
   Snapshot { orders, waiting, hour, earlier, plays, pulls, .. } = station.snapshot()
-  SnapshotV2 { orders, waiting, hour, earlier, plays, pulls }.known_unaired().keys().sorted()
+  SnapshotV2 { orders, waiting, hour, earlier, plays, pulls }.guess_priority().keys().sorted()
 }
 
 test "an old snapshot shows the returned songs that its latest hour knew of" {
   all = Change.schedule(["a", "b", "c"])
-  expect known_after([]).is_empty()
-  expect known_after([all, :confirm(1, "a"), :end_hour]) == ["b", "c"]
-  expect known_after([all, :end_hour, :move_to("a", 2)]) == ["a", "b", "c"]
-  expect known_after([all, :retire("a"), :add("a", "hits"), :end_hour]) == ["b", "c"]
+  expect guess_after([]).is_empty()
+  expect guess_after([all, :confirm(1, "a"), :end_hour]) == ["b", "c"]
+  expect guess_after([all, :end_hour, :move_to("a", 2)]) == ["a", "b", "c"]
+  expect guess_after([all, :retire("a"), :add("a", "hits"), :end_hour]) == ["b", "c"]
 
   two = Change.schedule(["a", "b"])
-  expect known_after([two, :queue(["c"]), :end_hour, :end_hour]) == ["a", "b", "c"]
-  expect known_after([two, :end_hour, :move_to("a", 3)]) == ["b"]
-  expect known_after([two, :end_hour, :retire("a"), :add("a", "hits")]) == ["b"]
+  expect guess_after([two, :queue(["c"]), :end_hour, :end_hour]) == ["a", "b", "c"]
+  expect guess_after([two, :end_hour, :move_to("a", 3)]) == ["b"]
+  expect guess_after([two, :end_hour, :retire("a"), :add("a", "hits")]) == ["b"]
 
   // Nothing is left to tell that "c" was scheduled, which README.md gives as a limit.
-  expect known_after([all, two]) == ["a", "b"]
+  expect guess_after([all, two]) == ["a", "b"]
 }
 
-// These two were written by the last build in which a returned song kept its claim when it was
+// These two were written by the last build in which a returned song kept its priority when it was
 // passed. In the checkpoint, hits is a, e, b, c and d. Hour 1 returned a, b and c, and then e was
 // moved. Hour 2 waits for x.
 const checkpoint_with_passed_songs =
@@ -95,7 +95,7 @@ test "songs that an earlier build added soon stay where it put them" {
   expect station.rotation.songs("hits") == ["a", "e", "b", "p", "n", "m", "d", "c"]
 }
 
-test "an old checkpoint's passed songs have no claim, and its open hours take late plays" {
+test "an old checkpoint's passed songs have no priority, and its open hours take late plays" {
   var station = replayed_from([checkpoint_with_passed_songs])
   station.apply(:add_soon(["n"], "hits"))
   expect station.rotation.songs("hits") == ["a", "n", "e", "b", "c", "d"]
@@ -105,7 +105,7 @@ test "an old checkpoint's passed songs have no claim, and its open hours take la
   expect station.apply(:confirm(1, "b")) fails :hour_is_over(1, "b")
 }
 
-test "a song that was passed in an old record has no claim, though old records follow it" {
+test "a song that was passed in an old record has no priority, though old records follow it" {
   (last_old, order): (Change, List<Song>) = each(
     (Change.move_to("c", 3), ["a", "n", "b", "c"]),
     (Change.add_soon(["m"], "hits"), ["a", "n", "c", "b", "m"]),

@@ -8,14 +8,14 @@ import ./order { Order, without_one }
 import ./refusal { Refusal }
 
 // `homes` has the category of each active song. `waiting` has the songs that are still to air, each
-// with the number of its hour. `unaired` has those and the returned songs, which a song's place
-// alone doesn't tell from one that was never scheduled. It leaves out those that a move has left
-// behind, which are ordinary songs again.
+// with the number of its hour. `priority` has the songs that new ones may not go ahead of. A song
+// gains priority when it's scheduled, and keeps it if it's returned. It loses it when it airs or is
+// retired, or a move leaves it behind a song that has none.
 pub type Rotation {
   pub readonly orders: Map<Category, Order> = Map(),
   pub readonly homes: Map<Song, Category> = Map(),
   pub readonly waiting: Map<Song, Int> = Map(),
-  pub readonly unaired: Set<Song> = Set(),
+  pub readonly priority: Set<Song> = Set(),
 }
   // Each category's order holds every one of its active songs exactly once, and no other song.
   claim every song, category in @homes {
@@ -28,12 +28,12 @@ pub type Rotation {
   // A category goes with its last song.
   claim every _, order in @orders { order.songs.size > 0 }
 
-  claim every song, _ in @waiting { @homes.has(song) and @unaired.has(song) }
-  claim every song in @unaired { @homes.has(song) }
+  claim every song, _ in @waiting { @homes.has(song) and @priority.has(song) }
+  claim every song in @priority { @homes.has(song) }
 
-  // The waiting and returned songs lead their category, so that a new song can go behind them
+  // The songs with priority lead their category, so that a new song can go behind them
   // without following any other.
-  claim every _, order in @orders { come_first(@unaired, order.songs) }
+  claim every _, order in @orders { come_first(@priority, order.songs) }
 
 // No song of the set is behind one that isn't in it.
 pub spec fn come_first(set: Set<Song>, songs: [Song]) -> Bool {
@@ -50,31 +50,31 @@ pub spec fn Rotation.order_of(self, category: Category) -> [Song] {
 
 pub fn Rotation.new() -> Rotation { Rotation {} }
 
-// Rebuilds a rotation by its own rules. Fails if a song is listed twice, is waiting or unaired but
-// in no order, is waiting but not unaired, or is unaired but behind one that isn't.
+// Rebuilds a rotation by its own rules. Fails if a song is listed twice, is waiting or has priority
+// but is in no order, is waiting without priority, or has it but is behind one that doesn't.
 pub fn Rotation.from_orders(
   orders: Map<Category, List<Song>>,
   waiting: Map<Song, Int>,
-  unaired: Set<Song>,
+  priority: Set<Song>,
 ) -> Rotation {
   claim if succeeds {
     result.has_orders(orders)
       and identical(result.waiting, waiting)
-      and identical(result.unaired, unaired)
+      and identical(result.priority, priority)
   }
 
   // Any rotation's orders are accepted.
   claim every original: Rotation {
     if original.has_orders(orders)
         and identical(original.waiting, waiting)
-        and identical(original.unaired, unaired) {
+        and identical(original.priority, priority) {
       succeeds
     }
   }
 
   var rotation = Rotation.new()
   for category, songs in orders {
-    invariant rotation.waiting.is_empty() and rotation.unaired.is_empty()
+    invariant rotation.waiting.is_empty() and rotation.priority.is_empty()
     invariant every name: Category {
       rotation.order_of(name) == if _rest.has(name) { [] } else { songs_in(name, orders) }
     }
@@ -84,25 +84,25 @@ pub fn Rotation.from_orders(
 
   for song, _ in waiting {
     if not rotation.homes.has(song) { fail Refusal.not_active(song) }
-    if not unaired.has(song) { fail Refusal.not_scheduled(song) }
+    if not priority.has(song) { fail Refusal.not_scheduled(song) }
   }
 
-  for song in unaired {
+  for song in priority {
     if not rotation.homes.has(song) { fail Refusal.not_active(song) }
   }
 
   for _, order in rotation.orders {
-    behind = order.songs[count_leading(unaired, order.songs)..]
-    if behind.any(song => unaired.has(song)) { fail Refusal.not_from_the_front }
+    behind = order.songs[count_leading(priority, order.songs)..]
+    if behind.any(song => priority.has(song)) { fail Refusal.not_from_the_front }
   }
 
   rotation.waiting = waiting
-  rotation.unaired = unaired
+  rotation.priority = priority
   rotation
 }
 
 fn Rotation.add_all(edit self, songs: [Song], category: Category) {
-  claim identical(@waiting, old @waiting) and identical(@unaired, old @unaired)
+  claim identical(@waiting, old @waiting) and identical(@priority, old @priority)
   claim if succeeds { @order_of(category) == (old self).order_of(category) + songs }
   claim every other: Category {
     other == category or @order_of(other) == (old self).order_of(other)
@@ -154,14 +154,14 @@ pub fn count_leading(set: Set<Song>, songs: [Song]) -> Size {
   songs.find_where(song => not set.has(song)) else songs.size
 }
 
-// Counts a category's waiting and returned songs, which lead it.
-pub fn Rotation.front_size(self, category: Category) -> Size {
+// Counts a category's songs that have priority, which lead it.
+pub fn Rotation.priority_count(self, category: Category) -> Size {
   spec songs = @order_of(category)
-  claim result <= songs.size and every song in songs[result..] { not @unaired.has(song) }
-  claim every song in songs[..result] { @unaired.has(song) }
+  claim result <= songs.size and every song in songs[result..] { not @priority.has(song) }
+  claim every song in songs[..result] { @priority.has(song) }
 
   order = @orders.get(category) else return 0
-  count_leading(@unaired, order.songs)
+  count_leading(@priority, order.songs)
 }
 
 // An hour is open for as long as a song is waiting for it. The oldest comes first.
@@ -187,7 +187,7 @@ pub fn Rotation.add(edit self, song: Song, category: Category) {
     other == category or @order_of(other) == (old self).order_of(other)
   }
 
-  claim identical(@waiting, old @waiting) and identical(@unaired, old @unaired)
+  claim identical(@waiting, old @waiting) and identical(@priority, old @priority)
 
   if @homes.get(song) is some(home) { fail Refusal.already_active(song, home) }
 
@@ -195,7 +195,7 @@ pub fn Rotation.add(edit self, song: Song, category: Category) {
   @homes[song] = category
 }
 
-// Adds songs as near the front as they can go, which is behind the waiting and returned ones.
+// Adds songs as near the front as they can go, which is behind those with priority.
 pub fn Rotation.add_soon(edit self, songs: [Song], category: Category) {
   claim succeeds == (old self).can_add(songs)
   claim if fails { identical(self, old self) }
@@ -207,7 +207,7 @@ pub fn Rotation.add_soon(edit self, songs: [Song], category: Category) {
     other == category or @order_of(other) == (old self).order_of(other)
   }
 
-  claim identical(@waiting, old @waiting) and identical(@unaired, old @unaired)
+  claim identical(@waiting, old @waiting) and identical(@priority, old @priority)
 
   var seen = Set<Song>()
   for at, song in songs {
@@ -220,7 +220,7 @@ pub fn Rotation.add_soon(edit self, songs: [Song], category: Category) {
 
   if songs.is_empty() { return }  // A category only comes with its first song.
 
-  index = @front_size(category)
+  index = @priority_count(category)
   prove every song in songs { not @order_of(category).has(song) }
   edit order = @orders.get_or_insert(category, Order.new())
   order.insert(songs, index)
@@ -244,7 +244,7 @@ pub spec fn Rotation.can_add(self, songs: [Song]) -> Bool {
 }
 
 pub spec fn Rotation.order_with_soon(self, songs: [Song], category: Category) -> [Song] {
-  index = @front_size(category)
+  index = @priority_count(category)
   @order_of(category)[..index] + songs + @order_of(category)[index..]
 }
 
@@ -263,7 +263,7 @@ pub fn Rotation.retire(edit self, song: Song) {
   }
 
   claim every other: Song {
-    @unaired.has(other) == (other != song and (old @unaired).has(other))
+    @priority.has(other) == (other != song and (old @priority).has(other))
   }
 
   category = @homes.get(song) else fail Refusal.not_active(song)
@@ -287,11 +287,11 @@ pub fn Rotation.retire(edit self, song: Song) {
 
   _ = @homes.swap_remove(song)
   _ = @waiting.swap_remove(song)
-  _ = @unaired.swap_remove(song)
+  _ = @priority.swap_remove(song)
 }
 
-// Moves a song within its category. The front is position 1. A returned song that's left behind an
-// ordinary one loses its claim to the front, or new songs would have to follow it there.
+// Moves a song within its category. The front is position 1. A returned song that's left behind one
+// without priority loses its own, or new songs would have to follow it there.
 pub fn Rotation.move_to(edit self, song: Song, position: Int) {
   claim succeeds == (old self).can_move(song, position)
   claim if fails { identical(self, old self) }
@@ -307,7 +307,9 @@ pub fn Rotation.move_to(edit self, song: Song, position: Int) {
   claim identical(@homes, old @homes)
   claim identical(@waiting, old @waiting)
   claim if succeeds {
-    every other: Song { @unaired.has(other) == keeps_claim(other, old self, self) }
+    every other: Song {
+      @priority.has(other) == keeps_priority(other, old self, self)
+    }
   }
 
   category = @homes.get(song) else fail Refusal.not_active(song)
@@ -319,46 +321,46 @@ pub fn Rotation.move_to(edit self, song: Song, position: Int) {
     if @waiting.get(other) is some(hour) { fail Refusal.ahead_of(other, hour) }
   }
 
-  move_and_end_claims(edit order, edit @unaired, song, position - 1)
-  proof only_one_category_changed(old self, @orders, @unaired, category)
+  move_and_end_priority(edit order, edit @priority, song, position - 1)
+  proof only_one_category_changed(old self, @orders, @priority, category)
 }
 
 // This only looks at the front, since every command replays the log's moves.
-fn move_and_end_claims(edit order: Order, edit unaired: Set<Song>, song: Song, index: Size) {
+fn move_and_end_priority(edit order: Order, edit priority: Set<Song>, song: Song, index: Size) {
   spec was = (old order).songs
 
   proved require order.songs.has(song) and index < order.songs.size
-  proved require come_first(unaired, order.songs)
+  proved require come_first(priority, order.songs)
 
   claim is_permutation(order.songs, was) and order.songs.get(index) == song
   claim order.songs.filter(other => other != song) == was.filter(other => other != song)
-  claim come_first(unaired, order.songs)
+  claim come_first(priority, order.songs)
   claim every other in order.songs {
-    unaired.has(other) == is_in_leading(other, old unaired, order.songs)
+    priority.has(other) == is_in_leading(other, old priority, order.songs)
   }
 
-  // Only the song and those that end up behind it can lose their claims.
+  // Only the song and those that end up behind it can lose their priority.
   claim every other: Song {
     other == song
       or was.filter(rest => rest != song)[index..].has(other)
-      or unaired.has(other) == (old unaired).has(other)
+      or priority.has(other) == (old priority).has(other)
   }
 
-  front_size = count_leading(unaired, order.songs)
-  if index >= front_size {
-    _ = unaired.swap_remove(song)
-  } else if not unaired.has(song) {
-    prove every other in was[index..front_size] {
+  priority_count = count_leading(priority, order.songs)
+  if index >= priority_count {
+    _ = priority.swap_remove(song)
+  } else if not priority.has(song) {
+    prove every other in was[index..priority_count] {
       was.filter(rest => rest != song)[index..].has(other)
     } by {
       if was.find(song) is some(at) { without_one(was, at, song) }
     }
 
-    remove_all(edit unaired, order.songs[index..front_size])
+    remove_all(edit priority, order.songs[index..priority_count])
   }
 
   order.move_to(song, index)
-  proof move_leaves_front(was, order.songs, song, index, front_size, old unaired, unaired)
+  proof move_ends_priority(was, order.songs, song, index, priority_count, old priority, priority)
 }
 
 fn remove_all(edit set: Set<Song>, songs: [Song]) {
@@ -369,10 +371,10 @@ fn remove_all(edit set: Set<Song>, songs: [Song]) {
   for song in songs { _ = set.swap_remove(song) }
 }
 
-// The song was waiting or returned before a move, and so was every song that's now ahead of it.
-pub spec fn keeps_claim(song: Song, before: Rotation, after: Rotation) -> Bool {
+// The song had priority before a move, and so had every song that's now ahead of it.
+pub spec fn keeps_priority(song: Song, before: Rotation, after: Rotation) -> Bool {
   before.homes.get(song) is some(category)
-    and is_in_leading(song, before.unaired, after.order_of(category))
+    and is_in_leading(song, before.priority, after.order_of(category))
 }
 
 // The song is in the set, and so is every song ahead of it.
@@ -404,14 +406,14 @@ pub fn Rotation.schedule(edit self, picks: [Song], hour: Int) {
 
   claim if succeeds {
     every song: Song {
-      @unaired.has(song) == ((old @unaired).has(song) or picks.has(song))
+      @priority.has(song) == ((old @priority).has(song) or picks.has(song))
     }
   }
 
   if not @are_at_the_front(picks, Map()) { fail Refusal.not_from_the_front }
 
-  @unaired.extend(picks)
-  proof picks_come_first(old self, picks, Map(), @unaired)
+  @priority.extend(picks)
+  proof picks_come_first(old self, picks, Map(), @priority)
   @waiting.clear()
   for song in picks { @waiting[song] = hour }
 }
@@ -429,7 +431,7 @@ pub fn Rotation.queue(edit self, picks: [Song], hour: Int) {
 
   claim if succeeds {
     every song: Song {
-      @unaired.has(song) == ((old @unaired).has(song) or picks.has(song))
+      @priority.has(song) == ((old @priority).has(song) or picks.has(song))
     }
   }
 
@@ -441,8 +443,8 @@ pub fn Rotation.queue(edit self, picks: [Song], hour: Int) {
   if not @are_at_the_front(picks, @waiting) { fail Refusal.not_from_the_front }
 
   proof picks_are_not_skipped(self, picks, @waiting)
-  @unaired.extend(picks)
-  proof picks_come_first(old self, picks, old @waiting, @unaired)
+  @priority.extend(picks)
+  proof picks_come_first(old self, picks, old @waiting, @priority)
   for song in picks { @waiting[song] = hour }
 }
 
@@ -511,7 +513,7 @@ pub fn Rotation.confirm(edit self, song: Song) {
 
   claim if succeeds {
     every other: Song {
-      @unaired.has(other) == (other != song and (old @unaired).has(other))
+      @priority.has(other) == (other != song and (old @priority).has(other))
     }
   }
 
@@ -532,13 +534,13 @@ pub fn Rotation.send_back(edit self, song: Song) {
 
   claim identical(@homes, old @homes) and identical(@waiting, old @waiting)
   claim every other: Song {
-    @unaired.has(other) == (other != song and (old @unaired).has(other))
+    @priority.has(other) == (other != song and (old @priority).has(other))
   }
 
   category = @homes.get(song) else panic("the song is active")
   edit order = @orders.get(category) else panic("an active song's category has an order")
   order.send_back(song)
-  _ = @unaired.swap_remove(song)
+  _ = @priority.swap_remove(song)
   prove every name: Category {
     name == category or every other in (old self).order_of(name) { other != song }
   }
@@ -552,7 +554,7 @@ pub fn Rotation.end_hour(edit self, hour: Int) {
       == if (old @waiting).get(song) == hour { none } else { (old @waiting).get(song) }
   }
 
-  claim identical(@unaired, old @unaired)
+  claim identical(@priority, old @priority)
 
   @waiting.retain((_, its_hour) => its_hour != hour)
 }

@@ -104,9 +104,9 @@ test "a queued hour can only take the first songs that aren't waiting" {
   expect rotation.songs("hits") == ["a", "b", "c"]
 }
 
-test "a song stays unaired when its hour ends, until it airs or is retired" {
+test "a song keeps its priority when its hour ends, until it airs or is retired" {
   var rotation = sample()
-  expect rotation.front_size(each("hits", "jazz")) == 0
+  expect rotation.priority_count(each("hits", "jazz")) == 0
   rotation.schedule(["a", "b", "x"], 1)
   match each(1..=3) {
     1 => rotation.end_hour(1)
@@ -117,19 +117,19 @@ test "a song stays unaired when its hour ends, until it airs or is retired" {
     }
   }
 
-  expect rotation.unaired == Set.of(["a", "b", "x"]) and rotation.front_size("hits") == 2
+  expect rotation.priority == Set.of(["a", "b", "x"]) and rotation.priority_count("hits") == 2
   rotation.queue(["a"], 3)
   rotation.confirm("a")
   rotation.retire("x")
   rotation.add("x", "gold")
-  expect rotation.unaired == Set.of(["b"]) and rotation.front_size("hits") == 1
+  expect rotation.priority == Set.of(["b"]) and rotation.priority_count("hits") == 1
 }
 
-test "a returned song loses its claim only if a move leaves it behind an ordinary song" {
+test "a returned song loses its priority only if a move leaves it behind a song that has none" {
   var rotation = sample()
   rotation.schedule(["a", "b"], 1)
   rotation.end_hour(1)
-  (song, position, front_size): (Song, Int, Int) = each(
+  (song, position, priority_count): (Song, Int, Int) = each(
     ("a", 2, 2),
     ("b", 1, 2),
     ("b", 2, 2),
@@ -140,20 +140,20 @@ test "a returned song loses its claim only if a move leaves it behind an ordinar
     ("b", 3, 1),
   )
   rotation.move_to(song, position)
-  expect rotation.front_size("hits") == front_size
+  expect rotation.priority_count("hits") == priority_count
 }
 
-test "a song gets its claim back by being scheduled, and not by being moved to the front" {
+test "a song gets its priority back by being scheduled, and not by being moved to the front" {
   var rotation = sample()
   rotation.schedule(["a", "b"], 1)
   rotation.end_hour(1)
   rotation.move_to("a", 3)
   rotation.move_to("a", 1)
-  expect rotation.songs("hits") == ["a", "b", "c"] and rotation.unaired.is_empty()
+  expect rotation.songs("hits") == ["a", "b", "c"] and rotation.priority.is_empty()
 
   rotation.queue(["a"], 2)
   rotation.end_hour(2)
-  expect rotation.front_size("hits") == 1
+  expect rotation.priority_count("hits") == 1
 }
 
 test "songs that are refused, or no songs at all, make no category" {

@@ -1,4 +1,4 @@
-// Lemmas for the proofs that waiting and returned songs lead their category.
+// Lemmas for the proofs that the songs with priority lead their category.
 part of rotation
 
 // Every song that's ahead of a pick was picked too, or skipped.
@@ -37,26 +37,26 @@ proof fn category_picks_come_first(
   }
 }
 
-// An hour's picks have just joined the unaired songs.
+// An hour's picks have just gained priority.
 proof fn picks_come_first(
   before: Rotation,
   picks: [Song],
   skipped: Map<Song, Int>,
-  unaired: Set<Song>,
+  priority: Set<Song>,
 ) {
   require before.has_at_the_front(picks, skipped)
-  require every song, _ in skipped { before.unaired.has(song) }
+  require every song, _ in skipped { before.priority.has(song) }
   require every song: Song {
-    unaired.has(song) == (before.unaired.has(song) or picks.has(song))
+    priority.has(song) == (before.priority.has(song) or picks.has(song))
   }
 
-  claim every category, order in before.orders { come_first(unaired, order.songs) } by {
+  claim every category, order in before.orders { come_first(priority, order.songs) } by {
     category_picks_come_first(
       order.songs,
       picks_in(category, picks, before.homes),
       skipped,
-      before.unaired,
-      unaired,
+      before.priority,
+      priority,
     )
   }
 }
@@ -96,29 +96,29 @@ proof fn leading_songs(songs: [Song], size: Int, before: Set<Song>, after: Set<S
   claim every song in songs { after.has(song) == is_in_leading(song, before, songs) }
 }
 
-// `Rotation.move_to` ends the claims of just those songs that are left behind.
-proof fn move_leaves_front(
+// `Rotation.move_to` ends the priority of just those songs that are left behind.
+proof fn move_ends_priority(
   was: [Song],
   now: [Song],
   moved: Song,
   to: Size,
-  front_size: Size,
+  priority_count: Size,
   before: Set<Song>,
   after: Set<Song>,
 ) {
   require was.has(moved) and every song in was { was.count_of(song) == 1 }
   require now.get(to) == moved and now.count_of(moved) == 1
   require now.filter(song => song != moved) == was.filter(song => song != moved)
-  require front_size <= was.size
-    and every at in 0..was.size { before.has(was[at]) == (at < front_size) }
+  require priority_count <= was.size
+    and every at in 0..was.size { before.has(was[at]) == (at < priority_count) }
 
   require every song in was {
     after.has(song)
       == (before.has(song)
-        and if to >= front_size {
+        and if to >= priority_count {
           song != moved
         } else {
-          before.has(moved) or not was[to..front_size].has(song)
+          before.has(moved) or not was[to..priority_count].has(song)
         })
   }
 
@@ -127,29 +127,29 @@ proof fn move_leaves_front(
 
   if was.find(moved) is some(from) {
     moved_by_index(was, now, from, to)
-    spec size = if from >= front_size {
-      min(to, front_size)
-    } else if to >= front_size {
-      front_size - 1
+    spec size = if from >= priority_count {
+      min(to, priority_count)
+    } else if to >= priority_count {
+      priority_count - 1
     } else {
-      front_size
+      priority_count
     }
 
     prove every at in 0..was.size {
       after.has(was[at])
-        == (at < front_size
-          and if to >= front_size { at != from } else { from < front_size or at < to })
+        == (at < priority_count
+          and if to >= priority_count { at != from } else { from < priority_count or at < to })
     }
 
     leading_songs(now, size, before, after)
   }
 }
 
-// The other categories keep their orders and their unaired songs, which still lead them.
+// The other categories keep their orders and their songs with priority, which still lead them.
 proof fn only_one_category_changed(
   before: Rotation,
   orders: Map<Category, Order>,
-  unaired: Set<Song>,
+  priority: Set<Song>,
   changed: Category,
 ) {
   require every category, order in orders {
@@ -157,12 +157,12 @@ proof fn only_one_category_changed(
   }
 
   require every song: Song {
-    before.homes.get(song) == changed or unaired.has(song) == before.unaired.has(song)
+    before.homes.get(song) == changed or priority.has(song) == before.priority.has(song)
   }
 
-  claim every category, order in orders { category == changed or come_first(unaired, order.songs) }
+  claim every category, order in orders { category == changed or come_first(priority, order.songs) }
   claim every song, category in before.homes {
     category == changed
-      or unaired.has(song) == is_in_leading(song, before.unaired, before.order_of(category))
+      or priority.has(song) == is_in_leading(song, before.priority, before.order_of(category))
   }
 }

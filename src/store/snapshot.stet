@@ -4,18 +4,21 @@ part of station
 pub type Snapshot {
   orders: Map<Category, List<Song>>,
   waiting: Map<Song, Int>,
-  unaired: Set<Song>,
+  priority: Set<Song>,
   hour: Hour,
   earlier: Map<Int, List<Song>>,
   plays: Map<Song, List<Int>>,
   pulls: Map<Song, List<Int>>,
   unconfirmed: Map<Song, Int>,
-  old_unaired: Set<Song> = Set(),  // is always saved empty, and only earlier_builds.stet uses it
+  old_priority: Set<Song> = Set(),  // is always saved empty, and only earlier_builds.stet uses it
 }
 
+// The names in quotes are in existing logs, so they have to stay.
 pub Snapshot is Bytes {
   is_saved = true
   version = 4
+  priority as "unaired"
+  old_priority as "old_unaired"
 
   fn upgrade(take old: SnapshotV3) -> Snapshot { old.upgraded() }
 }
@@ -23,7 +26,7 @@ pub Snapshot is Bytes {
 pub spec fn Snapshot.is_of(self, station: Station) -> Bool {
   station.rotation.has_orders(@orders)
     and identical(@waiting, station.rotation.waiting)
-    and identical(@unaired, station.rotation.unaired)
+    and identical(@priority, station.rotation.priority)
     and identical(@hour, station.hour)
     and identical(@earlier, station.earlier)
     and identical(@plays, station.plays)
@@ -40,7 +43,7 @@ pub fn Station.snapshot(self) -> Snapshot {
   Snapshot {
     orders: @rotation.songs_by_category(),
     waiting: @rotation.waiting,
-    unaired: @rotation.unaired,
+    priority: @rotation.priority,
     hour: @hour,
     earlier: @earlier,
     plays: @plays,
@@ -56,9 +59,9 @@ pub fn Station.restore(take snapshot: Snapshot) -> Station {
     if (old snapshot).is_of(original) { succeeds and result == original }
   }
 
-  Snapshot { orders, waiting, unaired, hour, earlier, plays, pulls, unconfirmed, .. } =
+  Snapshot { orders, waiting, priority, hour, earlier, plays, pulls, unconfirmed, .. } =
     take snapshot
-  rotation = Rotation.from_orders(orders, waiting, unaired)
+  rotation = Rotation.from_orders(orders, waiting, priority)
   proof rotation_is_restored(old snapshot, rotation)
   if not are_in_picked_order(rotation, hour, earlier) { fail BadSnapshot {} }
   if not plays.all((_, hours) => is_history(hours, hour.number)) { fail BadSnapshot {} }

@@ -13,12 +13,12 @@ fn in_hour_1(songs: [Song]) -> Map<Song, Int> { Map.of(songs, song => (song, 1))
 test "a snapshot that breaks a rule isn't restored" {
   snapshot = mid_hour().snapshot()
   waiting = in_hour_1(["a"])
-  aired = Snapshot { ..snapshot, waiting, unconfirmed: waiting, unaired: Set.of(["a", "b", "c"]) }
+  aired = Snapshot { ..snapshot, waiting, unconfirmed: waiting, priority: Set.of(["a", "b", "c"]) }
   expect Station.restore(aired) fails BadSnapshot {}
-  passed = Snapshot { ..snapshot, unaired: Set.of(["b", "a"]) }
+  passed = Snapshot { ..snapshot, priority: Set.of(["b", "a"]) }
   expect Station.restore(passed) fails :not_from_the_front
-  expect Station.restore(Snapshot { ..snapshot, unaired: Set() }) fails :not_scheduled("b")
-  expect Station.restore(Snapshot { ..snapshot, unaired: Set.of(["b", "z"]) }) fails :not_active(
+  expect Station.restore(Snapshot { ..snapshot, priority: Set() }) fails :not_scheduled("b")
+  expect Station.restore(Snapshot { ..snapshot, priority: Set.of(["b", "z"]) }) fails :not_active(
     "z"
   )
   expect Station.restore(Snapshot { ..snapshot, waiting: in_hour_1(["z"]) }) fails :not_active("z")
@@ -26,12 +26,12 @@ test "a snapshot that breaks a rule isn't restored" {
   expect Station.restore(twice) fails :already_active("b", "hits")
 }
 
-test "a snapshot whose unaired songs aren't its hour's picks, in order, isn't restored" {
+test "a snapshot whose waiting songs aren't its hour's picks, in order, isn't restored" {
   snapshot = mid_hour().snapshot()
   hour = Hour { ..snapshot.hour, picks: each(["a", "b"], ["a", "c", "b"], ["b", "c", "b"]) }
   waiting = in_hour_1(["b", "c"])
-  unaired = Set.of(waiting.keys())
-  wrong = Snapshot { ..snapshot, hour, waiting, unconfirmed: waiting, unaired }
+  priority = Set.of(waiting.keys())
+  wrong = Snapshot { ..snapshot, hour, waiting, unconfirmed: waiting, priority }
   expect Station.restore(wrong) fails BadSnapshot {}
 }
 

@@ -6,7 +6,7 @@ part earlier_builds, snapshot, station_lemmas, station_promises
 import bytes { Bytes }
 import ./names { Category, Song }
 import ./refusal { Refusal }
-import ./rotation { Rotation, begins_with, count_leading, is_in_leading, keeps_claim, picks_in }
+import ./rotation { Rotation, begins_with, count_leading, is_in_leading, keeps_priority, picks_in }
 
 pub type Change =
   | add(Song, Category)
@@ -195,19 +195,19 @@ pub spec fn is_right_wait(before: Station, change: Change, after: Rotation, song
   }
 }
 
-// Says whether a song is waiting or returned after a change.
-pub spec fn is_right_unaired(
+// Says whether a song has priority after a change.
+pub spec fn is_right_priority(
   before: Rotation,
   change: Change,
   after: Rotation,
   song: Song,
 ) -> Bool {
-  was = before.unaired.has(song)
-  now = after.unaired.has(song)
+  was = before.priority.has(song)
+  now = after.priority.has(song)
   match change {
     :schedule(picks) | :queue(picks) => now == (was or picks.has(song))
     :confirm(_, gone) | :retire(gone) => now == (was and song != gone)
-    :move_to(_, _) => now == keeps_claim(song, before, after)
+    :move_to(_, _) => now == keeps_priority(song, before, after)
     :add(_, _) | :add_soon(_, _) | :end_hour | :cancel(_) => now == was
   }
 }
@@ -238,7 +238,7 @@ pub spec fn is_right_step(before: Station, change: Change, after: Station) -> Bo
   })
     and (every song: Song { is_right_wait(before, change, after.rotation, song) })
     and (every song: Song {
-      is_right_unaired(before.rotation, change, after.rotation, song)
+      is_right_priority(before.rotation, change, after.rotation, song)
     })
     and (every song: Song { is_right_unconfirmed(before, change, after, song) })
     and (every song: Song { are_right_plays(before, change, after, song) })

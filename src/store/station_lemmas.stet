@@ -125,7 +125,7 @@ proof fn added_songs_keep_picks(before: Station, after: Rotation, songs: [Song],
     filter_inserted(
       before.rotation.order_of(home),
       songs,
-      before.rotation.front_size(home),
+      before.rotation.priority_count(home),
       song => after.waiting.get(song) == number,
     )
     hour_keeps_picks(before.rotation, after, number, picks_for(number, before.hour, before.earlier))
@@ -247,7 +247,7 @@ proof fn same_homes(a: Rotation, b: Rotation) {
 // The rebuilt rotation is the one that the snapshot was taken of.
 proof fn rotation_is_restored(snapshot: Snapshot, restored: Rotation) {
   require restored.has_orders(snapshot.orders) and identical(restored.waiting, snapshot.waiting)
-  require identical(restored.unaired, snapshot.unaired)
+  require identical(restored.priority, snapshot.priority)
   claim every original: Station {
     if snapshot.is_of(original) {
       restored == original.rotation and every number: Int {
@@ -276,9 +276,9 @@ proof fn move_keeps_front(was: [Song], now: [Song], front: [Song], moved: Song, 
   prove not now[..index].has(moved)
 }
 
-proof fn front_keeps_claim(songs: [Song], front: [Song], unaired: Set<Song>) {
-  require begins_with(songs, front) and every song in front { unaired.has(song) }
-  claim every song in front { is_in_leading(song, unaired, songs) }
+proof fn front_keeps_priority(songs: [Song], front: [Song], priority: Set<Song>) {
+  require begins_with(songs, front) and every song in front { priority.has(song) }
+  claim every song in front { is_in_leading(song, priority, songs) }
 }
 
 // The picks that aren't in `front` come right after it.

@@ -42,11 +42,11 @@ pub proof fn adding_keeps_order(
 
   filter_all(was, song => was.has(song))
   if change is :add_soon(songs, _) {
-    filter_inserted(was, songs, before.rotation.front_size(category), song => was.has(song))
+    filter_inserted(was, songs, before.rotation.priority_count(category), song => was.has(song))
   }
 }
 
-// A song that's added soon follows only waiting and returned songs, and passes none.
+// A song that's added soon follows only songs with priority, and passes none, nor any that waits.
 pub proof fn soon_is_soon(before: Station, songs: List<Song>, after: Rotation, home: Category) {
   spec now = after.order_of(home)
 
@@ -54,23 +54,23 @@ pub proof fn soon_is_soon(before: Station, songs: List<Song>, after: Rotation, h
   require is_right_order(before.rotation, :add_soon(songs, home), after, home)
 
   claim every at in 0..now.size, later in at..now.size {
-    if songs.has(now[later]) { songs.has(now[at]) or before.rotation.unaired.has(now[at]) }
+    if songs.has(now[later]) { songs.has(now[at]) or before.rotation.priority.has(now[at]) }
   }
 
   claim every at in 0..now.size, later in at..now.size {
     if songs.has(now[at]) {
-      not before.rotation.waiting.has(now[later]) and not before.rotation.unaired.has(now[later])
+      not before.rotation.waiting.has(now[later]) and not before.rotation.priority.has(now[later])
     }
   }
 }
 
 // Suppose that `unaired` lists a category's songs that were scheduled and haven't aired, in the
-// order in which they were first scheduled. They're at the front, the rotation knows that they
-// haven't aired, and every waiting song is one.
+// order in which they were first scheduled. They're at the front, they have priority, and every
+// waiting song is one.
 pub spec fn are_first_in_line(unaired: [Song], rotation: Rotation, category: Category) -> Bool {
   begins_with(rotation.order_of(category), unaired) and every song in rotation.order_of(category) {
     (if rotation.waiting.has(song) { unaired.has(song) })
-      and if unaired.has(song) { rotation.unaired.has(song) }
+      and if unaired.has(song) { rotation.priority.has(song) }
   }
 }
 
@@ -112,7 +112,7 @@ pub proof fn unaired_stay_first(
 ) {
   require before.allows(change) and is_right_order(before.rotation, change, after, category)
   require every song: Song { is_right_wait(before, change, after, song) }
-  require every song: Song { is_right_unaired(before.rotation, change, after, song) }
+  require every song: Song { is_right_priority(before.rotation, change, after, song) }
   require are_first_in_line(unaired, before.rotation, category)
   require not rearranges(change, unaired, before.rotation, category)
   claim are_first_in_line(
@@ -136,13 +136,13 @@ pub proof fn unaired_stay_first(
     :move_to(song, position) => if before.rotation.homes.get(song) == category {
       move_keeps_front(was, now, unaired, song, position - 1)
     }
-    :add_soon(_, _) => prove unaired.size <= before.rotation.front_size(category)
+    :add_soon(_, _) => prove unaired.size <= before.rotation.priority_count(category)
     :add(_, _) | :end_hour | :cancel(_) => {}
   }
 
   spec next = unaired_after(unaired, change, before.rotation, category)
   prove begins_with(now, next)
-  if change is :move_to(_, _) { front_keeps_claim(now, unaired, before.rotation.unaired) }
+  if change is :move_to(_, _) { front_keeps_priority(now, unaired, before.rotation.priority) }
   prove every song in now {
     if after.waiting.has(song) { next.has(song) }
   } by {

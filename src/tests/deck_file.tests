@@ -42,7 +42,7 @@ test "a replay reports its bad lines, and keeps the good ones" with scenarios {
   })
 }
 
-test "a song that has lost its claim to the front can still be confirmed late" with scenarios {
+test "a song that has lost its priority can still be confirmed late" with scenarios {
   with_hits("A B C D E", () => {
     run_all(["queue hits hits hits", "end-hour", "move E 2", "add --soon hits N"])
     write_file("deck.log", "1 B\n1 B\n1 D\n1 C")

@@ -65,15 +65,15 @@ pub fn Model.waiting(self) -> List<Slot> { @slots.filter(slot => slot.fate == :s
 
 fn Model.is_waiting(self, song: SongName) -> Bool { @waiting().any(slot => slot.song == song) }
 
-// A song has a claim to the front if its latest slot hasn't aired or been given up.
-fn Model.has_claim(self, song: SongName) -> Bool {
+// A song has priority if its latest slot hasn't aired or been given up.
+fn Model.has_priority(self, song: SongName) -> Bool {
   slot = @slots.last_where(slot => slot.song == song) else return false
   slot.fate is :scheduled | :returned and not @given_up.has(slot)
 }
 
-// Counts a category's songs up to the last that has one.
-fn Model.front_size(self, category: CategoryName) -> Int {
-  last = @order(category).find_last_where(song => @has_claim(song)) else return 0
+// Counts a category's songs up to the last that has priority.
+fn Model.soon_index(self, category: CategoryName) -> Int {
+  last = @order(category).find_last_where(song => @has_priority(song)) else return 0
   last + 1
 }
 
@@ -110,7 +110,7 @@ pub fn Model.perform(edit self, step: Step) -> Reply? {
     :add_soon(first, second, category) => {
       songs = songs_of(first, second)
       if second == first or songs.any(song => @category_of(song) is not none) { return none }
-      behind = copy @order(category)[@front_size(category)..]
+      behind = copy @order(category)[@soon_index(category)..]
       for song in songs + behind { @send_back(song, category) }
     }
     :retire(song) => {
@@ -128,7 +128,7 @@ pub fn Model.perform(edit self, step: Step) -> Reply? {
       order.insert(position - 1, song)
       if order[position - 1..].any(other => @is_waiting(other)) { return none }
       for index, other in order {
-        if order[..index].any(ahead => not @has_claim(ahead)) { @give_up(other) }
+        if order[..index].any(ahead => not @has_priority(ahead)) { @give_up(other) }
         @send_back(other, category)
       }
     }
