@@ -56,8 +56,8 @@ pub fn run(journal: Journal, command: Command) -> Output {
     :queue(clock) => queue(journal, clock)
     :confirm(hour, song) => confirm(journal, hour, song)
     :replay(file) => replay(journal, io.reader_or_stdin(file.path()).read_all())
-    :end_hour(none) => save(journal, [:end_hour])
-    :end_hour(some(hour)) => save(journal, [:cancel(hour)])
+    :end_hour(none) => save(journal, [:end_oldest_hour])
+    :end_hour(some(hour)) => save(journal, [:end_given_hour(hour)])
     :hour => Output { text: listings.hours(journal.read()) }
     :show(category) => Output { text: listings.orders(journal.read(), category) }
     :why(song) => Output { text: why.explain(journal.read(), song) }

@@ -1,7 +1,7 @@
 // Lays out the station's state for people, and for the deck.
 import store/names { Category }
 import store/refusal { Refusal }
-import store/station { Hour, Station }
+import store/station { Hour, Outcome, Station }
 
 // Lists one category, or all of them by name.
 pub fn orders(station: Station, only: Category?) -> Text {
@@ -16,7 +16,7 @@ fn order(station: Station, category: Category) -> Text {
   found = station.rotation.orders.get(category) else fail Refusal.no_such_category(category)
   var text = "{category}\n"
   for index, song in found.songs {
-    mark = if station.rotation.is_scheduled(song) { " (scheduled)" } else { "" }
+    mark = if station.rotation.is_waiting(song) { " (scheduled)" } else { "" }
     text.add("  {index + 1}. {song}{mark}\n")
   }
 
@@ -38,8 +38,15 @@ pub fn hours(station: Station) -> Text {
 fn hour_slots(station: Station, number: Int) -> Text {
   var text = "hour {number}\n"
   for index, song in station.picks_of(number) {
-    text.add("  {index + 1}. {song} ({station.outcome(song, number).name})\n")
+    text.add("  {index + 1}. {song} ({label(station.outcome(song, number))})\n")
   }
 
   text
+}
+
+table label(outcome: Outcome) -> Str {
+  :waiting  => "scheduled"
+  :aired    => "aired"
+  :returned => "returned"
+  :pulled   => "pulled"
 }

@@ -21,7 +21,7 @@ fn choice(station: Station, song: Song) -> Text {
       picked = "\"{song}\" was picked for slot {slot} of hour {number}"
       "{picked}: it was number {position} in {category}.\n{fate(station.outcome(song, number))}"
     }
-    :already_scheduled(hour) => "{not_picked}: it was already scheduled for hour {hour}."
+    :was_waiting(hour) => "{not_picked}: it was already scheduled for hour {hour}."
     :too_far_back(category, position, taken, has_skipped) => {
       which = if has_skipped { " that weren't already scheduled" } else { "" }
       took = "the hour took the first {taken}{which}"
@@ -33,10 +33,10 @@ fn choice(station: Station, song: Song) -> Text {
 }
 
 table fate(outcome: Outcome) -> Str {
-  :scheduled => "Its play hasn't been confirmed, so it keeps its place at the front."
-  :aired     => "Its play was confirmed, which moved it to the back."
-  :returned  => "The hour ended before it aired, which returned it to the front."
-  :pulled    => "It was retired before it aired, which pulled it from the hour."
+  :waiting  => "Its play hasn't been confirmed, so it keeps its place at the front."
+  :aired    => "Its play was confirmed, which moved it to the back."
+  :returned => "The hour ended before it aired, which returned it to the front."
+  :pulled   => "It was retired before it aired, which pulled it from the hour."
 }
 
 fn whereabouts(station: Station, song: Song) -> Text {

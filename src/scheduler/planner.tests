@@ -25,7 +25,7 @@ test "a queued hour passes over waiting songs, and takes returned ones first" {
   var rotation = sample()
   rotation.queue(["a"], 1)
   rotation.queue(["b", "x"], 2)
-  rotation.end_hour(1)
+  rotation.end_given_hour(1)
   expect plan(rotation, ["hits", "hits"], rotation.waiting) == ["a", "c"]
   expect plan(rotation, ["hits", "gold"], rotation.waiting) fails :too_few_to_queue("gold", 0)
 }

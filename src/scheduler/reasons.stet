@@ -7,13 +7,13 @@ import store/station { Hour }
 // Slots and positions count from 1, and are as they were when the hour was scheduled.
 pub type Reason =
   | picked(slot: Int, Category, position: Int)
-  | already_scheduled(hour: Int)
+  | was_waiting(hour: Int)
   | too_far_back(Category, position: Int, taken: Int, has_skipped: Bool)
   | category_unused(Category)
   | not_in_rotation
 
 pub fn reason_for(song: Song, hour: Hour) -> Reason {
-  if hour.skipped.get(song) is some(earlier) { return :already_scheduled(earlier) }
+  if hour.skipped.get(song) is some(earlier) { return :was_waiting(earlier) }
 
   for category, order in hour.orders {
     index = order.find(song) else continue
@@ -49,10 +49,10 @@ test "the reasons of a queued hour" {
     skipped: Map.of_pairs([("a", 2), ("j", 1)]),
   }
 
-  expect reason_for("a", hour) == :already_scheduled(2)
+  expect reason_for("a", hour) == :was_waiting(2)
   expect reason_for("b", hour) == :picked(1, "hits", 2)
   expect reason_for("c", hour) == :too_far_back("hits", 3, 1, true)
   expect reason_for("y", hour) == :too_far_back("gold", 2, 1, false)
-  expect reason_for("j", hour) == :already_scheduled(1)
+  expect reason_for("j", hour) == :was_waiting(1)
   expect reason_for("k", hour) == :category_unused("jazz")
 }

@@ -142,7 +142,7 @@ fn OldRules.apply(edit self, edit station: Station, change: Change) {
         and position > @soon_index(station, category) {
       _ = @priority.swap_remove(song)
     }
-    :add(_, _) | :end_hour | :cancel(_) => {}
+    :add(_, _) | :end_oldest_hour | :end_given_hour(_) => {}
   }
 
   station.apply(change)

@@ -35,10 +35,10 @@ test "a checkpoint from before returned songs were kept track of is read, and th
   changes: List<Change> = [
     :queue(["a", "b"]),
     :queue(["c", "d"]),
-    :cancel(1),
+    :end_given_hour(1),
     :queue(["a"]),
     :confirm(2, "d"),
-    :cancel(2),
+    :end_given_hour(2),
   ]
   for change in changes { expected.apply(change) }
 
@@ -64,14 +64,14 @@ fn guess_after(changes: [Change]) -> List<Song> {
 test "an old snapshot shows the returned songs that its latest hour knew of" {
   all = Change.schedule(["a", "b", "c"])
   expect guess_after([]).is_empty()
-  expect guess_after([all, :confirm(1, "a"), :end_hour]) == ["b", "c"]
-  expect guess_after([all, :end_hour, :move_to("a", 2)]) == ["a", "b", "c"]
-  expect guess_after([all, :retire("a"), :add("a", "hits"), :end_hour]) == ["b", "c"]
+  expect guess_after([all, :confirm(1, "a"), :end_oldest_hour]) == ["b", "c"]
+  expect guess_after([all, :end_oldest_hour, :move_to("a", 2)]) == ["a", "b", "c"]
+  expect guess_after([all, :retire("a"), :add("a", "hits"), :end_oldest_hour]) == ["b", "c"]
 
   two = Change.schedule(["a", "b"])
-  expect guess_after([two, :queue(["c"]), :end_hour, :end_hour]) == ["a", "b", "c"]
-  expect guess_after([two, :end_hour, :move_to("a", 3)]) == ["b"]
-  expect guess_after([two, :end_hour, :retire("a"), :add("a", "hits")]) == ["b"]
+  expect guess_after([two, :queue(["c"]), :end_oldest_hour, :end_oldest_hour]) == ["a", "b", "c"]
+  expect guess_after([two, :end_oldest_hour, :move_to("a", 3)]) == ["b"]
+  expect guess_after([two, :end_oldest_hour, :retire("a"), :add("a", "hits")]) == ["b"]
 
   // Nothing is left to tell that "c" was scheduled, which README.md gives as a limit.
   expect guess_after([all, two]) == ["a", "b"]
@@ -100,7 +100,7 @@ test "an old checkpoint's passed songs have no priority, and its open hours take
   station.apply(:add_soon(["n"], "hits"))
   expect station.rotation.songs("hits") == ["a", "n", "e", "b", "c", "d"]
 
-  station.apply(:end_hour)
+  station.apply(:end_oldest_hour)
   station.apply(:confirm(2, "x"))
   expect station.apply(:confirm(1, "b")) fails :hour_is_over(1, "b")
 }
@@ -112,15 +112,18 @@ test "a song that was passed in an old record has no priority, though old record
   )
 
   added = ["a", "b", "c"].map(song => Change.add(song, "hits"))
-  changes = added + [:queue(["a", "b"]), :end_hour, :move_to("c", 2), last_old]
+  changes = added + [:queue(["a", "b"]), :end_oldest_hour, :move_to("c", 2), last_old]
   records = [old_command_in_hex(1, changes), command_in_hex(2, [:add_soon(["n"], "hits")])]
   expect replayed_from(records).rotation.songs("hits") == order
 }
 
 test "an earlier build's --soon didn't follow a song that had aired, or was retired or moved back" {
   added = ["a", "b", "c"].map(song => Change.add(song, "hits"))
-  gone: List<Change> =
-    each([:confirm(1, "a")], [:retire("a"), :add("a", "hits")], [:end_hour, :move_to("a", 3)])
+  gone: List<Change> = each(
+    [:confirm(1, "a")],
+    [:retire("a"), :add("a", "hits")],
+    [:end_oldest_hour, :move_to("a", 3)],
+  )
   changes = added + [:schedule(["a"])] + gone + [:add_soon(["n"], "hits")]
   expect replayed_from([old_command_in_hex(1, changes)]).rotation.songs("hits")
     == ["n", "b", "c", "a"]

@@ -39,7 +39,7 @@ test "saved changes survive a power cut" {
 
   station = journal().read()
   expect station.rotation.songs("hits") == ["a", "c", "b"]
-  expect station.rotation.is_scheduled("a")
+  expect station.rotation.is_waiting("a")
 }
 
 test "a transaction that fails saves nothing" {
@@ -128,8 +128,8 @@ test "every kind of change, and every part of a checkpoint, keeps its saved form
     :schedule(["b"]),
     :queue(["c", "d", "a"]),
     :queue(["e"]),
-    :cancel(3),
-    :end_hour,
+    :end_given_hour(3),
+    :end_oldest_hour,
     :retire("c"),
     :confirm(2, "d"),
   ]

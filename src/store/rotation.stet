@@ -144,7 +144,7 @@ pub fn Rotation.songs_by_category(self) -> Map<Category, List<Song>> {
   songs
 }
 
-pub fn Rotation.is_scheduled(self, song: Song) -> Bool { @waiting.has(song) }
+pub fn Rotation.is_waiting(self, song: Song) -> Bool { @waiting.has(song) }
 
 // Counts the songs ahead of the first that isn't in the set.
 pub fn count_leading(set: Set<Song>, songs: [Song]) -> Size {
@@ -490,7 +490,7 @@ pub spec fn picks_in(category: Category, picks: [Song], homes: Map<Song, Categor
 // Moves a waiting song to the back of its category, because it has aired. The deck has moved on
 // from any earlier hours, so they end.
 pub fn Rotation.confirm(edit self, song: Song) {
-  claim succeeds == (old self).is_scheduled(song)
+  claim succeeds == (old self).is_waiting(song)
   claim if fails { identical(self, old self) }
   claim if succeeds {
     every category: Category {
@@ -547,7 +547,7 @@ pub fn Rotation.send_back(edit self, song: Song) {
 }
 
 // Gives up on an hour's songs that haven't aired. They keep their places at the front.
-pub fn Rotation.end_hour(edit self, hour: Int) {
+pub fn Rotation.end_given_hour(edit self, hour: Int) {
   claim every category: Category { @order_of(category) == (old self).order_of(category) }
   claim every song: Song {
     @waiting.get(song)

@@ -59,7 +59,7 @@ test "only confirmed songs move to the back" {
   rotation.confirm("b")
   expect rotation.confirm(each("b", "c", "y", "z")) fails :not_scheduled(_)
 
-  rotation.end_hour(1)
+  rotation.end_given_hour(1)
   expect rotation.confirm("a") fails :not_scheduled("a")
   expect rotation.songs("hits") == ["a", "c", "b"]
   expect rotation.songs("gold") == ["x", "y"]
@@ -69,7 +69,7 @@ test "a new hour takes the place of the last" {
   var rotation = sample()
   rotation.schedule(["a", "x", "b"], 1)
   rotation.schedule(["a"], 2)
-  expect rotation.homes.keys().filter(song => rotation.is_scheduled(song)) == ["a"]
+  expect rotation.homes.keys().filter(song => rotation.is_waiting(song)) == ["a"]
 }
 
 test "a song can't be moved while it's waiting, or ahead of one that is" {
@@ -95,7 +95,7 @@ test "a queued hour can only take the first songs that aren't waiting" {
   var rotation = sample()
   rotation.queue(["a"], 1)
   rotation.queue(["b"], 2)
-  rotation.end_hour(1)
+  rotation.end_given_hour(1)
   picks: List<Song> = each(["b"], ["c"], ["a", "b"], ["c", "a"], ["a", "a"], ["a", "z"])
   expect rotation.queue(picks, 3) fails :not_from_the_front
 
@@ -109,7 +109,7 @@ test "a song keeps its priority when its hour ends, until it airs or is retired"
   expect rotation.priority_count(each("hits", "jazz")) == 0
   rotation.schedule(["a", "b", "x"], 1)
   match each(1..=3) {
-    1 => rotation.end_hour(1)
+    1 => rotation.end_given_hour(1)
     2 => rotation.schedule(["x"], 2)
     else => {
       rotation.queue(["y"], 2)
@@ -128,7 +128,7 @@ test "a song keeps its priority when its hour ends, until it airs or is retired"
 test "a returned song loses its priority only if a move leaves it behind a song that has none" {
   var rotation = sample()
   rotation.schedule(["a", "b"], 1)
-  rotation.end_hour(1)
+  rotation.end_given_hour(1)
   (song, position, priority_count): (Song, Int, Int) = each(
     ("a", 2, 2),
     ("b", 1, 2),
@@ -146,13 +146,13 @@ test "a returned song loses its priority only if a move leaves it behind a song 
 test "a song gets its priority back by being scheduled, and not by being moved to the front" {
   var rotation = sample()
   rotation.schedule(["a", "b"], 1)
-  rotation.end_hour(1)
+  rotation.end_given_hour(1)
   rotation.move_to("a", 3)
   rotation.move_to("a", 1)
   expect rotation.songs("hits") == ["a", "b", "c"] and rotation.priority.is_empty()
 
   rotation.queue(["a"], 2)
-  rotation.end_hour(2)
+  rotation.end_given_hour(2)
   expect rotation.priority_count("hits") == 1
 }
 

@@ -10,14 +10,20 @@ import ./rotation { Rotation, begins_with, count_leading, is_in_leading, keeps_p
 
 pub type Change =
   | add(Song, Category)
+  | add_soon(List<Song>, Category)
   | retire(Song)
   | move_to(Song, position: Int)
   | schedule(picks: List<Song>)
-  | confirm(hour: Int, Song)
-  | end_hour  // the oldest one that's open
   | queue(picks: List<Song>)
-  | cancel(hour: Int)
-  | add_soon(List<Song>, Category)
+  | confirm(hour: Int, Song)
+  | end_given_hour(hour: Int)
+  | end_oldest_hour  // of those that are open
+
+// The names in quotes are in existing logs, so they have to stay.
+pub Change is Bytes {
+  end_given_hour as "cancel"
+  end_oldest_hour as "end_hour"
+}
 
 // Hours count from 1, so the number is 0 until one has been scheduled. `orders` are the orders
 // that the picks were taken from, and `skipped` the songs that were waiting then, with their hours.
@@ -29,7 +35,7 @@ pub data Hour {
   skipped: Map<Song, Int> = Map(),
 }
 
-pub type Outcome = scheduled | aired | returned | pulled
+pub type Outcome = waiting | aired | returned | pulled
 
 // `plays` has every song that was ever added, with the hours in which it aired. That's how a deck's
 // file can be replayed again, however old it is. `pulls` has the hours that a song was retired from
@@ -115,7 +121,7 @@ pub fn Station.has_aired(self, song: Song, hour: Int) -> Bool { has_hour(@plays,
 
 // Says whether this play would count, although its hour is over.
 pub fn Station.is_late(self, song: Song, hour: Int) -> Bool {
-  @unconfirmed.get(song) == hour and not @rotation.is_scheduled(song)
+  @unconfirmed.get(song) == hour and not @rotation.is_waiting(song)
 }
 
 // Returns the picks of the latest hour or an open one. Those of other hours aren't kept.
@@ -129,7 +135,7 @@ fn is_open(rotation: Rotation, hour: Int, picks: [Song]) -> Bool {
 pub fn Station.outcome(self, pick: Song, hour: Int) -> Outcome {
   if @has_aired(pick, hour) { return :aired }
   if has_hour(@pulls, pick, hour) { return :pulled }
-  if @rotation.waiting.get(pick) == hour { :scheduled } else { :returned }
+  if @rotation.waiting.get(pick) == hour { :waiting } else { :returned }
 }
 
 // Says exactly which changes are accepted.
@@ -142,8 +148,8 @@ pub spec fn Station.allows(self, change: Change) -> Bool {
     :schedule(picks) => @rotation.has_at_the_front(picks, Map())
     :queue(picks) => @rotation.has_at_the_front(picks, @rotation.waiting)
     :confirm(hour, song) => @unconfirmed.get(song) == hour
-    :end_hour => true
-    :cancel(hour) => 1 <= hour <= @hour.number
+    :end_oldest_hour => true
+    :end_given_hour(hour) => 1 <= hour <= @hour.number
   }
 }
 
@@ -172,7 +178,7 @@ pub spec fn is_right_order(
     } else {
       now == was
     }
-    :schedule(_) | :queue(_) | :end_hour | :cancel(_) => now == was
+    :schedule(_) | :queue(_) | :end_oldest_hour | :end_given_hour(_) => now == was
   }
 }
 
@@ -188,9 +194,9 @@ pub spec fn is_right_wait(before: Station, change: Change, after: Rotation, song
     :confirm(hour, aired) => now
       == if song == aired or (was is some(its_hour) and its_hour < hour) { none } else { was }
     :retire(retired) => now == if song == retired { none } else { was }
-    :end_hour => now
+    :end_oldest_hour => now
       == if was is some(hour) and is_oldest(hour, before.rotation) { none } else { was }
-    :cancel(hour) => now == if was == hour { none } else { was }
+    :end_given_hour(hour) => now == if was == hour { none } else { was }
     :add(_, _) | :add_soon(_, _) | :move_to(_, _) | :queue(_) => now == was
   }
 }
@@ -208,7 +214,7 @@ pub spec fn is_right_priority(
     :schedule(picks) | :queue(picks) => now == (was or picks.has(song))
     :confirm(_, gone) | :retire(gone) => now == (was and song != gone)
     :move_to(_, _) => now == keeps_priority(song, before, after)
-    :add(_, _) | :add_soon(_, _) | :end_hour | :cancel(_) => now == was
+    :add(_, _) | :add_soon(_, _) | :end_oldest_hour | :end_given_hour(_) => now == was
   }
 }
 
@@ -221,7 +227,7 @@ spec fn is_right_unconfirmed(before: Station, change: Change, after: Station, so
     :schedule(picks) | :queue(picks) if picks.has(song) =>
       now is some(hour) and hour == before.hour.number + 1
     :confirm(_, gone) | :retire(gone) => now == if song == gone { none } else { was }
-    :schedule(_) | :queue(_) | :end_hour | :cancel(_) => now == was
+    :schedule(_) | :queue(_) | :end_oldest_hour | :end_given_hour(_) => now == was
     :add(_, _) | :add_soon(_, _) | :move_to(_, _) => now == was
   }
 }
@@ -288,8 +294,8 @@ pub fn Station.apply(edit self, change: Change) {
     :schedule(picks) => @schedule(picks)
     :queue(picks) => @queue(picks)
     :confirm(hour, song) => @confirm(hour, song)
-    :end_hour => @end_hour()
-    :cancel(hour) => @cancel(hour)
+    :end_oldest_hour => @end_oldest_hour()
+    :end_given_hour(hour) => @end_given_hour(hour)
   }
 }
 
@@ -338,18 +344,18 @@ fn Station.move_to(edit self, song: Song, position: Int) {
   proof all_follow_picks(old self, @rotation, song)
 }
 
-fn Station.end_hour(edit self) {
-  claim is_right_step(old self, :end_hour, self)
+fn Station.end_oldest_hour(edit self) {
+  claim is_right_step(old self, :end_oldest_hour, self)
 
-  if @rotation.open_hours().first() is some(oldest) { @rotation.end_hour(oldest) }
+  if @rotation.open_hours().first() is some(oldest) { @rotation.end_given_hour(oldest) }
   proof all_follow_picks(old self, @rotation, none)
 }
 
-fn Station.cancel(edit self, hour: Int) {
-  claim if succeeds { is_right_step(old self, :cancel(hour), self) }
+fn Station.end_given_hour(edit self, hour: Int) {
+  claim if succeeds { is_right_step(old self, :end_given_hour(hour), self) }
 
   if not 1 <= hour <= @hour.number { fail Refusal.no_such_hour(hour) }
-  @rotation.end_hour(hour)
+  @rotation.end_given_hour(hour)
   proof all_follow_picks(old self, @rotation, none)
 }
 

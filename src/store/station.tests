@@ -19,7 +19,7 @@ test "a refused confirmation says why" {
   expect station.apply(:confirm(1, each("c", "z"))) fails :not_scheduled(_)
   expect station.apply(:confirm(each(-1, 0, 2), "b")) fails :no_such_hour(_)
 
-  for change in [Change.end_hour, :retire("b"), :add("b", "hits")] { station.apply(change) }
+  for change in [Change.end_oldest_hour, :retire("b"), :add("b", "hits")] { station.apply(change) }
   expect station.apply(:confirm(1, "b")) fails :hour_is_over(1, "b")
 }
 
@@ -33,7 +33,7 @@ test "an old confirmation doesn't count for a song that's scheduled again" {
 
 test "a song keeps its plays when it's retired and added again" {
   var station = mid_hour()
-  station.apply(:end_hour)
+  station.apply(:end_oldest_hour)
   station.apply(:retire("a"))
   station.apply(:add("a", "gold"))
   expect station.plays["a"] == [1]
@@ -68,7 +68,7 @@ test "a play only counts under its own hour, and only a new one ends earlier hou
 
 test "the oldest open hour ends first, and an ended hour's picks aren't kept" {
   var station = three_open()
-  station.apply(:end_hour)
+  station.apply(:end_oldest_hour)
   expect station.rotation.open_hours() == [2, 3]
   station.apply(:queue(["b"]))
   expect station.earlier.keys() == [2, 3]

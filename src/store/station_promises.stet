@@ -4,19 +4,19 @@ part of station
 // No song is ever waiting in two slots at once, and each waiting song has a slot.
 pub proof fn songs_wait_in_one_slot(station: Station, song: Song) {
   claim every hour: Int, other: Int {
-    if station.outcome(song, hour) == :scheduled and station.outcome(song, other) == :scheduled {
+    if station.outcome(song, hour) == :waiting and station.outcome(song, other) == :waiting {
       hour == other
     }
   }
 
   claim every hour: Int {
-    if station.outcome(song, hour) == :scheduled { station.picks_of(hour).count_of(song) == 1 }
+    if station.outcome(song, hour) == :waiting { station.picks_of(hour).count_of(song) == 1 }
   } by {
     waiting_songs_are_picks(station.rotation, hour, station.picks_of(hour))
   }
 
   claim if station.rotation.waiting.get(song) is some(hour) {
-    station.outcome(song, hour) == :scheduled
+    station.outcome(song, hour) == :waiting
   }
 }
 
@@ -85,7 +85,7 @@ pub spec fn unaired_after(
     :schedule(picks) | :queue(picks) =>
       unaired + picks_in(category, picks, before.homes).filter(song => not unaired.has(song))
     :confirm(_, gone) | :retire(gone) => unaired.filter(song => song != gone)
-    :add(_, _) | :add_soon(_, _) | :move_to(_, _) | :end_hour | :cancel(_) => unaired
+    :add(_, _) | :add_soon(_, _) | :move_to(_, _) | :end_oldest_hour | :end_given_hour(_) => unaired
   }
 }
 
@@ -137,7 +137,7 @@ pub proof fn unaired_stay_first(
       move_keeps_front(was, now, unaired, song, position - 1)
     }
     :add_soon(_, _) => prove unaired.size <= before.rotation.priority_count(category)
-    :add(_, _) | :end_hour | :cancel(_) => {}
+    :add(_, _) | :end_oldest_hour | :end_given_hour(_) => {}
   }
 
   spec next = unaired_after(unaired, change, before.rotation, category)

@@ -14,8 +14,8 @@ pub type Step =
   | confirm(SongName, hours_ago: Few)
   | air(Few)  // confirms one of the songs that are still to air, so that hours often get somewhere
   | replay([Line; 3], has_last_line_ending: Bool)
-  | end_hour
-  | cancel(hours_ago: Few)
+  | end_oldest_hour
+  | end_given_hour(hours_ago: Few)
   | why(SongName)
   | power_cut
 
@@ -24,9 +24,9 @@ pub type Line = pick(Few) | play(SongName, hours_ago: Few) | blank | junk
 
 pub type Few = Int where 0 <= it <= 4
 
-pub type Fate = scheduled | aired | returned | pulled
+pub type Fate = waiting | aired | returned | pulled
 
-pub data Slot { hour: Int, song: SongName, fate: Fate = :scheduled }
+pub data Slot { hour: Int, song: SongName, fate: Fate = :waiting }
 
 // The spec's rules, on one plain list. A category's order is the songs in it that have that
 // category.
@@ -61,14 +61,14 @@ fn Model.send_back(edit self, song: SongName, category: CategoryName) {
   @songs.push((song, category))
 }
 
-pub fn Model.waiting(self) -> List<Slot> { @slots.filter(slot => slot.fate == :scheduled) }
+pub fn Model.waiting(self) -> List<Slot> { @slots.filter(slot => slot.fate == :waiting) }
 
 fn Model.is_waiting(self, song: SongName) -> Bool { @waiting().any(slot => slot.song == song) }
 
 // A song has priority if its latest slot hasn't aired or been given up.
 fn Model.has_priority(self, song: SongName) -> Bool {
   slot = @slots.last_where(slot => slot.song == song) else return false
-  slot.fate is :scheduled | :returned and not @given_up.has(slot)
+  slot.fate is :waiting | :returned and not @given_up.has(slot)
 }
 
 // Counts a category's songs up to the last that has priority.
@@ -92,7 +92,7 @@ fn Model.listed_slots(self) -> List<Slot> {
 // Ends the wait of each song that `is_chosen`.
 fn Model.settle(edit self, fate: Fate, is_chosen: fn(Slot) -> Bool) {
   for edit slot in @slots {
-    if slot.fate == :scheduled and is_chosen(slot) { slot.fate = fate }
+    if slot.fate == :waiting and is_chosen(slot) { slot.fate = fate }
   }
 }
 
@@ -148,10 +148,10 @@ pub fn Model.perform(edit self, step: Step) -> Reply? {
       return Reply { stdout: "{try @confirm(slot.hour, slot.song)}\n" }
     }
     :replay(lines, has_last_line_ending) => return @replay(lines, has_last_line_ending)
-    :end_hour => if @waiting().first() is some(oldest) {
+    :end_oldest_hour => if @waiting().first() is some(oldest) {
       @settle(:returned, slot => slot.hour == oldest.hour)
     }
-    :cancel(hours_ago) => {
+    :end_given_hour(hours_ago) => {
       hour = @hour - hours_ago
       if hour < 1 { return none }
       @settle(:returned, slot => slot.hour == hour)
@@ -272,7 +272,7 @@ fn Model.choice(self, song: SongName) -> Text {
   picks = @latest_slots()
   if picks.find_where(pick => pick.song == song) is some(slot) {
     fate = match picks[slot].fate {
-      :scheduled => "Its play hasn't been confirmed, so it keeps its place at the front."
+      :waiting => "Its play hasn't been confirmed, so it keeps its place at the front."
       :aired => "Its play was confirmed, which moved it to the back."
       :pulled => "It was retired before it aired, which pulled it from the hour."
       :returned => "The hour ended before it aired, which returned it to the front."
@@ -300,7 +300,8 @@ pub fn Model.hour_listing(self) -> Text {
   for hour, slots in @listed_slots().group_by(slot => slot.hour) {
     text.add("hour {hour}\n")
     for index, slot in slots {
-      text.add("  {index + 1}. {slot.song.name} ({slot.fate.name})\n")
+      fate = if slot.fate == :waiting { "scheduled" } else { slot.fate.name }
+      text.add("  {index + 1}. {slot.song.name} ({fate})\n")
     }
   }
 
@@ -345,8 +346,8 @@ pub fn Model.command_for(self, step: Step) -> Text? {
     }
     :replay(_, _) => "replay -"
     :why(song) => "why {song.name}"
-    :end_hour => "end-hour"
-    :cancel(hours_ago) => "end-hour {@hour - hours_ago}"
+    :end_oldest_hour => "end-hour"
+    :end_given_hour(hours_ago) => "end-hour {@hour - hours_ago}"
     :power_cut => none
   }
 }

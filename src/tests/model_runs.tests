@@ -73,7 +73,7 @@ test "checkpoints with several hours open match the model" with scenarios {
     :add(:y, :gold),
     :air(2),
     :why(:a),
-    :end_hour,
+    :end_oldest_hour,
   ]
 
   with_checkpoints(() => {
@@ -87,8 +87,8 @@ test "--soon after a move among returned songs matches the model" with scenarios
     :add(:d, :hits),
     :queue(:hits, [:hits]),
     :queue(:hits, [none]),
-    :end_hour,
-    each(Step.end_hour, Step.power_cut, Step.air(0)),
+    :end_oldest_hour,
+    each(Step.end_oldest_hour, Step.power_cut, Step.air(0)),
     :move(each(SongName.a, SongName.c, SongName.d), position: each(1..=4)),
     :add_soon(:ab, none, :hits),
     :retire(:a),
@@ -100,7 +100,11 @@ test "--soon after a move among returned songs matches the model" with scenarios
 
 test "--soon after any run of moves matches the model" (moves: [(SongName, Few); 4])
     with scenarios {
-  returned: List<Step> = [:add(:d, :hits), :schedule(:hits, [:hits, :hits, :gold]), :end_hour]
+  returned: List<Step> = [
+    :add(:d, :hits),
+    :schedule(:hits, [:hits, :hits, :gold]),
+    :end_oldest_hour,
+  ]
   steps = returned + moves.map(((song, position)) => Step.move(song, position))
   with_checkpoints(() => {
     _ = compare_with_model(steps + [:add_soon(:ab, none, :hits)])
@@ -109,14 +113,15 @@ test "--soon after any run of moves matches the model" (moves: [(SongName, Few);
 
 // Random runs seldom report a play just after its hour has ended.
 test "a late play matches the model, however its hour ended and whatever came next" with scenarios {
-  ending: List<Step> = each([:end_hour], [:cancel(0)], [:air(2)], [:schedule(:gold, [none; 3])])
+  ending: List<Step> =
+    each([:end_oldest_hour], [:end_given_hour(0)], [:air(2)], [:schedule(:gold, [none; 3])])
   next: List<Step> = each(
     [:power_cut],
     [:move(:b, 3)],
     [:move(:c, 1)],
     [:retire(:b), :add(:b, :hits)],
     [:queue(:hits, [:hits])],
-    [:queue(:hits, [:hits]), :cancel(0)],
+    [:queue(:hits, [:hits]), :end_given_hour(0)],
   )
 
   (b, x) = (Line.play(:b, each(1..=2)), Line.play(:x, 0))

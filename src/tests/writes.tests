@@ -17,8 +17,8 @@ pub table Write | arguments: Str             | open_hours: Int {
   move_on       | "data confirm 2 c"         | 2
   late          | "data confirm 1 a"         | 2
   replay        | "data replay deck"         | 1
-  end_hour      | "data end-hour"            | 1
-  cancel        | "data end-hour 2"          | 2
+  end_oldest    | "data end-hour"            | 1
+  end_given     | "data end-hour 2"          | 2
 }
 
 pub fn Write.prepare(self) {
