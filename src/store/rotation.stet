@@ -3,6 +3,7 @@ pub module
 
 part rotation_lemmas
 
+import ./bad_snapshot { BadSnapshot }
 import ./names { Category, Song }
 import ./order { Order, without_one }
 import ./refusal { Refusal }
@@ -50,8 +51,7 @@ pub spec fn Rotation.order_of(self, category: Category) -> [Song] {
 
 pub fn Rotation.new() -> Rotation { Rotation {} }
 
-// Rebuilds a rotation by its own rules. Fails if a song is listed twice, is waiting or has priority
-// but is in no order, is waiting without priority, or has it but is behind one that doesn't.
+// Rebuilds a rotation by its own rules, and fails with the first that these parts break.
 pub fn Rotation.from_orders(
   orders: Map<Category, List<Song>>,
   waiting: Map<Song, Int>,
@@ -83,17 +83,17 @@ pub fn Rotation.from_orders(
   }
 
   for song, _ in waiting {
-    if not rotation.homes.has(song) { fail Refusal.not_active(song) }
-    if not priority.has(song) { fail Refusal.not_scheduled(song) }
+    if not rotation.homes.has(song) { fail BadSnapshot.in_no_order(song) }
+    if not priority.has(song) { fail BadSnapshot.waiting_without_priority(song) }
   }
 
   for song in priority {
-    if not rotation.homes.has(song) { fail Refusal.not_active(song) }
+    if not rotation.homes.has(song) { fail BadSnapshot.in_no_order(song) }
   }
 
-  for _, order in rotation.orders {
+  for category, order in rotation.orders {
     behind = order.songs[count_leading(priority, order.songs)..]
-    if behind.any(song => priority.has(song)) { fail Refusal.not_from_the_front }
+    if behind.any(song => priority.has(song)) { fail BadSnapshot.priority_not_first(category) }
   }
 
   rotation.waiting = waiting
@@ -117,7 +117,7 @@ fn Rotation.add_all(edit self, songs: [Song], category: Category) {
       @homes.has(other) == ((old @homes).has(other) or songs[..at].has(other))
     }
 
-    @add(song, category)
+    @add(song, category) catch _ { fail BadSnapshot.listed_twice(song) }
   }
 }
 

@@ -34,9 +34,6 @@ pub spec fn Snapshot.is_of(self, station: Station) -> Bool {
     and identical(@unconfirmed, station.unconfirmed)
 }
 
-// The parts of a snapshot contradict each other.
-pub type BadSnapshot {}
-
 pub fn Station.snapshot(self) -> Snapshot {
   claim result.is_of(self)
 
@@ -52,7 +49,8 @@ pub fn Station.snapshot(self) -> Snapshot {
   }
 }
 
-// The rotation is rebuilt by its own rules, so this fails if the snapshot breaks one.
+// Fails if the snapshot breaks a rule. Rotation checks its own, and then there's a check for each
+// of Station's claims, in the order in which they're written.
 pub fn Station.restore(take snapshot: Snapshot) -> Station {
   // A snapshot of any station is accepted, and gives that station.
   claim every original: Station {
@@ -63,24 +61,19 @@ pub fn Station.restore(take snapshot: Snapshot) -> Station {
     take snapshot
   rotation = Rotation.from_orders(orders, waiting, priority)
   proof rotation_is_restored(old snapshot, rotation)
-  if not are_in_picked_order(rotation, hour, earlier) { fail BadSnapshot {} }
-  if not plays.all((_, hours) => is_history(hours, hour.number)) { fail BadSnapshot {} }
-  for song, hours in pulls {
-    if hours.any(number => number > hour.number or has_hour(plays, song, number)) {
-      fail BadSnapshot {}
-    }
+
+  if not are_in_picked_order(rotation, hour, earlier) { fail BadSnapshot.out_of_picked_order }
+  if not wait_for_last_hours(waiting, unconfirmed) { fail BadSnapshot.waiting_for_wrong_hour }
+  if not could_be_confirmed(unconfirmed, rotation, hour.number, plays, pulls) {
+    fail BadSnapshot.wrong_play_would_count
   }
 
-  if not waiting.all((song, number) => unconfirmed.get(song) == number) { fail BadSnapshot {} }
-  for song, number in unconfirmed {
-    if not rotation.homes.has(song) { fail BadSnapshot {} }
-    if number > hour.number or has_hour(pulls, song, number) { fail BadSnapshot {} }
-    if plays.get(song) is some(hours) and hours.any(played => played >= number) {
-      fail BadSnapshot {}
-    }
+  if not are_picks_accounted_for(rotation, hour, earlier, plays, pulls) {
+    fail BadSnapshot.pick_unaccounted_for
   }
 
-  if not are_picks_accounted_for(rotation, hour, earlier, plays, pulls) { fail BadSnapshot {} }
+  if not are_possible_plays(plays, hour.number) { fail BadSnapshot.impossible_play }
+  if not are_possible_pulls(pulls, hour.number, plays) { fail BadSnapshot.impossible_pull }
 
   Station { rotation, hour, earlier, plays, pulls, unconfirmed }
 }
@@ -90,6 +83,7 @@ pub proof fn snapshot_restores(station: Station) {
   claim Station.restore(station.snapshot()) == station
 }
 
+// Each hour's waiting songs are among its picks, and in the order in which they were picked.
 fn are_in_picked_order(rotation: Rotation, latest: Hour, earlier: Map<Int, List<Song>>) -> Bool {
   claim result == every number: Int {
     follows_picks(rotation, number, picks_for(number, latest, earlier))
@@ -133,6 +127,30 @@ fn is_in_picked_order(
   true
 }
 
+// A song only waits for the last hour that it was scheduled for.
+fn wait_for_last_hours(waiting: Map<Song, Int>, unconfirmed: Map<Song, Int>) -> Bool {
+  waiting.all((song, number) => unconfirmed.get(song) == number)
+}
+
+// An unconfirmed song is active. Its hour has begun, is later than all of its plays, and isn't one
+// that it was pulled from.
+fn could_be_confirmed(
+  unconfirmed: Map<Song, Int>,
+  rotation: Rotation,
+  latest: Int,
+  plays: Map<Song, List<Int>>,
+  pulls: Map<Song, List<Int>>,
+) -> Bool {
+  for song, number in unconfirmed {
+    if not rotation.homes.has(song) { return false }
+    if number > latest or has_hour(pulls, song, number) { return false }
+    if plays.get(song) is some(hours) and hours.any(played => played >= number) { return false }
+  }
+
+  true
+}
+
+// Each pick of an open hour is either waiting for it, or has aired in it or been pulled from it.
 fn are_picks_accounted_for(
   rotation: Rotation,
   latest: Hour,
@@ -153,10 +171,28 @@ fn are_picks_accounted_for(
   }))
 }
 
+// No play counts twice, and none is in an hour that hasn't begun.
+fn are_possible_plays(plays: Map<Song, List<Int>>, latest: Int) -> Bool {
+  plays.all((_, hours) => is_history(hours, latest))
+}
+
 // Each hour has to be later than the one before it, and none after `latest`.
 fn is_history(hours: [Int], latest: Int) -> Bool {
   for at, hour in hours {
     if hour > latest or (at > 0 and hour <= hours[at - 1]) { return false }
+  }
+
+  true
+}
+
+// A song is only pulled from an hour that has begun, and has no play in it.
+fn are_possible_pulls(
+  pulls: Map<Song, List<Int>>,
+  latest: Int,
+  plays: Map<Song, List<Int>>,
+) -> Bool {
+  for song, hours in pulls {
+    if hours.any(number => number > latest or has_hour(plays, song, number)) { return false }
   }
 
   true

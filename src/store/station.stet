@@ -4,6 +4,7 @@ pub module
 part earlier_builds, snapshot, station_lemmas, station_promises
 
 import bytes { Bytes }
+import ./bad_snapshot { BadSnapshot }
 import ./names { Category, Song }
 import ./refusal { Refusal }
 import ./rotation { Rotation, begins_with, count_leading, is_in_leading, keeps_priority, picks_in }
