@@ -6,6 +6,7 @@ import io
 import scheduler/planner
 import store/journal { Journal }
 import store/names { Category, Song }
+import store/rotation { OpenHours }
 import store/station { Change }
 import ./deck
 import ./listings
@@ -52,8 +53,8 @@ pub fn run(journal: Journal, command: Command) -> Output {
     :add(category, songs, _) => save(journal, songs.map(song => Change.add(song, category)))
     :retire(songs) => save(journal, songs.map(song => Change.retire(song)))
     :move(song, position) => save(journal, [:move_to(song, position)])
-    :schedule(clock) => schedule(journal, clock)
-    :queue(clock) => queue(journal, clock)
+    :schedule(clock) => begin_hour(journal, clock, open_hours: :end)
+    :queue(clock) => begin_hour(journal, clock, open_hours: :pass_over)
     :confirm(hour, song) => confirm(journal, hour, song)
     :replay(file) => replay(journal, io.reader_or_stdin(file.path()).read_all())
     :end_hour(none) => save(journal, [:end_oldest_hour])
@@ -72,16 +73,9 @@ fn save(journal: Journal, changes: [Change]) -> Output {
   Output {}
 }
 
-fn schedule(journal: Journal, clock: [Category]) -> Output {
+fn begin_hour(journal: Journal, clock: [Category], open_hours: OpenHours) -> Output {
   journal.update((edit transaction) => {
-    planner.schedule(edit transaction, clock)
-    Output { text: listings.playlist(transaction.station.hour) }
-  })
-}
-
-fn queue(journal: Journal, clock: [Category]) -> Output {
-  journal.update((edit transaction) => {
-    planner.queue(edit transaction, clock)
+    planner.begin_hour(edit transaction, clock, open_hours)
     Output { text: listings.playlist(transaction.station.hour) }
   })
 }

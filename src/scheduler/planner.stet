@@ -4,30 +4,22 @@ pub module
 import store/journal { Transaction }
 import store/names { Category, Song }
 import store/refusal { Refusal }
-import store/rotation { Rotation, begins_with, picks_in, songs_in }
+import store/rotation { OpenHours, Rotation, begins_with, picks_in, songs_in }
+import store/station { Change }
 
-// Plans the next hour afresh, and ends every open one.
-pub fn schedule(edit transaction: Transaction, clock: [Category]) {
-  // An hour is refused only if a category runs out, and never by the store.
-  claim fails == runs_out(old transaction.station.rotation, clock, Map())
-  claim if succeeds {
-    transaction.station.hour.picks == plan(old transaction.station.rotation, clock, Map())
-  }
-
-  transaction.apply(:schedule(plan(transaction.station.rotation, clock, Map())))
-}
-
-// Plans the next hour to follow the open ones.
-pub fn queue(edit transaction: Transaction, clock: [Category]) {
+// Picks the next hour's songs, and begins it.
+pub fn begin_hour(edit transaction: Transaction, clock: [Category], open_hours: OpenHours) {
   spec before = old transaction.station.rotation
-  claim fails == runs_out(before, clock, before.waiting)
+
+  // An hour is refused only if a category runs out, and never by the store.
+  claim fails == runs_out(before, clock, before.skipped(open_hours))
   claim if succeeds {
-    transaction.station.hour.picks == plan(before, clock, before.waiting)
+    transaction.station.hour.picks == plan(before, clock, before.skipped(open_hours))
   }
 
   rotation = transaction.station.rotation
-  picks = plan(rotation, clock, rotation.waiting)
-  transaction.apply(:queue(picks))
+  picks = plan(rotation, clock, rotation.skipped(open_hours))
+  transaction.apply(Change.begin_hour(picks, open_hours))
 }
 
 spec fn runs_out(rotation: Rotation, clock: [Category], skipped: Map<Song, Int>) -> Bool {

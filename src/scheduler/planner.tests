@@ -11,7 +11,7 @@ test "slots take songs from the front of their categories" {
 
 test "unaired songs are picked first" {
   var rotation = sample()
-  rotation.schedule(["a", "b"], 1)
+  rotation.begin_hour(["a", "b"], 1, :end)
   rotation.confirm("a")
   expect plan(rotation, ["hits", "hits", "hits"], Map()) == ["b", "c", "a"]
 }
@@ -23,8 +23,8 @@ test "an hour that would repeat a song, or has a mistyped category, is refused" 
 
 test "a queued hour passes over waiting songs, and takes returned ones first" {
   var rotation = sample()
-  rotation.queue(["a"], 1)
-  rotation.queue(["b", "x"], 2)
+  rotation.begin_hour(["a"], 1, :pass_over)
+  rotation.begin_hour(["b", "x"], 2, :pass_over)
   rotation.end_given_hour(1)
   expect plan(rotation, ["hits", "hits"], rotation.waiting) == ["a", "c"]
   expect plan(rotation, ["hits", "gold"], rotation.waiting) fails :too_few_to_queue("gold", 0)

@@ -392,40 +392,33 @@ pub spec fn Rotation.can_move(self, song: Song, position: Int) -> Bool {
     }
 }
 
-// Schedules `picks` for `hour`, in place of whatever was scheduled. The scheduler proposes them,
-// and this checks that they come from the front of each category, in order.
-pub fn Rotation.schedule(edit self, picks: [Song], hour: Int) {
-  claim succeeds == (old self).has_at_the_front(picks, Map())
-  claim if fails { identical(self, old self) }
-  claim every category: Category { @order_of(category) == (old self).order_of(category) }
-  claim if succeeds {
-    every song: Song {
-      @waiting.get(song) == if picks.has(song) { some(hour) } else { none }
-    }
+// What a new hour does about those that are open. It's the one difference between `schedule`, which
+// ends them, and `queue`, which passes over their songs.
+pub type OpenHours = end | pass_over
+
+const no_songs: Map<Song, Int> = Map()
+
+// Returns the songs that a new hour has to leave out, with the hours that they go on waiting for.
+pub fn Rotation.skipped(self, open_hours: OpenHours) -> read Map<Song, Int> {
+  claim if open_hours == :end { result.is_empty() } else { identical(result, @waiting) }
+
+  match open_hours {
+    :end => no_songs
+    :pass_over => @waiting
   }
-
-  claim if succeeds {
-    every song: Song {
-      @priority.has(song) == ((old @priority).has(song) or picks.has(song))
-    }
-  }
-
-  if not @are_at_the_front(picks, Map()) { fail Refusal.not_from_the_front }
-
-  @priority.extend(picks)
-  proof picks_come_first(old self, picks, Map(), @priority)
-  @waiting.clear()
-  for song in picks { @waiting[song] = hour }
 }
 
-// The same, but what's waiting stays as it is, and the picks have to pass over it.
-pub fn Rotation.queue(edit self, picks: [Song], hour: Int) {
-  claim succeeds == (old self).has_at_the_front(picks, old @waiting)
+// Makes `picks` wait for `hour`. The scheduler proposes them, and this checks that they come from
+// the front of each category, in order.
+pub fn Rotation.begin_hour(edit self, picks: [Song], hour: Int, open_hours: OpenHours) {
+  spec skipped = (old self).skipped(open_hours)
+
+  claim succeeds == (old self).has_at_the_front(picks, skipped)
   claim if fails { identical(self, old self) }
   claim every category: Category { @order_of(category) == (old self).order_of(category) }
   claim if succeeds {
     every song: Song {
-      @waiting.get(song) == if picks.has(song) { some(hour) } else { (old @waiting).get(song) }
+      @waiting.get(song) == if picks.has(song) { some(hour) } else { skipped.get(song) }
     }
   }
 
@@ -435,16 +428,17 @@ pub fn Rotation.queue(edit self, picks: [Song], hour: Int) {
     }
   }
 
-  // No song is taken from the hour that it's waiting for.
+  // No song is taken from an hour that stays open.
   claim if succeeds {
-    every song in picks { not (old @waiting).has(song) }
+    every song in picks { not skipped.has(song) }
   }
 
-  if not @are_at_the_front(picks, @waiting) { fail Refusal.not_from_the_front }
+  if not @are_at_the_front(picks, @skipped(open_hours)) { fail Refusal.not_from_the_front }
 
-  proof picks_are_not_skipped(self, picks, @waiting)
+  proof picks_are_not_skipped(self, picks, skipped)
   @priority.extend(picks)
-  proof picks_come_first(old self, picks, old @waiting, @priority)
+  proof picks_come_first(old self, picks, skipped, @priority)
+  if open_hours == :end { @waiting.clear() }
   for song in picks { @waiting[song] = hour }
 }
 

@@ -42,20 +42,20 @@ test "a song can be moved to any position in its category" {
 test "an hour can only take songs from the front, in order" {
   var rotation = sample()
   picks: List<Song> = each(["b"], ["b", "a"], ["a", "a"], ["a", "c"], ["a", "y"], ["a", "z"])
-  expect rotation.schedule(picks, 1) fails :not_from_the_front
+  expect rotation.begin_hour(picks, 1, :end) fails :not_from_the_front
   expect rotation.waiting.is_empty()
 }
 
 test "scheduling leaves the order as it was" {
   var rotation = sample()
-  rotation.schedule(["a", "b"], 1)
+  rotation.begin_hour(["a", "b"], 1, :end)
   expect rotation.waiting.keys() == ["a", "b"]
   expect rotation.songs("hits") == ["a", "b", "c"]
 }
 
 test "only confirmed songs move to the back" {
   var rotation = sample()
-  rotation.schedule(["a", "x", "b"], 1)
+  rotation.begin_hour(["a", "x", "b"], 1, :end)
   rotation.confirm("b")
   expect rotation.confirm(each("b", "c", "y", "z")) fails :not_scheduled(_)
 
@@ -67,14 +67,14 @@ test "only confirmed songs move to the back" {
 
 test "a new hour takes the place of the last" {
   var rotation = sample()
-  rotation.schedule(["a", "x", "b"], 1)
-  rotation.schedule(["a"], 2)
+  rotation.begin_hour(["a", "x", "b"], 1, :end)
+  rotation.begin_hour(["a"], 2, :end)
   expect rotation.homes.keys().filter(song => rotation.is_waiting(song)) == ["a"]
 }
 
 test "a song can't be moved while it's waiting, or ahead of one that is" {
   var rotation = sample()
-  rotation.schedule(["a", "x", "b"], 1)
+  rotation.begin_hour(["a", "x", "b"], 1, :end)
   rotation.add("d", "hits")
   expect rotation.move_to("b", each(1..=4)) fails :still_to_air("b", 1)
   expect rotation.move_to("d", 1) fails :ahead_of("a", 1)
@@ -86,20 +86,20 @@ test "a song can't be moved while it's waiting, or ahead of one that is" {
 
 test "retiring a waiting song takes it out of its hour" {
   var rotation = sample()
-  rotation.schedule(["a", "b"], 1)
+  rotation.begin_hour(["a", "b"], 1, :end)
   rotation.retire("a")
   expect rotation.waiting.keys() == ["b"]
 }
 
 test "a queued hour can only take the first songs that aren't waiting" {
   var rotation = sample()
-  rotation.queue(["a"], 1)
-  rotation.queue(["b"], 2)
+  rotation.begin_hour(["a"], 1, :pass_over)
+  rotation.begin_hour(["b"], 2, :pass_over)
   rotation.end_given_hour(1)
   picks: List<Song> = each(["b"], ["c"], ["a", "b"], ["c", "a"], ["a", "a"], ["a", "z"])
-  expect rotation.queue(picks, 3) fails :not_from_the_front
+  expect rotation.begin_hour(picks, 3, :pass_over) fails :not_from_the_front
 
-  rotation.queue(["a", "c"], 3)
+  rotation.begin_hour(["a", "c"], 3, :pass_over)
   expect rotation.waiting == Map.of_pairs([("a", 3), ("b", 2), ("c", 3)])
   expect rotation.songs("hits") == ["a", "b", "c"]
 }
@@ -107,18 +107,18 @@ test "a queued hour can only take the first songs that aren't waiting" {
 test "a song keeps its priority when its hour ends, until it airs or is retired" {
   var rotation = sample()
   expect rotation.priority_count(each("hits", "jazz")) == 0
-  rotation.schedule(["a", "b", "x"], 1)
+  rotation.begin_hour(["a", "b", "x"], 1, :end)
   match each(1..=3) {
     1 => rotation.end_given_hour(1)
-    2 => rotation.schedule(["x"], 2)
+    2 => rotation.begin_hour(["x"], 2, :end)
     else => {
-      rotation.queue(["y"], 2)
+      rotation.begin_hour(["y"], 2, :pass_over)
       rotation.confirm("y")
     }
   }
 
   expect rotation.priority == Set.of(["a", "b", "x"]) and rotation.priority_count("hits") == 2
-  rotation.queue(["a"], 3)
+  rotation.begin_hour(["a"], 3, :pass_over)
   rotation.confirm("a")
   rotation.retire("x")
   rotation.add("x", "gold")
@@ -127,7 +127,7 @@ test "a song keeps its priority when its hour ends, until it airs or is retired"
 
 test "a returned song loses its priority only if a move leaves it behind a song that has none" {
   var rotation = sample()
-  rotation.schedule(["a", "b"], 1)
+  rotation.begin_hour(["a", "b"], 1, :end)
   rotation.end_given_hour(1)
   (song, position, priority_count): (Song, Int, Int) = each(
     ("a", 2, 2),
@@ -145,13 +145,13 @@ test "a returned song loses its priority only if a move leaves it behind a song 
 
 test "a song gets its priority back by being scheduled, and not by being moved to the front" {
   var rotation = sample()
-  rotation.schedule(["a", "b"], 1)
+  rotation.begin_hour(["a", "b"], 1, :end)
   rotation.end_given_hour(1)
   rotation.move_to("a", 3)
   rotation.move_to("a", 1)
   expect rotation.songs("hits") == ["a", "b", "c"] and rotation.priority.is_empty()
 
-  rotation.queue(["a"], 2)
+  rotation.begin_hour(["a"], 2, :pass_over)
   rotation.end_given_hour(2)
   expect rotation.priority_count("hits") == 1
 }

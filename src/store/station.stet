@@ -7,7 +7,9 @@ import bytes { Bytes }
 import ./bad_snapshot { BadSnapshot }
 import ./names { Category, Song }
 import ./refusal { Refusal }
-import ./rotation { Rotation, begins_with, count_leading, is_in_leading, keeps_priority, picks_in }
+import ./rotation {
+  OpenHours, Rotation, begins_with, count_leading, is_in_leading, keeps_priority, picks_in,
+}
 
 pub type Change =
   | add(Song, Category)
@@ -24,6 +26,14 @@ pub type Change =
 pub Change is Bytes {
   end_given_hour as "cancel"
   end_oldest_hour as "end_hour"
+}
+
+// Returns the change that begins the next hour with these picks.
+pub fn Change.begin_hour(take picks: List<Song>, open_hours: OpenHours) -> Change {
+  match open_hours {
+    :end => :schedule(picks)
+    :pass_over => :queue(picks)
+  }
 }
 
 // Hours count from 1, so the number is 0 until one has been scheduled. `orders` are the orders
@@ -292,8 +302,8 @@ pub fn Station.apply(edit self, change: Change) {
     :add_soon(songs, category) => @add_soon(songs, category)
     :retire(song) => @retire(song)
     :move_to(song, position) => @move_to(song, position)
-    :schedule(picks) => @schedule(picks)
-    :queue(picks) => @queue(picks)
+    :schedule(picks) => @begin_hour(picks, :end)
+    :queue(picks) => @begin_hour(picks, :pass_over)
     :confirm(hour, song) => @confirm(hour, song)
     :end_oldest_hour => @end_oldest_hour()
     :end_given_hour(hour) => @end_given_hour(hour)
@@ -360,32 +370,13 @@ fn Station.end_given_hour(edit self, hour: Int) {
   proof all_follow_picks(old self, @rotation, none)
 }
 
-fn Station.schedule(edit self, picks: List<Song>) {
-  claim if succeeds { is_right_step(old self, :schedule(picks), self) }
-
-  @rotation.schedule(picks, @hour.number + 1)
-  set_hours(edit @unconfirmed, picks, @hour.number + 1)
-  @earlier.clear()
-  @hour = Hour {
-    number: @hour.number + 1,
-    picks,
-    orders: @rotation.songs_by_category(),
-    skipped: Map(),
+fn Station.begin_hour(edit self, picks: List<Song>, open_hours: OpenHours) {
+  claim if succeeds {
+    is_right_step(old self, Change.begin_hour(picks, open_hours), self)
   }
 
-  proof new_hour_follows_picks(@rotation, @hour.number, picks, Map())
-  prove every number: Int {
-    if number != @hour.number {
-      follows_picks(@rotation, number, picks_for(number, @hour, @earlier))
-    }
-  }
-}
-
-fn Station.queue(edit self, picks: List<Song>) {
-  claim if succeeds { is_right_step(old self, :queue(picks), self) }
-
-  // The hours that are open keep their picks.
-  claim every song, number in old @rotation.waiting {
+  // The hours that stay open keep their picks.
+  claim every song, number in (old @rotation).skipped(open_hours) {
     @picks_of(number) == (old self).picks_of(number)
   } by {
     waiting_songs_are_picks(old @rotation, number, (old self).picks_of(number))
@@ -395,14 +386,20 @@ fn Station.queue(edit self, picks: List<Song>) {
     prove is_open(@rotation, number, (old self).picks_of(number))
   }
 
-  skipped = @rotation.waiting
-  @rotation.queue(picks, @hour.number + 1)
+  skipped = copy @rotation.skipped(open_hours)
+  @rotation.begin_hour(picks, @hour.number + 1, open_hours)
   set_hours(edit @unconfirmed, picks, @hour.number + 1)
-  @earlier[@hour.number] = @hour.picks
-  @earlier.retain((number, its_picks) => is_open(@rotation, number, its_picks))
+  match open_hours {
+    :end => @earlier.clear()
+    :pass_over => {
+      @earlier[@hour.number] = @hour.picks
+      @earlier.retain((number, its_picks) => is_open(@rotation, number, its_picks))
+    }
+  }
+
   @hour = Hour { number: @hour.number + 1, picks, orders: @rotation.songs_by_category(), skipped }
-  proof new_hour_follows_picks(@rotation, @hour.number, picks, skipped)
-  prove every song in picks { not skipped.has(song) }
+  proof new_hour_follows_picks(@rotation, @hour.number, picks, @hour.skipped)
+  prove every song in picks { not @hour.skipped.has(song) }
   prove every song: Song {
     not hours_of(song, @plays).has(@hour.number) and not hours_of(song, @pulls).has(@hour.number)
   }
@@ -414,7 +411,7 @@ fn Station.queue(edit self, picks: List<Song>) {
   }
 
   prove every song, number in @rotation.waiting {
-    number == @hour.number or skipped.get(song) == number
+    number == @hour.number or @hour.skipped.get(song) == number
   }
 
   prove every number: Int {

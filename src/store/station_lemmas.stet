@@ -173,7 +173,7 @@ proof fn filter_front(songs: [Song], front: [Song], is_in_front: fn(Song) -> Boo
   prove every song in songs[front.size..] { not front.has(song) }
 }
 
-// An hour has just been scheduled or queued.
+// An hour has just begun.
 proof fn new_hour_follows_picks(
   rotation: Rotation,
   hour: Int,
@@ -208,7 +208,7 @@ proof fn new_hour_follows_picks(
   }
 }
 
-// Another hour has just been queued. This one keeps its picks, unless it's over.
+// Another hour has just begun. This one keeps its picks, unless it's over.
 proof fn earlier_hour_follows_picks(before: Station, after: Rotation, hour: Int, kept: [Song]) {
   spec picks = picks_for(hour, before.hour, before.earlier)
 
