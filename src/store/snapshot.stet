@@ -23,17 +23,6 @@ pub Snapshot is Bytes {
   fn upgrade(take old: SnapshotV3) -> Snapshot { old.upgraded() }
 }
 
-pub spec fn Snapshot.is_of(self, station: Station) -> Bool {
-  station.rotation.has_orders(@orders)
-    and identical(@waiting, station.rotation.waiting)
-    and identical(@priority, station.rotation.priority)
-    and identical(@hour, station.hour)
-    and identical(@earlier, station.earlier)
-    and identical(@plays, station.plays)
-    and identical(@pulls, station.pulls)
-    and identical(@unconfirmed, station.unconfirmed)
-}
-
 pub fn Station.snapshot(self) -> Snapshot {
   claim result.is_of(self)
 
@@ -76,11 +65,6 @@ pub fn Station.restore(take snapshot: Snapshot) -> Station {
   if not are_possible_pulls(pulls, hour.number, plays) { fail BadSnapshot.impossible_pull }
 
   Station { rotation, hour, earlier, plays, pulls, unconfirmed }
-}
-
-// A checkpoint loses nothing, even in the middle of an hour, and is never refused.
-pub proof fn snapshot_restores(station: Station) {
-  claim Station.restore(station.snapshot()) == station
 }
 
 // Each hour's waiting songs are among its picks, and in the order in which they were picked.

@@ -152,3 +152,8 @@ pub proof fn unaired_stay_first(
     }
   }
 }
+
+// A checkpoint loses nothing, even in the middle of an hour, and is never refused.
+pub proof fn snapshot_restores(station: Station) {
+  claim Station.restore(station.snapshot()) == station
+}
