@@ -1,7 +1,7 @@
 // Every category's order, and the rules for changing them.
 pub module
 
-part rotation_lemmas
+part rotation_spec, rotation_lemmas
 
 import ./bad_snapshot { BadSnapshot }
 import ./names { Category, Song }
@@ -35,19 +35,6 @@ pub type Rotation {
   // The songs with priority lead their category, so that a new song can go behind them
   // without following any other.
   claim every _, order in @orders { come_first(@priority, order.songs) }
-
-// No song of the set is behind one that isn't in it.
-pub spec fn come_first(set: Set<Song>, songs: [Song]) -> Bool {
-  every behind in 0..songs.size {
-    if set.has(songs[behind]) {
-      every ahead in 0..behind { set.has(songs[ahead]) }
-    }
-  }
-}
-
-pub spec fn Rotation.order_of(self, category: Category) -> [Song] {
-  if @orders.get(category) is some(order) { order.songs } else { [] }
-}
 
 pub fn Rotation.new() -> Rotation { Rotation {} }
 
@@ -119,14 +106,6 @@ fn Rotation.add_all(edit self, songs: [Song], category: Category) {
 
     @add(song, category) catch _ { fail BadSnapshot.listed_twice(song) }
   }
-}
-
-pub spec fn songs_in(category: Category, orders: Map<Category, List<Song>>) -> [Song] {
-  if orders.get(category) is some(songs) { songs } else { [] }
-}
-
-pub spec fn Rotation.has_orders(self, orders: Map<Category, List<Song>>) -> Bool {
-  every category: Category { @order_of(category) == songs_in(category, orders) }
 }
 
 // Returns a category's order, which is empty if there's no such category.
@@ -236,16 +215,6 @@ pub fn Rotation.add_soon(edit self, songs: [Song], category: Category) {
 
     @homes[song] = category
   }
-}
-
-// None of the songs is in rotation, or is given twice.
-pub spec fn Rotation.can_add(self, songs: [Song]) -> Bool {
-  every song in songs { songs.count_of(song) == 1 and not @homes.has(song) }
-}
-
-pub spec fn Rotation.order_with_soon(self, songs: [Song], category: Category) -> [Song] {
-  index = @priority_count(category)
-  @order_of(category)[..index] + songs + @order_of(category)[index..]
 }
 
 // A waiting song leaves its hour too.
@@ -371,27 +340,6 @@ fn remove_all(edit set: Set<Song>, songs: [Song]) {
   for song in songs { _ = set.swap_remove(song) }
 }
 
-// The song had priority before a move, and so had every song that's now ahead of it.
-pub spec fn keeps_priority(song: Song, before: Rotation, after: Rotation) -> Bool {
-  before.homes.get(song) is some(category)
-    and is_in_leading(song, before.priority, after.order_of(category))
-}
-
-// The song is in the set, and so is every song ahead of it.
-pub spec fn is_in_leading(song: Song, set: Set<Song>, songs: [Song]) -> Bool {
-  songs.find(song) is some(at) and set.has(song) and every ahead in 0..at { set.has(songs[ahead]) }
-}
-
-// Neither the song nor any that would end up behind it is waiting.
-pub spec fn Rotation.can_move(self, song: Song, position: Int) -> Bool {
-  @homes.get(song) is some(category)
-    and 1 <= position <= @order_of(category).size
-    and not @waiting.has(song)
-    and every other in @order_of(category).filter(other => other != song)[position - 1..] {
-      not @waiting.has(other)
-    }
-}
-
 // What a new hour does about those that are open. It's the one difference between `schedule`, which
 // ends them, and `queue`, which passes over their songs.
 pub type OpenHours = end | pass_over
@@ -449,36 +397,6 @@ fn Rotation.are_at_the_front(self, picks: [Song], skipped: Map<Song, Int>) -> Bo
     own_picks = picks.filter(song => @homes.get(song) == category)
     order.first_songs(own_picks.size, skipped) == own_picks
   })
-}
-
-// Every pick is an active song, and each category's picks are the first songs of its order that
-// aren't skipped.
-pub spec fn Rotation.has_at_the_front(self, picks: [Song], skipped: Map<Song, Int>) -> Bool {
-  (every song in picks { @homes.has(song) }) and every category, _ in @orders {
-    begins_with(@order_without(category, skipped), picks_in(category, picks, @homes))
-  }
-}
-
-pub spec fn Rotation.order_without(self, category: Category, skipped: Map<Song, Int>) -> [Song] {
-  @order_of(category).filter(song => not skipped.has(song))
-}
-
-proof fn picks_are_not_skipped(rotation: Rotation, picks: [Song], skipped: Map<Song, Int>) {
-  require rotation.has_at_the_front(picks, skipped)
-  claim every song in picks { not skipped.has(song) } by {
-    if rotation.homes.get(song) is some(category) {
-      prove picks_in(category, picks, rotation.homes).has(song)
-      prove rotation.order_without(category, skipped).has(song)
-    }
-  }
-}
-
-pub spec fn begins_with(songs: [Song], front: [Song]) -> Bool {
-  front.size <= songs.size and songs[..front.size] == front
-}
-
-pub spec fn picks_in(category: Category, picks: [Song], homes: Map<Song, Category>) -> [Song] {
-  picks.filter(song => homes.get(song) == category)
 }
 
 // Moves a waiting song to the back of its category, because it has aired. The deck has moved on

@@ -1,5 +1,16 @@
-// Lemmas for the proofs that the songs with priority lead their category.
+// Lemmas for the proofs in this module's other parts, mostly that the songs with priority lead
+// their category.
 part of rotation
+
+proof fn picks_are_not_skipped(rotation: Rotation, picks: [Song], skipped: Map<Song, Int>) {
+  require rotation.has_at_the_front(picks, skipped)
+  claim every song in picks { not skipped.has(song) } by {
+    if rotation.homes.get(song) is some(category) {
+      prove picks_in(category, picks, rotation.homes).has(song)
+      prove rotation.order_without(category, skipped).has(song)
+    }
+  }
+}
 
 // Every song that's ahead of a pick was picked too, or skipped.
 proof fn none_is_passed_over(songs: [Song], picks: [Song], skipped: Map<Song, Int>, at: Size) {
