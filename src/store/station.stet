@@ -65,6 +65,7 @@ pub type Station {
   pub readonly pulls: Map<Song, List<Int>> = Map(),
   pub readonly unconfirmed: Map<Song, Int> = Map(),
 }
+  // Each hour's waiting songs are among its picks, and in the order in which they were picked.
   claim every number: Int {
     follows_picks(@rotation, number, picks_for(number, @hour, @earlier))
   }
@@ -115,8 +116,8 @@ pub fn Station.apply(edit self, change: Change) {
     :schedule(picks) => @begin_hour(picks, :end)
     :queue(picks) => @begin_hour(picks, :pass_over)
     :confirm(hour, song) => @confirm(hour, song)
-    :end_oldest_hour => @end_oldest_hour()
     :end_given_hour(hour) => @end_given_hour(hour)
+    :end_oldest_hour => @end_oldest_hour()
   }
 }
 
@@ -145,16 +146,7 @@ fn Station.retire(edit self, song: Song) {
   @rotation.retire(song)
   proof all_follow_picks(old self, @rotation, song)
   _ = @unconfirmed.swap_remove(song)
-  if waited_for is some(hour) { @pulls.get_or_insert(song, []).push(hour) }
-  prove every other: Song {
-    other == song or hours_of(other, @pulls) == hours_of(other, old @pulls)
-  }
-
-  prove every number: Int {
-    hours_of(song, @pulls).has(number)
-      == (hours_of(song, old @pulls).has(number) or waited_for == number)
-  }
-
+  if waited_for is some(hour) { record_hour(edit @pulls, song, hour) }
   prove every other, number in @rotation.waiting { (old @rotation).waiting.get(other) == number }
 }
 
@@ -171,14 +163,8 @@ fn Station.begin_hour(edit self, picks: List<Song>, open_hours: OpenHours) {
   }
 
   // The hours that stay open keep their picks.
-  claim every song, number in (old @rotation).skipped(open_hours) {
+  claim every _, number in (old @rotation).skipped(open_hours) {
     @picks_of(number) == (old self).picks_of(number)
-  } by {
-    waiting_songs_are_picks(old @rotation, number, (old self).picks_of(number))
-
-    // The waiting song is what keeps its hour in `earlier`.
-    prove (old self).picks_of(number).has(song) and @rotation.waiting.get(song) == number
-    prove is_open(@rotation, number, (old self).picks_of(number))
   }
 
   skipped = copy @rotation.skipped(open_hours)
@@ -193,39 +179,7 @@ fn Station.begin_hour(edit self, picks: List<Song>, open_hours: OpenHours) {
   }
 
   @hour = Hour { number: @hour.number + 1, picks, orders: @rotation.songs_by_category(), skipped }
-  proof new_hour_follows_picks(@rotation, @hour.number, picks, @hour.skipped)
-  prove every song in picks { not @hour.skipped.has(song) }
-  prove every song: Song {
-    not hours_of(song, @plays).has(@hour.number) and not hours_of(song, @pulls).has(@hour.number)
-  }
-
-  prove every number: Int {
-    number == @hour.number
-      or picks_for(number, @hour, @earlier).size == 0
-      or picks_for(number, @hour, @earlier) == picks_for(number, old @hour, old @earlier)
-  }
-
-  prove every song, number in @rotation.waiting {
-    number == @hour.number or @hour.skipped.get(song) == number
-  }
-
-  prove every number: Int {
-    if number != @hour.number {
-      follows_picks(@rotation, number, picks_for(number, @hour, @earlier))
-    }
-  } by {
-    if number != @hour.number {
-      earlier_hour_follows_picks(old self, @rotation, number, picks_for(number, @hour, @earlier))
-    }
-  }
-}
-
-fn set_hours(edit hours: Map<Song, Int>, songs: [Song], hour: Int) {
-  claim every song: Song {
-    hours.get(song) == if songs.has(song) { some(hour) } else { (old hours).get(song) }
-  }
-
-  for song in songs { hours[song] = hour }
+  proof hour_has_begun(old self, @rotation, @hour, @earlier)
 }
 
 fn Station.confirm(edit self, hour: Int, song: Song) {
@@ -237,15 +191,7 @@ fn Station.confirm(edit self, hour: Int, song: Song) {
   proof only_aired_song_moved(old @rotation, @rotation, song)
   proof all_follow_picks(old self, @rotation, song)
   _ = @unconfirmed.swap_remove(song)
-  @plays.get_or_insert(song, []).push(hour)
-  prove every other: Song {
-    other == song or hours_of(other, @plays) == hours_of(other, old @plays)
-  }
-
-  prove every number: Int {
-    hours_of(song, @plays).has(number) == (hours_of(song, old @plays).has(number) or number == hour)
-  }
-
+  record_hour(edit @plays, song, hour)
   prove every other, number in @rotation.waiting { (old @rotation).waiting.get(other) == number }
 }
 
@@ -307,4 +253,21 @@ fn has_hour(history: Map<Song, List<Int>>, song: Song, hour: Int) -> Bool {
 
 fn is_open(rotation: Rotation, hour: Int, picks: [Song]) -> Bool {
   picks.any(pick => rotation.waiting.get(pick) == hour)
+}
+
+fn set_hours(edit hours: Map<Song, Int>, songs: [Song], hour: Int) {
+  claim every song: Song {
+    hours.get(song) == if songs.has(song) { some(hour) } else { (old hours).get(song) }
+  }
+
+  for song in songs { hours[song] = hour }
+}
+
+fn record_hour(edit history: Map<Song, List<Int>>, song: Song, hour: Int) {
+  claim hours_of(song, history) == hours_of(song, old history) + [hour]
+  claim every other: Song {
+    other == song or history.get(other) == (old history).get(other)
+  }
+
+  history.get_or_insert(song, []).push(hour)
 }

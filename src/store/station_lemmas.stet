@@ -173,6 +173,75 @@ proof fn filter_front(songs: [Song], front: [Song], is_in_front: fn(Song) -> Boo
   prove every song in songs[front.size..] { not front.has(song) }
 }
 
+// `latest` has just begun, and `earlier` has the picks of the hours that are still open. So
+// Station's claims about picks hold again, of the new hour and of the others.
+proof fn hour_has_begun(
+  before: Station,
+  after: Rotation,
+  latest: Hour,
+  earlier: Map<Int, List<Song>>,
+) {
+  require latest.number == before.hour.number + 1
+  require after.has_at_the_front(latest.picks, latest.skipped)
+  require every category: Category {
+    after.order_of(category) == before.rotation.order_of(category)
+  }
+
+  require latest.skipped.is_empty() or identical(latest.skipped, before.rotation.waiting)
+  require every song in latest.picks { not latest.skipped.has(song) }
+
+  require every song: Song {
+    after.waiting.get(song)
+      == if latest.picks.has(song) { some(latest.number) } else { latest.skipped.get(song) }
+  }
+
+  require every number: Int {
+    number == latest.number
+      or picks_for(number, latest, earlier) == picks_for(number, before.hour, before.earlier)
+      or not is_open(after, number, picks_for(number, before.hour, before.earlier))
+  }
+
+  claim every number: Int {
+    follows_picks(after, number, picks_for(number, latest, earlier))
+  } by {
+    if number == latest.number {
+      new_hour_follows_picks(after, number, latest.picks, latest.skipped)
+    } else {
+      earlier_hour_follows_picks(before, after, number, picks_for(number, latest, earlier))
+    }
+  }
+
+  claim every song, number in latest.skipped {
+    picks_for(number, latest, earlier) == picks_for(number, before.hour, before.earlier)
+  } by {
+    spec picks = picks_for(number, before.hour, before.earlier)
+    waiting_songs_are_picks(before.rotation, number, picks)
+
+    // The waiting song is what keeps its hour in `earlier`.
+    prove picks.has(song) and after.waiting.get(song) == number
+    prove is_open(after, number, picks)
+  }
+
+  claim every _, number in after.waiting {
+    every pick in picks_for(number, latest, earlier) {
+      (after.waiting.get(pick) == number)
+        != (hours_of(pick, before.plays).has(number) or hours_of(pick, before.pulls).has(number))
+    }
+  } by {
+    if number == latest.number {
+      prove not hours_of(pick, before.plays).has(number)
+        and not hours_of(pick, before.pulls).has(number)
+    } else {
+      prove any song, its_hour in latest.skipped {
+        its_hour == number and before.rotation.waiting.get(song) == number
+      }
+
+      prove picks_for(number, latest, earlier) == picks_for(number, before.hour, before.earlier)
+      prove (after.waiting.get(pick) == number) == (before.rotation.waiting.get(pick) == number)
+    }
+  }
+}
+
 // An hour has just begun.
 proof fn new_hour_follows_picks(
   rotation: Rotation,
