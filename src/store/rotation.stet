@@ -119,6 +119,13 @@ pub fn Rotation.from_orders(
     rotation.add_all(songs, category)
   }
 
+  // Which songs are active follows from the orders, so the next checks pass for any rotation's.
+  prove every original: Rotation {
+    if original.has_orders(orders) {
+      every song, _ in original.homes { rotation.homes.has(song) }
+    }
+  }
+
   for song, _ in waiting {
     if not rotation.homes.has(song) { fail BadSnapshot.in_no_order(song) }
     if not priority.has(song) { fail BadSnapshot.waiting_without_priority(song) }

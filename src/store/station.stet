@@ -269,5 +269,10 @@ fn record_hour(edit history: Map<Song, List<Int>>, song: Song, hour: Int) {
     other == song or history.get(other) == (old history).get(other)
   }
 
+  claim every other: Song, number: Int {
+    hours_of(other, history).has(number)
+      == (hours_of(other, old history).has(number) or (other == song and number == hour))
+  }
+
   history.get_or_insert(song, []).push(hour)
 }
