@@ -1,7 +1,7 @@
 # Notes
 
 ## Rules that must always hold
-README.md explains *waiting* and *returned*.
+README.md explains *waiting*, *returned* and *priority*.
 
 1. Each category's order holds every one of its active songs exactly once.
 2. A song moves to the back only after its play is confirmed, or when a programmer moves it there.
@@ -34,8 +34,8 @@ README.md explains *waiting* and *returned*.
   back to the front. So moving it ahead of other returned songs ends their priority.
 - `why` explains the latest hour, even a cancelled one, by places in the whole order. That a song
   was waiting when the hour was queued comes before any other reason.
-- `replay` reports each line that it refuses, keeps the other lines, and exits with 1. It skips blank
-  lines, and accepts CR LF and a byte-order mark.
+- `replay` reports each line that it refuses, and then exits with 1. It skips blank lines, and
+  accepts CR LF and a byte-order mark.
 - A last line with no line ending is refused if it could be the start of another song's name in the
   latest hour, or in one that's open when the line is reached, since a power cut may have torn it.
   Otherwise a repeat on such a line is accepted, even of a late play.
@@ -44,4 +44,3 @@ README.md explains *waiting* and *returned*.
 - An unreadable saved-count is written again from the log, since a power cut can tear it.
 - `show`, `hour` and `why` write nothing, unless saved-count is behind the log, as after a crash.
   Then they first make the log safe, and exit with 2 if they can't, as on a full or read-only disk.
-- A command that finds another one using the station waits for it.

@@ -84,3 +84,23 @@ test "a queued hour can be cancelled, and the others stay open" with scenarios {
     expect rotation("queue hits hits hits") == printed("4 a\n4 b\n4 c\n")
   })
 }
+
+test "README.md's example gives the output that it shows" with scenarios {
+  with_hits("'Call Me' Rapture Atomic", () => {
+    expect rotation("add gold Respect Superstition") == printed("")
+    expect rotation("queue hits gold hits") == lines(["1 Call Me", "1 Respect", "1 Rapture"])
+    expect rotation("confirm 1 'Call Me'") == printed("confirmed\n")
+    write_file("deck.log", "1 Call Me\n1 Respect\n")
+    expect rotation("replay deck.log") == printed("1 confirmed, 1 already confirmed, 0 refused\n")
+    expect rotation("end-hour") == printed("")
+    expect rotation("hour") == lines([
+      "hour 1",
+      "  1. Call Me (aired)",
+      "  2. Respect (aired)",
+      "  3. Rapture (returned)",
+    ])
+    expect rotation("queue hits gold hits") == lines(["2 Rapture", "2 Superstition", "2 Atomic"])
+    expect rotation("show hits")
+      == lines(["hits", "  1. Rapture (scheduled)", "  2. Atomic (scheduled)", "  3. Call Me"])
+  })
+}
