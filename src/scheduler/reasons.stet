@@ -28,7 +28,7 @@ pub fn reason_for(song: Song, hour: Hour) -> Reason {
   :not_in_rotation
 }
 
-test "each reason" {
+test "a scheduled hour has a reason for each song, picked or not" {
   hour = Hour {
     number: 1,
     picks: ["x", "a", "b"],
@@ -41,7 +41,7 @@ test "each reason" {
   expect reason_for("z", hour) == :not_in_rotation
 }
 
-test "the reasons of a queued hour" {
+test "a queued hour's reasons say which songs it passed over" {
   hour = Hour {
     number: 3,
     picks: ["b", "x"],
